@@ -1,0 +1,117 @@
+// Plane geometry, in meters. As in SVG, x runs to the right and y runs down.
+// An outline is a list of corners that goes clockwise, so its top edges run from left to right.
+import vectors { Vec2, vec2 }
+
+pub type Point = Vec2<F64>
+
+pub fn point(x: F64, y: F64) -> Point { vec2(x, y) }
+
+// The vector of length 1 that `rotate` takes to turn something clockwise by `angle` radians.
+pub fn turn(angle: F64) -> Point { point(angle.cos(), angle.sin()) }
+
+pub data Segment { from: Point, to: Point }
+
+pub fn Segment.span(self) -> Point { @to - @from }
+
+pub fn Segment.length(self) -> F64 { @span().length() }
+
+pub fn Segment.at(self, fraction: F64) -> Point { @from + @span() * fraction }
+
+// How far along the segment's line `spot` is, where 0 is its start and 1 is its end.
+pub fn Segment.fraction_at(self, spot: Point) -> F64 {
+  squared = @span().length_squared()
+  if squared > 0.0 { (spot - @from).dot(@span()) / squared } else { 0.0 }
+}
+
+pub fn Segment.nearest(self, spot: Point) -> Point { @at(@fraction_at(spot).clamp(0.0, 1.0)) }
+
+pub fn Segment.distance(self, spot: Point) -> F64 { (@nearest(spot) - spot).length() }
+
+// This is positive on one side of the segment's line, and negative on the other.
+pub fn Segment.side(self, spot: Point) -> F64 { @span().cross(spot - @from) }
+
+// Where the segment crosses the endless line through `line`.
+pub fn Segment.crossing_line(self, line: Segment) -> Point? {
+  (before, after) = (line.side(@from), line.side(@to))
+  if (before > 0.0) == (after > 0.0) { return none }
+  @at(before / (before - after))
+}
+
+pub fn Segment.crossing(self, other: Segment) -> Point? {
+  _ = try other.crossing_line(self)
+  @crossing_line(other)
+}
+
+// The edge that starts at a corner.
+pub fn edge(outline: [Point], corner: Int) -> Segment {
+  Segment { from: outline[corner], to: outline[(corner + 1) % outline.size] }
+}
+
+pub fn edges(outline: [Point]) -> List<Segment> {
+  List.filled_by(outline.size, corner => edge(outline, corner))
+}
+
+pub fn perimeter(outline: [Point]) -> F64 { edges(outline).sum(side => side.length()) }
+
+// The area is negative if the outline goes counterclockwise.
+pub fn area(outline: [Point]) -> F64 { edges(outline).sum(side => side.from.cross(side.to)) / 2.0 }
+
+// The center of the area inside an outline, unless there's too little to have one.
+pub fn centroid(outline: [Point]) -> Point? {
+  size = area(outline)
+  if size.abs() < 1e-9 { return none }
+  var moment = point(0.0, 0.0)
+  for side in edges(outline) { moment += (side.from + side.to) * side.from.cross(side.to) }
+  moment / (6.0 * size)
+}
+
+// The mean of the squared distance from the origin, over the area inside an outline.
+// Multiplied by a mass, it's a moment of inertia.
+pub fn spread(outline: [Point]) -> F64 {
+  total = edges(outline).sum(side => {
+    (a, b) = (side.from, side.to)
+    a.cross(b) * (a.dot(a) + a.dot(b) + b.dot(b))
+  })
+
+  total / (12.0 * area(outline))
+}
+
+pub fn contains(outline: [Point], spot: Point) -> Bool {
+  var is_inside = false
+  for corner in 0..outline.size {
+    side = edge(outline, corner)
+    if (side.from.y > spot.y) == (side.to.y > spot.y) { continue }
+    x = side.at((spot.y - side.from.y) / (side.to.y - side.from.y)).x
+    if x > spot.x { is_inside = not is_inside }
+  }
+
+  is_inside
+}
+
+pub data Bounds { low: Point, high: Point }
+
+pub fn bounds(outline: [Point]) -> Bounds {
+  var low = outline[0], high = outline[0]
+  for corner in outline {
+    low = low.min(corner)
+    high = high.max(corner)
+  }
+
+  Bounds { low, high }
+}
+
+pub fn Bounds.has(self, spot: Point) -> Bool {
+  @low.x <= spot.x <= @high.x and @low.y <= spot.y <= @high.y
+}
+
+pub fn Bounds.meets(self, other: Bounds) -> Bool {
+  @low.x <= other.high.x
+    and other.low.x <= @high.x
+    and @low.y <= other.high.y
+    and other.low.y <= @high.y
+}
+
+pub fn rectangle(left: F64, top: F64, width: F64, height: F64) -> List<Point> {
+  (right, bottom) = (left + width, top + height)
+  [point(left, top), point(right, top), point(right, bottom), point(left, bottom)]
+}
