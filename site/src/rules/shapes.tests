@@ -1,5 +1,6 @@
 // Outlines for the other tests.
 import math { tau }
+import ./floe { Floe }
 import ./polygon { Point, point, turn }
 
 pub type Spoke = Int where 1 <= it <= 40
@@ -21,4 +22,11 @@ pub fn arch(top: F64) -> List<Point> {
     (0.0, 0.0), (6.0, 0.0), (6.0, 4.0), (4.0, 4.0), (4.0, 1.0), (2.0, 1.0), (2.0, 4.0), (0.0, 4.0),
   ])
   corners.map(corner => corner + point(0.0, top))
+}
+
+pub fn floe_of(outline: [Point], id: Int = 0) -> Floe { Floe(id, outline, floe.weigh(outline)) }
+
+// A block that's floating level, and at rest.
+pub fn block(width: F64, height: F64, id: Int = 0) -> Floe {
+  floe_of(polygon.rectangle(-width / 2.0, -height * 108.0 / 1025.0, width, height), id: id)
 }

@@ -1,0 +1,115 @@
+// One piece of ice, and how it moves.
+import ./polygon { Point, point, turn }
+import ./water { gravity }
+
+// Weights are whole kilograms.
+pub type Weight = Int where 1 <= it <= 1_000_000_000
+
+// Drag is a rate for each second, with one part that's constant and one that grows with speed.
+const drift_drag = 0.7
+const plunge_drag = 0.45
+const roll_drag = 0.4
+const whirl_drag = 0.7
+
+// `at` is the ice's center of weight. Angles are clockwise, in radians.
+pub data Motion { at: Point, angle: F64 = 0.0, velocity: Point = point(0.0, 0.0), spin: F64 = 0.0 }
+
+// Something that rests on the ice.
+pub data Load { kilograms: F64, at: Point }
+
+pub type Floe {
+  pub readonly id: Int,
+  pub readonly weight: Weight,
+  // The outline before it's turned, around its center of weight.
+  pub readonly shape: List<Point>,
+  pub readonly inertia: F64,
+  pub motion: Motion,
+}
+
+// Whether an outline is too small or too thin to be a piece of its own.
+pub fn is_crumb(outline: [Point]) -> Bool {
+  area = polygon.area(outline)
+  not (area >= 0.12 and area >= 0.06 * polygon.perimeter(outline))
+}
+
+pub fn weigh(outline: [Point]) -> Weight {
+  kilograms = polygon.area(outline) * water.slab_thickness * water.ice_density
+  Weight(kilograms.round().to_int_clamped(1, 1_000_000_000))
+}
+
+pub fn Floe.new(id: Int, outline: [Point], weight: Weight) -> Floe {
+  claim result.weight == weight
+
+  center = polygon.centroid(outline) else panic("a floe needs an outline with some area")
+  shape = outline.map(corner => corner - center)
+  inertia = F64(weight) * polygon.spread(shape)
+  Floe { id, weight, shape, inertia, motion: Motion { at: center } }
+}
+
+pub fn Floe.to_world(self, spot: Point) -> Point { @motion.at + spot.rotate(turn(@motion.angle)) }
+
+pub fn Floe.to_local(self, spot: Point) -> Point {
+  (spot - @motion.at).rotate(turn(-@motion.angle))
+}
+
+// The outline as it lies in the sea now.
+pub fn Floe.outline(self) -> List<Point> {
+  rotation = turn(@motion.angle)
+  @shape.map(corner => @motion.at + corner.rotate(rotation))
+}
+
+pub fn Floe.contains(self, spot: Point) -> Bool { polygon.contains(@shape, @to_local(spot)) }
+
+pub fn Floe.lift(self) -> water.Lift? { water.lift(@outline()) }
+
+// How much of the ice is under water, from 0 to 1.
+pub fn Floe.wet_share(self) -> F64 {
+  polygon.area(water.underwater(@outline())) / polygon.area(@shape)
+}
+
+pub fn Floe.velocity_at(self, spot: Point) -> Point {
+  @motion.velocity + (spot - @motion.at).perpendicular() * @motion.spin
+}
+
+// Gives the ice a sudden push, in kilogram meters a second.
+pub fn Floe.push(edit self, impulse: Point, spot: Point) {
+  @motion.velocity += impulse / F64(@weight)
+  @motion.spin += (spot - @motion.at).cross(impulse) / @inertia
+}
+
+// The speed that a push of 1 gives to `spot`, in the direction of that push.
+pub fn Floe.give(self, direction: Point, spot: Point) -> F64 {
+  lever = (spot - @motion.at).cross(direction)
+  1.0 / F64(@weight) + lever * lever / @inertia
+}
+
+// Speeds the ice up by its weight, its loads and its lift, and slows it by the water's drag.
+pub fn Floe.feel_forces(edit self, loads: [Load], seconds: F64) {
+  var mass = F64(@weight), inertia = @inertia, torque = 0.0, displaced = 0.0
+  for load in loads {
+    arm = load.at - @motion.at
+    mass += load.kilograms
+    inertia += load.kilograms * arm.length_squared()
+    torque += load.kilograms * arm.x
+  }
+
+  if @lift() is some(lift) {
+    displaced = lift.kilograms
+    torque -= lift.kilograms * (lift.center.x - @motion.at.x)
+  }
+
+  @motion.velocity.y += gravity * (mass - displaced) / mass * seconds
+  @motion.spin += gravity * torque / inertia * seconds
+  @motion.slow_down(displaced / mass * seconds)
+}
+
+// Dividing by the drag can't overshoot and turn the ice back, as subtracting it could.
+fn Motion.slow_down(edit self, seconds: F64) {
+  @velocity = @velocity / (1.0 + (drift_drag + plunge_drag * @velocity.length()) * seconds)
+  @spin = @spin / (1.0 + (roll_drag + whirl_drag * @spin.abs()) * seconds)
+}
+
+pub fn Motion.advance(edit self, seconds: F64) {
+  @at += @velocity * seconds
+  @angle += @spin * seconds
+}
