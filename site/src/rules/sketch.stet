@@ -1,0 +1,54 @@
+// Turns what a hand drew into an outline that can float.
+import ./floe
+import ./polygon { Point, Segment, point }
+
+const most_corners = 48
+
+// A wobble of less than this many meters is smoothed away, so that a line can be drawn level.
+const wobble = 0.12
+
+// Closes a stroke into a clockwise outline that doesn't cross itself, unless it's too small.
+pub fn outline_from(stroke: [Point]) -> List<Point>? {
+  if stroke.size < 3 { return none }
+  var tolerance = wobble, corners = simplify(stroke, tolerance)
+  while corners.size > most_corners {
+    tolerance *= 1.3
+    corners = simplify(stroke, tolerance)
+  }
+
+  // Pixels line up exactly, so edges can touch without crossing. This tiny nudge parts them.
+  for at, edit corner in corners { corner += polygon.turn(F64(at * at)) * 0.0001 }
+  while largest_loop(corners) is some(smaller) { corners = smaller }
+  if polygon.area(corners) < 0.0 { corners.reverse() }
+  if floe.is_crumb(corners) { none } else { corners }
+}
+
+// Keeps the ends of a line, and the points that stray from it by more than `tolerance`.
+// This is the Ramer-Douglas-Peucker method.
+fn simplify(line: [Point], tolerance: F64) -> List<Point> {
+  if line.size <= 2 { return line }
+  shortcut = Segment { from: line[0], to: line[line.size - 1] }
+  var farthest = 1
+  for at in 2..line.size - 1 {
+    if shortcut.distance(line[at]) > shortcut.distance(line[farthest]) { farthest = at }
+  }
+
+  if shortcut.distance(line[farthest]) <= tolerance { return [shortcut.from, shortcut.to] }
+  simplify(line[..farthest + 1], tolerance) + simplify(line[farthest..], tolerance)[1..]
+}
+
+// If an outline crosses itself, returns the larger of the two loops that meet there.
+fn largest_loop(corners: [Point]) -> List<Point>? {
+  for first in 0..corners.size {
+    for second in first + 2..corners.size {
+      are_neighbors = first == 0 and second == corners.size - 1
+      if are_neighbors { continue }
+      knot = polygon.edge(corners, first).crossing(polygon.edge(corners, second)) else continue
+      inner = [knot] + corners[first + 1..second + 1]
+      outer = corners[..first + 1] + [knot] + corners[second + 1..]
+      return if polygon.area(inner).abs() > polygon.area(outer).abs() { inner } else { outer }
+    }
+  }
+
+  none
+}

@@ -1,0 +1,54 @@
+import ./shapes { outline_of }
+
+fn area_of(stroke: [(F64, F64)]) -> F64? {
+  polygon.area(try outline_from(outline_of(stroke))).round_to(2)
+}
+
+test "a stroke is closed, whichever way round it goes" {
+  expect area_of([(0.0, 0.0), (3.0, 0.0), (3.0, 2.0), (0.0, 2.0)]) == 6.0
+  expect area_of([(0.0, 2.0), (3.0, 2.0), (3.0, 0.0), (0.0, 0.0)]) == 6.0
+}
+
+test "a dot, a line and a speck aren't ice" {
+  expect area_of([]) is none and area_of([(1.0, 1.0)]) is none
+  expect area_of([(0.0, 0.0), (2.0, 0.0), (5.0, 0.0)]) is none
+  expect area_of([(0.0, 0.0), (0.3, 0.0), (0.3, 0.3), (0.0, 0.3)]) is none
+}
+
+test "a tail that overshoots the start is trimmed" {
+  expect area_of([(-1.0, 0.0), (3.0, 0.0), (3.0, 2.0), (0.0, 2.0), (0.0, -1.0)]) == 6.0
+}
+
+test "a figure of eight keeps its larger loop" {
+  expect area_of([(-1.0, -1.0), (3.0, 3.0), (3.0, -3.0), (-1.0, 1.0)]) == 9.0
+}
+
+test "a shaky line comes out straight" {
+  top = List.filled_by(21, at => point(F64(at) / 4.0, F64(at % 2) / 10.0))
+  expect outline_from(top + [point(5.0, 2.0), point(0.0, 2.0)])?.size == 4
+}
+
+test "a very jagged stroke is cut down to a few corners" {
+  gear = List.filled_by(600, at => polygon.turn(F64(at) / 96.0) * (5.0 + F64(at % 2) * 0.4))
+  expect 8 <= (outline_from(gear)?.size else 0) <= most_corners
+}
+
+type Pixel = Int where 0 <= it <= 6
+
+// How many times an outline goes clockwise round a spot.
+fn winding(outline: [Point], spot: Point) -> F64 {
+  turns = polygon.edges(outline).sum(side => {
+    (a, b) = (side.from - spot, side.to - spot)
+    a.cross(b).atan2(a.dot(b))
+  })
+
+  (turns / 6.283).round()
+}
+
+test "any scribble goes just once round all that it encloses" (scribble: List<(Pixel, Pixel)>) {
+  outline = outline_from(scribble.map(((x, y)) => point(F64(x), F64(y)))) else return
+  for at in 0..144 {
+    spot = point(F64(at % 12) * 0.5 + 0.213, F64(at / 12) * 0.5 + 0.171)
+    expect winding(outline, spot) == (if polygon.contains(outline, spot) { 1.0 } else { 0.0 })
+  }
+}
