@@ -42,6 +42,19 @@ pub fn Segment.crossing(self, other: Segment) -> Point? {
   @crossing_line(other)
 }
 
+// Divides the segment into equal parts that are no longer than `longest`.
+pub fn Segment.parts(self, longest: F64) -> List<Segment> {
+  count = (@length() / longest).ceil().to_int_clamped(1, 1000)
+  List.filled_by(count, i => Segment {
+    from: @at(F64(i) / F64(count)),
+    to: @at(F64(i + 1) / F64(count)),
+  })
+}
+
+// The degrees by which an edge dips to the right. It's 0 for a level top, and 180 for a level
+// bottom.
+pub fn Segment.dip(self) -> F64 { @span().y.atan2(@span().x).to_degrees() }
+
 // The edge that starts at a corner.
 pub fn edge(outline: [Point], corner: Int) -> Segment {
   Segment { from: outline[corner], to: outline[(corner + 1) % outline.size] }
@@ -52,6 +65,18 @@ pub fn edges(outline: [Point]) -> List<Segment> {
 }
 
 pub fn perimeter(outline: [Point]) -> F64 { edges(outline).sum(side => side.length()) }
+
+// The point that's `along` meters round an outline from its first corner, and the edge that it's
+// on.
+pub fn walk(outline: [Point], along: F64) -> (Point, Segment) {
+  var left = along.floor_mod(perimeter(outline))
+  for side in edges(outline) {
+    if left < side.length() { return (side.at(left / side.length()), side) }
+    left -= side.length()
+  }
+
+  (outline[0], edge(outline, 0))
+}
 
 // The area is negative if the outline goes counterclockwise.
 pub fn area(outline: [Point]) -> F64 { edges(outline).sum(side => side.from.cross(side.to)) / 2.0 }

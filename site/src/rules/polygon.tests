@@ -27,3 +27,8 @@ test "segments cross only where both of them reach" {
 }
 
 expect centroid([]) is none
+
+test "a walk goes round and round an outline, either way" {
+  expect walk(ell(), 4.0).0 == point(2.0, 2.0) and walk(ell(), 16.0).0 == point(2.0, 2.0)
+  expect walk(ell(), -1.5).0 == point(0.0, 1.5) and walk(ell(), -1.5).1.dip() == -90.0
+}

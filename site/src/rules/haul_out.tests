@@ -1,0 +1,24 @@
+test "a ledge right at all three limits will do, and one just past any of them won't" {
+  limit = Landing { height: 0.9, slope: 12.0, room: 220 }
+  expect foothold(limit, :bull) is not none
+  expect objection(Landing { ..limit, height: 0.91 }, :bull) == :too_high
+  expect objection(Landing { ..limit, slope: 12.1 }, :bull) == :too_steep
+  expect objection(Landing { ..limit, room: 219 }, :bull) == :too_narrow
+  expect objection(Landing { ..limit, room: 219 }, :cow) is none
+}
+
+fn starts(wanted: [Int], width: Size) -> List<Int> {
+  make_room(wanted.map(start => Berth { start, length: 100 }), width).map(berth => berth.start)
+}
+
+test "walruses who have room stay where they are" {
+  expect starts([20, 300], 500) == [20, 300]
+  expect starts([], 500) == []
+}
+
+test "a newcomer at either end shoves the others along" {
+  expect starts([0, 20, 300], 500) == [0, 100, 300]
+  expect starts([250, 380, 400], 500) == [200, 300, 400]
+}
+
+test "too many hang over both ends" { expect starts([0, 50, 100], 200) == [-50, 50, 150] }

@@ -1,0 +1,102 @@
+// Finds the places on the ice where a walrus might lie.
+import ./floe { Floe }
+import ./haul_out
+import ./polygon { Bounds, Point, Segment, point }
+
+// Ice still counts as a ledge with this many meters of water washing over it.
+const awash = 0.25
+
+// A walrus doesn't even look at anything steeper than this many degrees.
+const cliff = 50.0
+
+// The surface is examined in steps of this many meters.
+const tread = 0.25
+
+// A stretch of ice that faces the sky, and is either level or sloping for all of its width.
+// `start` is the distance round the floe's outline to its left end, and `slope` is its steepest.
+pub data Ledge {
+  floe: Int,
+  start: F64,
+  width: F64,
+  left: Point,
+  right: Point,
+  slope: F64,
+  lap: F64,
+}
+
+pub fn Ledge.is_level(self) -> Bool { @slope <= haul_out.steepest }
+
+pub fn Ledge.centimeters(self) -> Size { Size((@width * 100.0).to_int_clamped(0, 1_000_000)) }
+
+// How far from the left end a place on the floe's outline is, if it's on this ledge.
+pub fn Ledge.offset_of(self, along: F64) -> F64? {
+  offset = (along - @start).floor_mod(@lap)
+  if offset <= @width { offset } else { none }
+}
+
+data Roof { outline: List<Point>, bounds: Bounds }
+
+pub fn survey(floes: [Floe]) -> List<Ledge> {
+  roofs = floes.map(ice => Roof { outline: ice.outline(), bounds: polygon.bounds(ice.outline()) })
+  var ledges = List<Ledge>()
+  for at, ice in floes { ledges.append(ledges_of(ice.id, roofs[at].outline, roofs)) }
+  ledges
+}
+
+// Whether there's no room to lie at a spot, because of ice just above it.
+fn is_covered(spot: Point, roofs: [Roof]) -> Bool {
+  [0.2, 0.45, 0.7].any(height => {
+    above = spot - point(0.0, height)
+    roofs.any(roof => roof.bounds.has(above) and polygon.contains(roof.outline, above))
+  })
+}
+
+fn ledges_of(id: Int, outline: [Point], roofs: [Roof]) -> List<Ledge> {
+  sides = polygon.edges(outline)
+  lap = polygon.perimeter(outline)
+
+  // Starting on the underside keeps a ledge from being split where the outline begins.
+  first = sides.find_where(side => side.span().x < 0.0) else return []
+  var ledges = List<Ledge>(), along = sides[..first].sum(side => side.length())
+  for side in sides[first..] + sides[..first] {
+    slope = side.dip().abs()
+    if slope > cliff {
+      along += side.length()
+      continue
+    }
+
+    for step in side.parts(tread) {
+      if max(step.from.y, step.to.y) <= awash and not is_covered(step.at(0.5), roofs) {
+        width = step.length()
+        add(edit ledges, Ledge {
+          floe: id,
+          start: along,
+          width,
+          left: step.from,
+          right: step.to,
+          slope,
+          lap,
+        })
+      }
+
+      along += step.length()
+    }
+  }
+
+  ledges
+}
+
+// Joins a step to the last ledge if it carries on from that, and otherwise begins a new one.
+fn add(edit ledges: List<Ledge>, step: Ledge) {
+  if not ledges.is_empty() {
+    edit last = ledges[ledges.size - 1]
+    if last.is_level() == step.is_level() and (last.start + last.width).is_near(step.start, 1e-6) {
+      last.width += step.width
+      last.right = step.right
+      last.slope = max(last.slope, step.slope)
+      return
+    }
+  }
+
+  ledges.push(step)
+}
