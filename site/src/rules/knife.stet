@@ -26,7 +26,10 @@ pub fn slice(ice: Floe, stroke: Segment, first_id: Int) -> List<Floe> {
   var pieces = List<Floe>()
   for at, part in parts {
     var piece = Floe(first_id + at, part.outline, part.weight)
-    piece.motion.velocity = ice.velocity_at(piece.motion.at)
+
+    // The pieces spring a little apart, which leaves their total momentum as it was.
+    spring = (piece.motion.at - ice.motion.at) * 0.2
+    piece.motion.velocity = ice.velocity_at(piece.motion.at) + spring
     piece.motion.spin = ice.motion.spin
     pieces.push(piece)
   }

@@ -42,6 +42,9 @@ pub fn Segment.crossing(self, other: Segment) -> Point? {
   @crossing_line(other)
 }
 
+// The direction that an outline's edge faces.
+pub fn Segment.outward(self) -> Point { -@span().perpendicular().normalize_or_zero() }
+
 // Divides the segment into equal parts that are no longer than `longest`.
 pub fn Segment.parts(self, longest: F64) -> List<Segment> {
   count = (@length() / longest).ceil().to_int_clamped(1, 1000)
@@ -111,6 +114,13 @@ pub fn contains(outline: [Point], spot: Point) -> Bool {
   }
 
   is_inside
+}
+
+pub fn overlap(a: [Point], b: [Point]) -> Bool {
+  walls = edges(b)
+  contains(a, b[0])
+    or contains(b, a[0])
+    or edges(a).any(side => walls.any(wall => side.crossing(wall) is not none))
 }
 
 pub data Bounds { low: Point, high: Point }

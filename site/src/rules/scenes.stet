@@ -16,7 +16,7 @@ pub fn Scene.sea(self, half_width: F64) -> Sea {
     :open_sea => return made
   }
 
-  made.add_ice(corners.map(((x, y)) => point(x, y)))
+  _ = made.add_ice(corners.map(((x, y)) => point(x, y))) catch _ { panic("a new sea has room") }
   made
 }
 

@@ -1,12 +1,22 @@
 // Everything that's in the sea, and all that can happen to it.
+import ./bump
 import ./floe { Floe }
-import ./polygon { Point }
+import ./knife
+import ./polygon { Point, Segment }
 
 // The sea always moves on by this many seconds at a time, so it acts alike on every screen.
 pub const tick = 1.0 / 60.0
 
+pub const most_floes = 14
+
+pub type Refusal = too_much_ice | nothing_cut
+
+// A hand that's pulling `spot`, a place on a floe's shape, toward `target`.
+pub data Grip { floe: Int, spot: Point, target: Point }
+
 pub type Sea {
   pub readonly floes: List<Floe> = [],
+  pub readonly grip: Grip? = none,
   // The meters from the middle to either side of what can be seen.
   pub half_width: F64,
   next_id: Int = 0,
@@ -14,17 +24,84 @@ pub type Sea {
 
 pub fn Sea.new(half_width: F64) -> Sea { Sea { half_width } }
 
-pub fn Sea.add_ice(edit self, outline: [Point]) {
-  @floes.push(Floe(@next_id, outline, floe.weigh(outline)))
+pub fn Sea.floe(self, id: Int) -> read Floe? { @floes.first_where(ice => ice.id == id) }
+
+// Returns the new floe's id.
+pub fn Sea.add_ice(edit self, outline: [Point]) -> ignorable Int {
+  if @floes.size >= most_floes { fail Refusal.too_much_ice }
+  @floes.push(Floe(@next_id, bump.raise_clear(outline, @floes), floe.weigh(outline)))
   @next_id += 1
+  @next_id - 1
 }
+
+// What a stroke of the knife did to one floe.
+pub data Cut { whole: Int, pieces: List<Int> }
+
+pub fn Sea.slice(edit self, stroke: Segment) -> List<Cut> {
+  // No ice is made or lost, and a slice that's refused changes nothing.
+  claim @floes.sum(ice => ice.weight) == old @floes.sum(ice => ice.weight)
+  claim if fails { identical(self, old self) }
+
+  // The sum that's reported for each floe is right.
+  claim if succeeds {
+    every cut in result { cut.pieces.sum() == cut.whole }
+  }
+
+  var floes = List<Floe>(), cuts = List<Cut>(), next_id = @next_id
+  for ice in @floes {
+    pieces = knife.slice(ice, stroke, next_id)
+    if pieces.size == 1 {
+      floes.push(ice)
+      continue
+    }
+
+    cuts.push(Cut { whole: ice.weight, pieces: pieces.map(piece => Int(piece.weight)) })
+    next_id += pieces.size
+    floes.append(pieces)
+  }
+
+  if cuts.is_empty() { fail Refusal.nothing_cut }
+  if floes.size > most_floes { fail Refusal.too_much_ice }
+  @floes = floes
+  @next_id = next_id
+  cuts
+}
+
+// Takes hold of the ice at `spot`, and returns its id.
+pub fn Sea.grab(edit self, spot: Point) -> Int? {
+  ice = try @floes.first_where(ice => ice.contains(spot))
+  @grip = Grip { floe: ice.id, spot: ice.to_local(spot), target: spot }
+  ice.id
+}
+
+pub fn Sea.drag(edit self, target: Point) {
+  if edit @grip is some(grip) { grip.target = target }
+}
+
+pub fn Sea.let_go(edit self) { @grip = none }
 
 pub fn Sea.step(edit self) {
   for edit ice in @floes {
     ice.feel_forces([], tick)
     keep_in_sight(edit ice, @half_width)
-    ice.motion.advance(tick)
+    if @grip is some(grip) and grip.floe == ice.id { pull(edit ice, grip) }
   }
+
+  bump.resolve(edit @floes)
+  for edit ice in @floes { ice.motion.advance(tick) }
+}
+
+// The hand's speed and strength are limited, so that it can't force one floe through another.
+fn pull(edit ice: Floe, grip: Grip) {
+  spot = ice.to_world(grip.spot)
+  gap = grip.target - spot
+  change = gap.normalize_or_zero() * min(gap.length() * 7.0, 7.0) - ice.velocity_at(spot)
+  direction = change.normalize() else return
+  strongest = F64(ice.weight) * 25.0 * tick
+  ice.push(direction * min(0.4 * change.length() / ice.give(direction, spot), strongest), spot)
+
+  // Fingers don't hold like a pin, or ice that's lifted out would swing forever.
+  ice.motion.spin *= 0.98
 }
 
 // A current carries strays back. It pushes at the center of weight, so it never tips anything.

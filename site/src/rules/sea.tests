@@ -1,4 +1,4 @@
-import ./polygon { rectangle }
+import ./polygon { point, rectangle }
 import ./scenes { Scene }
 
 fn Sea.run(edit self, seconds: Int) {
@@ -16,4 +16,70 @@ test "the postcard's iceberg falls on its side, as its blurb hints" {
   var sea = Scene.postcard.sea(12.0)
   sea.run(30)
   expect sea.floes[0].motion.angle.cos().abs() < 0.5
+}
+
+fn upright_cut(x: F64) -> Segment { Segment { from: point(x, -9.0), to: point(x, 9.0) } }
+
+// The square meters that are in more than one floe, found by counting spots on a grid.
+fn Sea.shared_area(self) -> F64 {
+  var shared = 0
+  for across in -100..100 {
+    for down in -30..80 {
+      spot = point(F64(across) / 10.0, F64(down) / 10.0)
+      if @floes.count(ice => ice.contains(spot)) > 1 { shared += 1 }
+    }
+  }
+
+  F64(shared) / 100.0
+}
+
+test "ice that's drawn inside other ice lands on top of it, and presses it down" {
+  var sea = Sea(10.0)
+  sea.add_ice(rectangle(-5.0, -0.4, 10.0, 4.0))
+  sea.add_ice(rectangle(-1.0, 1.0, 2.0, 1.0))
+  sea.run(20)
+  expect sea.floes[1].lift() is none
+  expect (sea.floes[0].lift()?.kilograms else 0.0).is_near(73_360.0 + 3668.0, 100.0)
+}
+
+test "one floe pushes another along, and doesn't go into it" {
+  var sea = Sea(10.0)
+  sea.add_ice(rectangle(-6.0, -0.2, 4.0, 2.0))
+  sea.add_ice(rectangle(-1.0, -0.2, 4.0, 2.0))
+  expect sea.grab(point(-4.0, 0.8)) == 0
+  sea.drag(point(0.0, 0.8))
+  sea.run(2)
+  expect sea.floes[1].motion.at.x > 3.5 and sea.shared_area() < 0.1
+}
+
+test "ice stays under while it's held there, and comes back up" {
+  var sea = Sea(10.0)
+  sea.add_ice(rectangle(-3.0, -0.2, 6.0, 2.0))
+  expect sea.grab(point(9.0, 0.8)) is none
+  expect sea.grab(point(0.0, 0.8)) == 0
+  sea.drag(point(0.0, 5.0))
+  sea.run(3)
+  expect sea.floes[0].motion.at.y.is_near(5.0, 0.1)
+  sea.let_go()
+  sea.run(25)
+  expect sea.floes[0].wet_share().is_near(917.0 / 1025.0, 0.002)
+}
+
+test "one stroke cuts every floe in its way, and leaves the others alone" {
+  var sea = Sea(10.0)
+  sea.add_ice(rectangle(-1.0, 0.0, 4.0, 1.0))
+  sea.add_ice(rectangle(5.0, 0.0, 2.0, 1.0))
+  sea.add_ice(rectangle(-1.0, 3.0, 2.0, 1.0))
+  cuts = sea.slice(upright_cut(0.0))
+  expect cuts
+    == [Cut { whole: 7336, pieces: [5502, 1834] }, Cut { whole: 3668, pieces: [1834, 1834] }]
+  expect sea.floes.map(ice => ice.id) == [3, 4, 1, 5, 6]
+  expect sea.slice(upright_cut(9.0)) fails Refusal.nothing_cut
+}
+
+test "a full sea takes no more ice, drawn or sliced" {
+  var sea = Sea(10.0)
+  for at in 0..14 { sea.add_ice(rectangle(F64(at) - 7.0, 0.0, 0.9, 0.9)) }
+  expect sea.add_ice(rectangle(0.0, -3.0, 1.0, 1.0)) fails Refusal.too_much_ice
+  expect sea.slice(upright_cut(0.5)) fails Refusal.too_much_ice
 }
