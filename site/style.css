@@ -51,3 +51,52 @@ main {
 
   button:hover { background: white }
 }
+
+.stage { cursor: crosshair }
+.stage[data-tool="push"] .floe { cursor: grab }
+.stage[data-tool="push"] { cursor: default }
+.stage[data-tool="push"]:active { cursor: grabbing }
+
+/* Lengths inside the stage are in meters. */
+.sketch, .blade, .hold { stroke-width: 0.06; stroke-linecap: round; stroke-linejoin: round }
+.sketch { fill: rgb(255 255 255 / 0.4); stroke: white; filter: drop-shadow(0 0 0.03px var(--ink)) }
+.blade { stroke: #ff5d47; stroke-dasharray: 0.25 0.15 }
+.hold { fill: white; stroke: var(--ink); stroke-width: 0.05 }
+
+.dock {
+  position: absolute;
+  inset: auto 0 16px;
+  display: grid;
+  justify-items: center;
+  gap: 8px;
+  color: #e4f4fb;
+  pointer-events: none;
+
+  .hint { margin: 0 12px; text-align: center; text-shadow: 0 1px 4px #04182e }
+
+  .bar {
+    display: flex;
+    align-items: center;
+    gap: 10px;
+    padding: 6px;
+    border: 1px solid rgb(255 255 255 / 0.14);
+    border-radius: 16px;
+    background: rgb(5 24 45 / 0.8);
+    pointer-events: auto;
+  }
+
+  .tools { display: flex; gap: 2px }
+
+  button {
+    height: 44px;
+    border: 0;
+    background: none;
+    box-shadow: none;
+    color: inherit;
+    white-space: nowrap;
+  }
+
+  button:hover { background: rgb(255 255 255 / 0.12) }
+  button:focus-visible { outline-color: white }
+  .tools [aria-pressed="true"] { background: #e4f4fb; color: var(--ink) }
+}

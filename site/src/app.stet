@@ -1,9 +1,11 @@
+import ./gestures
 import ./play
 import ./rules/scenes { Scene }
+import ./views/dock { Dock }
 import ./views/stage { Stage }
 
 view Page() {
-  <main class="light">
+  <main class="light" on.keydown.escape={gestures.cancel()}>
     <Stage/>
     <header class="masthead">
       <h1>"Walruses on the Ice"</h1>
@@ -14,5 +16,6 @@ view Page() {
       </nav>
       <p role="status">{play.news}</p>
     </header>
+    <Dock/>
   </main>
 }

@@ -1,7 +1,11 @@
 // The sea that's on the screen, and the clock that runs it.
 import ./camera { Camera }
+import ./rules/floe
+import ./rules/polygon { Point, Segment }
 import ./rules/scenes { Scene }
 import ./rules/sea { tick }
+import ./rules/sketch
+import ./words
 
 const first_scene = Scene.raft
 
@@ -43,3 +47,32 @@ pub fn open(scene: Scene) {
   @sea = scene.sea(@camera.half_width())
   @news = scene.blurb
 }
+
+pub fn freeze(stroke: [Point]) {
+  outline = sketch.outline_from(stroke) else {
+    @news = "That's too small or thin to float. Hold and drag to draw a bigger loop."
+    return
+  }
+
+  _ = @sea.add_ice(outline) catch why {
+    @news = words.refusal(why)
+    return
+  }
+
+  @news = "You drew {words.kilograms(floe.weigh(outline))} of ice."
+}
+
+pub fn slice(stroke: Segment) {
+  cuts = @sea.slice(stroke) catch why {
+    @news = words.refusal(why)
+    return
+  }
+
+  @news = words.cuts(cuts)
+}
+
+pub fn grab(spot: Point) { _ = @sea.grab(spot) }
+
+pub fn drag(target: Point) { @sea.drag(target) }
+
+pub fn let_go() { @sea.let_go() }

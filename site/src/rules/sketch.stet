@@ -17,7 +17,7 @@ pub fn outline_from(stroke: [Point]) -> List<Point>? {
   }
 
   // Pixels line up exactly, so edges can touch without crossing. This tiny nudge parts them.
-  for at, edit corner in corners { corner += polygon.turn(F64(at * at)) * 0.0001 }
+  for at, edit corner in corners { corner += polygon.turn(F64(at * at)) * 1e-6 }
   while largest_loop(corners) is some(smaller) { corners = smaller }
   if polygon.area(corners) < 0.0 { corners.reverse() }
   if floe.is_crumb(corners) { none } else { corners }

@@ -1,7 +1,9 @@
 // The picture that fills the window.
+import ../gestures
 import ../play
 import ./backdrop { Backdrop, Water }
 import ./ice { Ice }
+import ./marks { GestureMarks }
 import ./svg
 
 pub view Stage() {
@@ -9,15 +11,21 @@ pub view Stage() {
 
   <svg
     class="stage"
+    data-tool={gestures.tool.name}
     viewBox="0 0 {@camera.width} {@camera.height}"
     preserveAspectRatio="none"
     role="img"
     aria-label="The sea, with {play.sea.floes.size.with_noun("piece", "pieces")} of ice"
+    on.pointerdown={gestures.press(event)}
+    on.pointermove={gestures.move(event)}
+    on.pointerup={gestures.release(event)}
+    on.pointercancel={gestures.lose(event)}
   >
     <g transform="{svg.place(@camera.origin())} scale({@camera.scale()})">
       <Backdrop/>
       for ice in play.sea.floes key ice.id { <Ice ice={ice}/> }
       <Water/>
+      <GestureMarks/>
     </g>
   </svg>
 }

@@ -1,0 +1,54 @@
+import test_tabs { css, wait }
+import ./hands { begin_drag, center_of, draw_block, news, open_scene, point_to, use_tool }
+
+with test_tabs
+
+test "a loop in the sky becomes ice, which falls and floats nine tenths under" {
+  tab = open_scene("Open water")
+  begin_drag(tab, [(0.0, -4.0), (5.0, -4.0), (5.0, -2.0), (0.0, -2.0)])
+  expect tab.count(css(".sketch")) == 1 and tab.count(css(".floe")) == 0
+  tab.pointer_up()
+  expect news(tab) == "You drew 18,340 kg of ice." and tab.count(css(".sketch")) == 0
+  wait(20s)
+  (x, y) = center_of(tab, ".face")
+  expect x.is_near(2.5, 0.05) and y.is_near(2.0 * 917.0 / 1025.0 - 1.0, 0.03)
+}
+
+test "a click with the pencil says how to draw" {
+  tab = open_scene("Open water")
+  use_tool(tab, "Draw", [(0.0, -2.0)])
+  expect news(tab) == "That's too small or thin to float. Hold and drag to draw a bigger loop."
+  expect tab.count(css(".floe")) == 0
+}
+
+test "Escape abandons a drawing or a slice" {
+  tab = open_scene("The raft")
+  tab.click(each("Draw", "Slice"))
+  begin_drag(tab, [(0.0, -2.0), (3.0, -2.0), (0.0, 5.0)])
+  tab.press("escape")
+  tab.pointer_up()
+  expect tab.count(css(".floe")) == 1 and tab.count(css(".sketch, .blade")) == 0
+}
+
+test "a slice shows its sum, and one that stops short says so" {
+  tab = open_scene("Open water")
+  draw_block(tab, 8.0, 2.0)
+  use_tool(tab, "Slice", [(2.0, -1.0), (2.0, 1.0)])
+  expect news(tab) == "Nothing came off. Slice right through the ice, and take more than a crumb."
+  use_tool(tab, "Slice", [(2.0, -1.0), (2.0, 3.0)])
+  expect news(tab) == "Sliced: 29,344 kg = 7,336 + 22,008."
+  expect tab.count(css(".floe")) == 2
+}
+
+test "ice that's pressed under stays there until it's let go" {
+  tab = open_scene("Open water")
+  draw_block(tab, 8.0, 2.0)
+  tab.click("Push")
+  begin_drag(tab, [(0.0, 0.8), (0.0, 4.0)])
+  wait(3s)
+  expect center_of(tab, ".face").1.is_near(4.0, 0.1)
+  tab.pointer_up()
+  point_to(tab, 0.0, 6.0)
+  wait(15s)
+  expect center_of(tab, ".face").1.is_near(0.79, 0.05)
+}
