@@ -1,0 +1,194 @@
+// One walrus, and how its body moves. herd.stet decides where it tries to go.
+import ./floe { Floe, Load }
+import ./haul_out { Foothold, Kind, Objection }
+import ./polygon { Point, Segment, point }
+import ./water { gravity }
+
+// A walrus slides on ice that's steeper than the first of these, and falls off past the second.
+const slippery_degrees = 22.0
+const sheer_degrees = 60.0
+
+// How far down a walrus's belly is when it floats, in meters.
+pub const draft = 0.5
+
+const swimming_speed = 2.6
+const climbing_seconds = 1.5
+
+// After a tumble, a walrus waits this long before it tries the ice again.
+const sulking_seconds = 5.0
+
+// A place on a floe, as a distance round its outline.
+pub data Seat { floe: Int, along: F64, sliding_speed: F64 = 0.0 }
+
+pub type End = left | right
+
+// The direction from this end of a ledge to the open water.
+pub fn End.outward(self) -> F64 {
+  if self == :left { -1.0 } else { 1.0 }
+}
+
+pub data Climb { foothold: Foothold, seat: Seat, end: End, from: Point, progress: F64 = 0.0 }
+
+pub type Doing = swimming | climbing(Climb) | riding(Seat) | falling | held
+
+pub type Walrus {
+  pub readonly id: Int,
+  pub readonly kind: Kind,
+  pub readonly doing: Doing = :falling,
+  // The middle of its belly.
+  pub at: Point,
+  pub readonly velocity: Point = point(0.0, 0.0),
+  pub readonly angle: F64 = 0.0,
+  // This is 1 if it faces right, and -1 if it faces left.
+  pub facing: F64,
+  pub age: F64 = 0.0,
+  pub complaint: Objection? = none,
+  sulks_until: F64 = 0.0,
+}
+  // A climbing walrus has a foothold that suits a walrus of its own size.
+  claim if @doing is :climbing(climb) { climb.foothold.kind == @kind }
+
+// A new walrus faces the middle of the sea, and falls until it meets ice or water.
+pub fn Walrus.new(id: Int, kind: Kind, at: Point) -> Walrus {
+  Walrus { id, kind, at, facing: if at.x > 0.0 { -1.0 } else { 1.0 } }
+}
+
+pub fn Walrus.length(self) -> F64 { F64(@kind.length) / 100.0 }
+
+pub fn Walrus.center(self) -> Point {
+  @at + point(0.0, -0.2 * @length()).rotate(polygon.turn(@angle))
+}
+
+pub fn Walrus.is_sulking(self) -> Bool { @age < @sulks_until }
+
+pub fn Walrus.seat(self) -> Seat? {
+  match @doing {
+    :riding(seat) => seat
+    :climbing(climb) => climb.seat
+    :swimming | :falling | :held => none
+  }
+}
+
+// What the walrus puts on a floe. A climber's weight comes on bit by bit, as it leaves the water.
+pub fn Walrus.load_on(self, ice: Floe) -> Load? {
+  seat = try @seat()
+  if seat.floe != ice.id { return none }
+  share = if @doing is :climbing(climb) { climb.progress } else { 1.0 }
+  (spot, side) = surface(ice, seat.along)
+  Load { kilograms: F64(@kind.kilograms) * share, at: spot + side.outward() * 0.2 * @length() }
+}
+
+// The spot in the sea that's `along` a floe's outline, and the edge that it's on.
+fn surface(ice: Floe, along: F64) -> (Point, Segment) { polygon.walk(ice.outline(), along) }
+
+fn Walrus.lean(edit self, angle: F64, seconds: F64) {
+  @angle += (angle - @angle) * min(8.0 * seconds, 1.0)
+}
+
+pub fn Walrus.swim_toward(edit self, x: F64, seconds: F64) {
+  gap = x - @at.x
+
+  // It dives for a long swim, and bobs at the surface otherwise.
+  depth = if gap.abs() > 3.0 { 1.5 } else { draft + 0.04 * (2.0 * @age).sin() }
+  wanted = point(
+    (2.0 * gap).clamp(-swimming_speed, swimming_speed),
+    (2.0 * (depth - @at.y)).clamp(-2.0, 1.0),
+  )
+  @velocity += (wanted - @velocity) * 4.0 * seconds
+  @at += @velocity * seconds
+  if gap.abs() > 0.6 { @facing = gap.sign() }
+  @lean(@facing * (0.3 * @velocity.y).clamp(-0.7, 0.7), seconds)
+}
+
+// Carries on a climb, with the foothold that the ledge gives now.
+pub fn Walrus.haul(edit self, take climb: Climb, ice: Floe, seconds: F64) {
+  proved require climb.foothold.kind == @kind
+
+  climb.progress += seconds / climbing_seconds
+  done = min(climb.progress, 1.0)
+  (spot, side) = surface(ice, climb.seat.along)
+
+  // It rears up first, and then heaves itself forward.
+  rise = 1.0 - (1.0 - done).powi(3)
+  heave = done * done * (3.0 - 2.0 * done)
+  @at = climb.from + (spot - climb.from).times(point(heave, rise))
+  @facing = -climb.end.outward()
+  @lean(if done < 0.55 { -0.7 * @facing } else { side.dip().to_radians() }, seconds)
+  @doing = if done < 1.0 { :climbing(climb) } else { :riding(climb.seat) }
+}
+
+pub fn Walrus.ride(edit self, take seat: Seat, ice: Floe, seconds: F64) {
+  (spot, side) = surface(ice, seat.along)
+  dip = side.dip()
+  @at = spot
+  @velocity = ice.velocity_at(spot) + side.span().normalize_or_zero() * seat.sliding_speed
+  if dip.abs() > sheer_degrees or spot.y > draft {
+    @tumble()
+    @velocity += side.outward() * 1.5
+    return
+  }
+
+  if dip.abs() > slippery_degrees {
+    seat.sliding_speed += 0.6 * gravity * dip.to_radians().sin() * seconds
+  }
+
+  seat.sliding_speed /= 1.0 + (if dip.abs() > slippery_degrees { 1.0 } else { 6.0 }) * seconds
+  seat.along += seat.sliding_speed * seconds
+  @lean(dip.to_radians(), seconds)
+  @doing = :riding(seat)
+}
+
+pub fn Walrus.tumble(edit self) {
+  @doing = :falling
+  @sulks_until = @age + sulking_seconds
+}
+
+pub fn Walrus.pick_up(edit self) {
+  @doing = :held
+  @velocity = point(0.0, 0.0)
+  @angle = 0.0
+  @sulks_until = 0.0
+}
+
+// It lands on whatever ice is right beneath it.
+pub fn Walrus.drop(edit self) { @doing = :falling }
+
+pub fn Walrus.fall(edit self, edit floes: List<Floe>, seconds: F64) {
+  @velocity.y += gravity * seconds
+  @at += @velocity * seconds
+  if @at.y > draft {
+    @doing = :swimming
+    return
+  }
+
+  // One that has just tumbled off is headed for the water, and drops past the front of the ice.
+  if @is_sulking() { return }
+  for edit ice in floes {
+    along = landing_place(ice, @at) else continue
+    @land_on(edit ice, along)
+    return
+  }
+}
+
+// Finds the top of the ice that a falling point has just gone through, if it has.
+fn landing_place(ice: Floe, spot: Point) -> F64? {
+  if not ice.contains(spot) { return none }
+  var along = 0.0, best: F64? = none, best_distance = 0.5
+  for side in polygon.edges(ice.outline()) {
+    if side.dip().abs() <= sheer_degrees and side.distance(spot) < best_distance {
+      best = along + (side.nearest(spot) - side.from).length()
+      best_distance = side.distance(spot)
+    }
+
+    along += side.length()
+  }
+
+  best
+}
+
+fn Walrus.land_on(edit self, edit ice: Floe, along: F64) {
+  down = point(0.0, 1.0)
+  closing = max(@velocity.y - ice.velocity_at(@at).y, 0.0)
+  ice.push(down * (closing / (1.0 / F64(@kind.kilograms) + ice.give(down, @at))), @at)
+  @doing = :riding(Seat { floe: ice.id, along })
+}

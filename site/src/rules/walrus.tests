@@ -1,0 +1,42 @@
+import ./shapes { block, floe_of, outline_of }
+
+// Drops a cow onto ice that's held still, and returns it after some seconds.
+fn drop_on(ice: Floe, x: F64, seconds: Int = 4) -> Walrus {
+  var cow = Walrus(0, :cow, point(x, -5.0))
+  for _ in 0..seconds * 60 {
+    var floes: List<Floe> = [ice]
+    match cow.doing {
+      :falling => cow.fall(edit floes, 1.0 / 60.0)
+      :riding(seat) => cow.ride(seat, ice, 1.0 / 60.0)
+      else => break
+    }
+  }
+
+  cow
+}
+
+fn ramp(rise: F64) -> Floe {
+  floe_of(outline_of([(-3.0, -0.2), (3.0, -0.2 - rise), (3.0, 3.0), (-3.0, 3.0)]))
+}
+
+test "a walrus lands where it's dropped, and puts all its weight there" {
+  ice = block(8.0, 2.0)
+  load = drop_on(ice, 2.5).load_on(ice) else panic("it landed")
+  expect load.kilograms == 900.0 and load.at.x.is_near(2.5, 1e-9)
+  expect drop_on(ice, 2.5).load_on(block(8.0, 2.0, id: 1)) is none
+}
+
+test "one that misses the ice swims" { expect drop_on(block(8.0, 2.0), 4.5).doing is :swimming }
+
+test "it keeps its grip on a gentle slope, and slides down a steep one" {
+  expect drop_on(ramp(2.0), 1.0).doing is :riding(_)
+  slid = drop_on(ramp(3.0), 1.0)
+  expect slid.doing is :swimming and slid.at.x < -3.0
+}
+
+test "a landing knocks the ice down at that end" {
+  var floes: List<Floe> = [block(8.0, 2.0)]
+  var bull = Walrus(0, :bull, point(-3.0, -4.0))
+  while bull.doing is :falling { bull.fall(edit floes, 1.0 / 60.0) }
+  expect floes[0].motion.velocity.y > 0.3 and floes[0].motion.spin < -0.1
+}
