@@ -1,21 +1,26 @@
 // Everything that's in the sea, and all that can happen to it.
 import ./bump
-import ./floe { Floe }
+import ./floe { Floe, Load }
+import ./haul_out { Kind }
+import ./herd
 import ./knife
-import ./polygon { Point, Segment }
+import ./polygon { Point, Segment, point }
+import ./walrus { Walrus }
 
 // The sea always moves on by this many seconds at a time, so it acts alike on every screen.
 pub const tick = 1.0 / 60.0
 
 pub const most_floes = 14
+pub const most_walruses = 12
 
-pub type Refusal = too_much_ice | nothing_cut
+pub type Refusal = too_much_ice | too_many_walruses | nothing_cut
 
 // A hand that's pulling `spot`, a place on a floe's shape, toward `target`.
 pub data Grip { floe: Int, spot: Point, target: Point }
 
 pub type Sea {
   pub readonly floes: List<Floe> = [],
+  pub readonly walruses: List<Walrus> = [],
   pub readonly grip: Grip? = none,
   // The meters from the middle to either side of what can be seen.
   pub half_width: F64,
@@ -33,6 +38,20 @@ pub fn Sea.add_ice(edit self, outline: [Point]) -> ignorable Int {
   @next_id += 1
   @next_id - 1
 }
+
+pub fn Sea.add_walrus(edit self, kind: Kind, at: Point) {
+  if @walruses.size >= most_walruses { fail Refusal.too_many_walruses }
+  @walruses.push(Walrus(@next_id, kind, at))
+  @next_id += 1
+}
+
+// A walrus that's called swims in from out of sight, from each side by turns.
+pub fn Sea.call_walrus(edit self, kind: Kind) {
+  side = if @walruses.size % 2 == 0 { -1.0 } else { 1.0 }
+  @add_walrus(kind, point(side * (@half_width + 1.0), 1.5))
+}
+
+pub fn Sea.loads_on(self, ice: Floe) -> List<Load> { @walruses.filter_map(one => one.load_on(ice)) }
 
 // What a stroke of the knife did to one floe.
 pub data Cut { whole: Int, pieces: List<Int> }
@@ -82,13 +101,14 @@ pub fn Sea.let_go(edit self) { @grip = none }
 
 pub fn Sea.step(edit self) {
   for edit ice in @floes {
-    ice.feel_forces([], tick)
+    ice.feel_forces(@walruses.filter_map(one => one.load_on(ice)), tick)
     keep_in_sight(edit ice, @half_width)
     if @grip is some(grip) and grip.floe == ice.id { pull(edit ice, grip) }
   }
 
   bump.resolve(edit @floes)
   for edit ice in @floes { ice.motion.advance(tick) }
+  herd.step(edit @walruses, edit @floes, @half_width, tick)
 }
 
 // The hand's speed and strength are limited, so that it can't force one floe through another.

@@ -138,6 +138,10 @@ pub fn Walrus.ride(edit self, take seat: Seat, ice: Floe, seconds: F64) {
   @doing = :riding(seat)
 }
 
+pub fn Walrus.shuffle(edit self, meters: F64) {
+  if edit @doing is :riding(seat) { seat.along += meters }
+}
+
 pub fn Walrus.tumble(edit self) {
   @doing = :falling
   @sulks_until = @age + sulking_seconds

@@ -1,0 +1,99 @@
+import ./haul_out { Kind }
+import ./polygon { Segment, point, rectangle }
+import ./sea { Sea }
+import ./shapes { outline_of }
+
+fn run(edit sea: Sea, seconds: Int) {
+  for _ in 0..seconds * 60 { sea.step() }
+}
+
+// Floats an outline, calls some walruses, and gives them time to get aboard.
+fn visit(outline: [Point], kinds: [Kind]) -> Sea {
+  var sea = Sea(12.0)
+  sea.add_ice(outline)
+  for kind in kinds {
+    sea.call_walrus(kind)
+    run(edit sea, 8)
+  }
+
+  run(edit sea, 10)
+  sea
+}
+
+fn riders(sea: Sea) -> List<Walrus> {
+  sea.walruses.filter(one => one.doing is :riding(_)).sorted_by(one => one.at.x.ordered_bits())
+}
+
+fn are_apart(row: [Walrus]) -> Bool {
+  row.all(
+    a => row.all(
+      b => a.id == b.id or (a.at.x - b.at.x).abs() >= (a.length() + b.length()) / 2.0 - 0.05
+    )
+  )
+}
+
+test "walruses haul out and shuffle along, until there's no room for the next" {
+  sea = visit(rectangle(-3.2, -0.5, 6.4, 5.0), [:cow, :cow, :cow, :cow, :calf])
+  expect riders(sea).map(one => one.kind).count(kind => kind == :cow) == 3
+  expect riders(sea).size == 4 and are_apart(riders(sea))
+  expect sea.walruses[3].complaint == :too_narrow
+  expect (sea.floes[0].lift()?.kilograms else 0.0).is_near(58_688.0 + 3100.0, 60.0)
+}
+
+test "a tall berg's top is too high" {
+  sea = visit(rectangle(-6.0, -1.0, 12.0, 9.5), [:bull])
+  expect riders(sea).is_empty() and sea.walruses[0].complaint == :too_high
+}
+
+test "a pitched roof is too steep" {
+  roof = outline_of([
+    (0.0, -1.0), (3.0, 0.0), (6.0, 0.9), (6.0, 2.0), (-6.0, 2.0), (-6.0, 0.9), (-3.0, 0.0),
+  ])
+  sea = visit(roof, [:calf])
+  expect riders(sea).is_empty() and sea.walruses[0].complaint == :too_steep
+}
+
+test "a walrus passes a near floe that's too small for a far one that isn't" {
+  var sea = Sea(12.0)
+  sea.add_ice(rectangle(-8.0, -0.1, 2.0, 1.0))
+  sea.add_ice(rectangle(0.0, -0.3, 8.0, 3.0))
+  sea.call_walrus(:bull)
+  run(edit sea, 15)
+  expect sea.walruses[0].seat()?.floe == 1
+}
+
+test "a climber lets go if its ledge is lifted out of reach" {
+  var sea = Sea(8.0)
+  sea.add_ice(rectangle(-4.0, -0.3, 8.0, 3.0))
+  sea.call_walrus(:cow)
+  while sea.walruses[0].doing is not :climbing(_) { sea.step() }
+  _ = sea.grab(point(0.0, 1.0))
+  sea.drag(point(0.0, -2.0))
+  run(edit sea, 3)
+  expect sea.walruses[0].doing is :swimming
+}
+
+test "walruses dropped in a heap spread out" {
+  var sea = Sea(12.0)
+  sea.add_ice(rectangle(-5.0, -0.4, 10.0, 4.0))
+  for kind in Kind.all { sea.add_walrus(kind, point(0.0, -2.0)) }
+  run(edit sea, 8)
+  expect riders(sea).size == 3 and are_apart(riders(sea))
+}
+
+test "riders stay on their own pieces when the ice is sliced between them" {
+  var sea = visit(rectangle(-6.0, -0.4, 12.0, 4.0), [:calf, :calf])
+  _ = sea.slice(Segment { from: point(0.0, -5.0), to: point(0.0, 9.0) })
+  run(edit sea, 1)
+  expect riders(sea).size == 2
+  expect sea.floes.map(ice => sea.loads_on(ice).size) == [1, 1]
+}
+
+test "riders float off ice that's held under" {
+  var sea = visit(rectangle(-4.0, -0.3, 8.0, 3.0), [:cow, :bull])
+  expect riders(sea).size == 2
+  _ = sea.grab(point(0.0, 1.0))
+  sea.drag(point(0.0, 6.0))
+  run(edit sea, 4)
+  expect sea.walruses.all(one => one.doing is :swimming and one.at.y < 2.0)
+}
