@@ -53,7 +53,7 @@ main {
 }
 
 .stage { cursor: crosshair }
-.stage[data-tool="push"] .floe { cursor: grab }
+.stage[data-tool="push"] :is(.floe, .walrus) { cursor: grab }
 .stage[data-tool="push"] { cursor: default }
 .stage[data-tool="push"]:active { cursor: grabbing }
 
@@ -85,7 +85,8 @@ main {
     pointer-events: auto;
   }
 
-  .tools { display: flex; gap: 2px }
+  .tools, .herd, .kinds { display: flex; gap: 2px }
+  .herd { gap: 6px; padding-left: 10px; border-left: 1px solid rgb(255 255 255 / 0.18) }
 
   button {
     height: 44px;
@@ -99,4 +100,32 @@ main {
   button:hover { background: rgb(255 255 255 / 0.12) }
   button:focus-visible { outline-color: white }
   .tools [aria-pressed="true"] { background: #e4f4fb; color: var(--ink) }
+  button.call { background: #ffc46b; color: #35200a; font-weight: 600 }
+  button.call:hover { background: #ffd693 }
+
+  .kinds button {
+    flex-direction: column;
+    justify-content: end;
+    gap: 1px;
+    padding: 2px 7px;
+
+    small { color: inherit; font-size: 11px; line-height: 1.2 }
+  }
+
+  .kinds [aria-pressed="true"] { background: rgb(255 255 255 / 0.2); box-shadow: inset 0 0 0 1px #ffc46b }
 }
+
+.complaint {
+  pointer-events: none;
+
+  path { fill: white }
+  text { fill: var(--ink); font-size: 13px; font-weight: 600; text-anchor: middle }
+}
+
+@media (prefers-reduced-motion: no-preference) {
+  .walrus .tail { transform-origin: -38px -4px; animation: flap 3s ease-in-out infinite alternate }
+  .walrus.swimming .tail { animation-duration: 0.5s }
+  .walrus.swimming .flipper { transform-origin: 16px -18px; animation: flap 0.7s ease-in-out infinite alternate }
+}
+
+@keyframes flap { to { rotate: 22deg } }

@@ -4,8 +4,9 @@ import ./rules/polygon { Point, Segment }
 
 pub table Tool | label: Str | hint: Str {
   draw         | "Draw"     | "Drag a loop anywhere, and let go to drop it in."
-  push         | "Push"     | "Drag the ice to press it under, tip it or lift it out."
+  push         | "Push"     | "Drag the ice to press it under, tip it or lift it. Walruses can be picked up too."
   slice        | "Slice"    | "Drag a line right through the ice."
+  drop         | "Drop"     | "Press above the ice for a walrus, and let go to drop it."
 }
 
 pub type Gesture = idle | drawing(List<Point>) | slicing(Segment) | holding
@@ -40,6 +41,10 @@ pub fn press(event: PointerEvent) {
   match @tool {
     :draw => @gesture = :drawing([spot])
     :slice => @gesture = :slicing(Segment { from: spot, to: spot })
+    :drop => {
+      play.dangle_walrus(spot)
+      @gesture = :holding
+    }
     :push => {
       play.grab(spot)
       @gesture = :holding

@@ -1,17 +1,21 @@
 // The sea that's on the screen, and the clock that runs it.
 import ./camera { Camera }
 import ./rules/floe
+import ./rules/haul_out { Kind }
 import ./rules/polygon { Point, Segment }
 import ./rules/scenes { Scene }
 import ./rules/sea { tick }
 import ./rules/sketch
 import ./words
 
-const first_scene = Scene.raft
+const first_scene = Scene.late_arrival
 
 pub var camera = fit_window()
 pub var sea = first_scene.sea(fit_window().half_width())
 pub var news: Text = first_scene.blurb
+
+// The kind of walrus that will be called or dropped next.
+pub var kind = Kind.bull
 
 fn fit_window() -> Camera {
   (width, height) = Window.size()
@@ -69,6 +73,26 @@ pub fn slice(stroke: Segment) {
   }
 
   @news = words.cuts(cuts)
+}
+
+pub fn choose_kind(next: Kind) { @kind = next }
+
+pub fn call_walrus() {
+  @sea.call_walrus(@kind) catch why {
+    @news = words.refusal(why)
+    return
+  }
+
+  @news = "Here comes a {@kind.name}, all {words.kilograms(@kind.kilograms)} of it."
+}
+
+pub fn dangle_walrus(spot: Point) {
+  @sea.dangle_walrus(@kind, spot) catch why { @news = words.refusal(why) }
+}
+
+pub fn shoo_walruses() {
+  @sea.shoo_walruses()
+  @news = "The walruses have gone to look for clams."
 }
 
 pub fn grab(spot: Point) { _ = @sea.grab(spot) }

@@ -1,4 +1,5 @@
 // What the page says about things that happen.
+import ./rules/haul_out { Objection }
 import ./rules/sea { Cut, Refusal, most_floes, most_walruses }
 
 pub fn kilograms(weight: Int) -> Text { "{weight.with_commas()} kg" }
@@ -6,9 +7,16 @@ pub fn kilograms(weight: Int) -> Text { "{weight.with_commas()} kg" }
 pub fn refusal(why: Refusal) -> Text {
   match why {
     :too_much_ice => "The sea only holds {most_floes} pieces of ice. Melt one first."
-    :too_many_walruses => "There are only {most_walruses} walruses in this bay, and they're all here."
+    :too_many_walruses =>
+      "There are only {most_walruses} walruses in this bay, and they're all here."
     :nothing_cut => "Nothing came off. Slice right through the ice, and take more than a crumb."
   }
+}
+
+pub table complaint(objection: Objection) -> Str {
+  :too_high   => "Too high!"
+  :too_steep  => "Too steep!"
+  :too_narrow => "No room!"
 }
 
 pub fn cuts(made: [Cut]) -> Text {

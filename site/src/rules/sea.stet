@@ -51,6 +51,15 @@ pub fn Sea.call_walrus(edit self, kind: Kind) {
   @add_walrus(kind, point(side * (@half_width + 1.0), 1.5))
 }
 
+// A new walrus that's in the hand, to be dropped by `let_go`.
+pub fn Sea.dangle_walrus(edit self, kind: Kind, at: Point) {
+  @add_walrus(kind, at)
+  @walruses[@walruses.size - 1].pick_up()
+  @drag(at)
+}
+
+pub fn Sea.shoo_walruses(edit self) { @walruses.clear() }
+
 pub fn Sea.loads_on(self, ice: Floe) -> List<Load> { @walruses.filter_map(one => one.load_on(ice)) }
 
 // What a stroke of the knife did to one floe.
@@ -86,8 +95,14 @@ pub fn Sea.slice(edit self, stroke: Segment) -> List<Cut> {
   cuts
 }
 
-// Takes hold of the ice at `spot`, and returns its id.
+// Takes hold of the walrus or the ice at `spot`. If it's ice, this returns its id.
 pub fn Sea.grab(edit self, spot: Point) -> Int? {
+  if @walruses.find_last_where(one => (one.center() - spot).length() < 0.42 * one.length())
+      is some(at) {
+    @walruses[at].pick_up()
+    return none
+  }
+
   ice = try @floes.first_where(ice => ice.contains(spot))
   @grip = Grip { floe: ice.id, spot: ice.to_local(spot), target: spot }
   ice.id
@@ -95,9 +110,17 @@ pub fn Sea.grab(edit self, spot: Point) -> Int? {
 
 pub fn Sea.drag(edit self, target: Point) {
   if edit @grip is some(grip) { grip.target = target }
+  for edit one in @walruses {
+    if one.doing is :held { one.at += target - one.center() }
+  }
 }
 
-pub fn Sea.let_go(edit self) { @grip = none }
+pub fn Sea.let_go(edit self) {
+  @grip = none
+  for edit one in @walruses {
+    if one.doing is :held { one.drop() }
+  }
+}
 
 pub fn Sea.step(edit self) {
   for edit ice in @floes {

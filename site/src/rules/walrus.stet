@@ -11,7 +11,7 @@ const sheer_degrees = 60.0
 // How far down a walrus's belly is when it floats, in meters.
 pub const draft = 0.5
 
-const swimming_speed = 2.6
+const swimming_speed = 3.2
 const climbing_seconds = 1.5
 
 // After a tumble, a walrus waits this long before it tries the ice again.

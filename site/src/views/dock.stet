@@ -1,6 +1,10 @@
 // The tools along the bottom of the window.
 import icons { Icon }
 import ../gestures { Tool }
+import ../play
+import ../rules/haul_out { Kind }
+import ../words
+import ./walruses { Figure }
 
 pub view Dock() {
   <footer class="dock">
@@ -13,11 +17,34 @@ pub view Dock() {
               :draw => <Icon name={icons.pencil}/>
               :push => <Icon name={icons.hand}/>
               :slice => <Icon name={icons.slice}/>
+              :drop => <Icon name={icons.arrow_down_to_line}/>
             }
             {tool.label}
           </button>
         }
       </div>
+      <HerdControls/>
     </div>
   </footer>
+}
+
+view HerdControls() {
+  <div class="herd">
+    <div class="kinds" role="group" aria-label="Which walrus">
+      for kind in Kind.all {
+        <button
+          aria-label="A {kind.name}"
+          aria-pressed={play.kind == kind}
+          on.click={play.choose_kind(kind)}
+        >
+          <svg viewBox="-58 -62 114 66" width={kind.length / 5} aria-hidden="true">
+            <Figure kind={kind}/>
+          </svg>
+          <small>{words.kilograms(kind.kilograms)}</small>
+        </button>
+      }
+    </div>
+    <button class="call" on.click={play.call_walrus()}>"Call a walrus"</button>
+    <button disabled={play.sea.walruses.is_empty()} on.click={play.shoo_walruses()}>"Shoo"</button>
+  </div>
 }

@@ -5,6 +5,7 @@ import ./backdrop { Backdrop, Water }
 import ./ice { Ice }
 import ./marks { GestureMarks }
 import ./svg
+import ./walruses { Animal, Complaints }
 
 pub view Stage() {
   live camera = play.camera
@@ -15,7 +16,7 @@ pub view Stage() {
     viewBox="0 0 {@camera.width} {@camera.height}"
     preserveAspectRatio="none"
     role="img"
-    aria-label="The sea, with {play.sea.floes.size.with_noun("piece", "pieces")} of ice"
+    aria-label="The sea, with {play.sea.floes.size.with_noun("piece", "pieces")} of ice and {play.sea.walruses.size.with_noun("walrus", "walruses")}"
     on.pointerdown={gestures.press(event)}
     on.pointermove={gestures.move(event)}
     on.pointerup={gestures.release(event)}
@@ -24,8 +25,10 @@ pub view Stage() {
     <g transform="{svg.place(@camera.origin())} scale({@camera.scale()})">
       <Backdrop/>
       for ice in play.sea.floes key ice.id { <Ice ice={ice}/> }
+      for one in play.sea.walruses key one.id { <Animal one={one}/> }
       <Water/>
       <GestureMarks/>
     </g>
+    <Complaints/>
   </svg>
 }

@@ -1,0 +1,48 @@
+import test_tabs { css, open_tab, wait }
+import ./hands { begin_drag, center_of, draw_block, news, open_scene, use_tool }
+
+with test_tabs
+
+test "a called walrus of the chosen kind hauls out, and leaves when it's shooed" {
+  tab = open_scene("Open water")
+  expect tab.is_disabled("Shoo")
+  draw_block(tab, 8.0, 3.0)
+  tab.click("A cow")
+  tab.click("Call a walrus")
+  expect news(tab) == "Here comes a cow, all 900 kg of it."
+  wait(10s)
+  expect tab.count(css(".walrus.riding")) == 1
+  tab.click("Shoo")
+  expect tab.count(css(".walrus")) == 0
+}
+
+test "a walrus says why it won't climb" {
+  tab = open_scene("Open water")
+  draw_block(tab, 2.0, 1.0)
+  tab.click("Call a walrus")
+  wait(10s)
+  expect tab.texts(css(".complaint")) == ["No room!"]
+}
+
+test "a walrus hangs until it's dropped, and can be carried off again" {
+  tab = open_scene("Open water")
+  draw_block(tab, 8.0, 3.0)
+  tab.click("Drop")
+  begin_drag(tab, [(6.0, -2.0), (0.0, -3.0)])
+  wait(2s)
+  expect center_of(tab, ".walrus").1 < -2.5
+  tab.pointer_up()
+  wait(6s)
+  expect tab.count(css(".walrus.riding")) == 1
+  use_tool(tab, "Push", [center_of(tab, ".walrus"), (9.0, -1.0)])
+  wait(1s)
+  expect tab.count(css(".walrus.swimming")) == 1
+}
+
+test "a thirteenth walrus is refused" {
+  tab = open_tab("/")
+  tab.click("Open water")
+  for _ in 0..13 { tab.click("Call a walrus") }
+  expect tab.count(css(".walrus")) == 12
+  expect news(tab) == "There are only 12 walruses in this bay, and they're all here."
+}
