@@ -6,7 +6,9 @@
   --radius: 10px;
   --font-heading: "Iowan Old Style", "Palatino Linotype", Palatino, Georgia, serif;
   --ink: #0e2c47;
-  --frost: rgb(255 255 255 / 0.72);
+  --glass: rgb(5 24 45 / 0.8);
+  --weight: #ff9d8a;
+  --lift: #8ff5d4;
 }
 
 main {
@@ -39,17 +41,20 @@ main {
   h1 { margin: 0; font-size: 2.1rem; line-height: 1.1; letter-spacing: -0.01em }
   p { margin: 0; max-width: 27rem; font-size: 1rem; line-height: 1.35 }
   nav { display: flex; gap: 6px }
+}
 
-  button {
-    border-color: transparent;
-    border-radius: 99px;
-    background: rgb(255 255 255 / 0.45);
-    color: inherit;
-    white-space: nowrap;
-    pointer-events: auto;
-  }
+.actions { position: absolute; top: 24px; right: 24px; display: flex; gap: 6px }
 
-  button:hover { background: white }
+:is(.masthead, .actions) button {
+  border-color: transparent;
+  border-radius: 99px;
+  background: rgb(255 255 255 / 0.45);
+  color: inherit;
+  white-space: nowrap;
+  pointer-events: auto;
+
+  &:hover { background: white }
+  &[aria-pressed="true"] { background: var(--ink); color: white }
 }
 
 .stage { cursor: crosshair }
@@ -81,7 +86,7 @@ main {
     padding: 6px;
     border: 1px solid rgb(255 255 255 / 0.14);
     border-radius: 16px;
-    background: rgb(5 24 45 / 0.8);
+    background: var(--glass);
     pointer-events: auto;
   }
 
@@ -129,3 +134,54 @@ main {
 }
 
 @keyframes flap { to { rotate: 22deg } }
+
+.forces {
+  pointer-events: none;
+
+  .displaced { fill: var(--lift); fill-opacity: 0.14 }
+  .weight { color: #b3261e }
+  .lift { color: #045c48 }
+  path { fill: none; stroke: currentColor; stroke-width: 0.07; stroke-linecap: round; stroke-linejoin: round }
+  circle { fill: currentColor; stroke: white; stroke-width: 0.03 }
+
+  text {
+    fill: currentColor;
+    stroke: #c3e9f2;
+    stroke-width: 3px;
+    stroke-linejoin: round;
+    paint-order: stroke;
+    font-size: 13px;
+    font-weight: 700;
+  }
+}
+
+/* The cards sit in the deep corners, where the ice seldom goes. */
+.panels {
+  position: absolute;
+  inset: auto 20px 112px;
+  display: flex;
+  align-items: end;
+  justify-content: space-between;
+  pointer-events: none;
+}
+
+.panel {
+  width: 280px;
+  padding: 14px 16px;
+  border: 1px solid rgb(255 255 255 / 0.12);
+  border-radius: 16px;
+  background: rgb(5 24 45 / 0.55);
+  color: #e4f4fb;
+
+  h2 { margin: 0 0 8px; font-size: 1.05rem }
+  p { margin: 8px 0 0; color: #b4d2e2; font-size: 12.5px; line-height: 1.4 }
+  strong { color: white }
+}
+
+.figures {
+  dl { display: grid; grid-template-columns: 1fr; gap: 3px; margin: 0 }
+  dl > div { display: flex; justify-content: space-between }
+  dt, dd { margin: 0; color: inherit; font-variant-numeric: tabular-nums }
+  .weight { padding-top: 4px; border-top: 1px solid rgb(255 255 255 / 0.2); color: var(--weight); font-weight: 600 }
+  .lift { color: var(--lift); font-weight: 600 }
+}

@@ -2,6 +2,7 @@ import ./gestures
 import ./play
 import ./rules/scenes { Scene }
 import ./views/dock { Dock }
+import ./views/figures { Figures }
 import ./views/stage { Stage }
 
 view Page() {
@@ -16,6 +17,14 @@ view Page() {
       </nav>
       <p role="status">{play.news}</p>
     </header>
+    <div class="actions">
+      <button class="small" aria-pressed={play.shows_physics} on.click={play.toggle_physics()}>
+        "Physics"
+      </button>
+    </div>
+    if play.shows_physics and play.measures is some(reading) {
+      <aside class="panels"><Figures reading={reading}/></aside>
+    }
     <Dock/>
   </main>
 }

@@ -1,8 +1,9 @@
 // The sea that's on the screen, and the clock that runs it.
 import ./camera { Camera }
-import ./rules/floe
+import ./rules/floe { Floe }
 import ./rules/haul_out { Kind }
 import ./rules/polygon { Point, Segment }
+import ./rules/reading
 import ./rules/scenes { Scene }
 import ./rules/sea { tick }
 import ./rules/sketch
@@ -16,6 +17,14 @@ pub var news: Text = first_scene.blurb
 
 // The kind of walrus that will be called or dropped next.
 pub var kind = Kind.bull
+
+// A phone has no room to spare for the cards, so there they start hidden.
+pub var shows_physics = fit_window().width >= 900.0
+
+// The figures are about the floe that was last drawn or touched, or else the heaviest.
+var chosen_id: Int? = none
+pub live chosen: Floe? = @sea.floes.max_by(ice => (ice.id == @chosen_id, ice.weight))
+pub live measures = @chosen.map(ice => reading.of(ice, @sea.loads_on(ice)))
 
 fn fit_window() -> Camera {
   (width, height) = Window.size()
@@ -50,7 +59,10 @@ task run_sea {
 pub fn open(scene: Scene) {
   @sea = scene.sea(@camera.half_width())
   @news = scene.blurb
+  @chosen_id = none
 }
+
+pub fn toggle_physics() { @shows_physics = not @shows_physics }
 
 pub fn freeze(stroke: [Point]) {
   outline = sketch.outline_from(stroke) else {
@@ -58,7 +70,7 @@ pub fn freeze(stroke: [Point]) {
     return
   }
 
-  _ = @sea.add_ice(outline) catch why {
+  @chosen_id = @sea.add_ice(outline) catch why {
     @news = words.refusal(why)
     return
   }
@@ -95,7 +107,9 @@ pub fn shoo_walruses() {
   @news = "The walruses have gone to look for clams."
 }
 
-pub fn grab(spot: Point) { _ = @sea.grab(spot) }
+pub fn grab(spot: Point) {
+  if @sea.grab(spot) is some(id) { @chosen_id = id }
+}
 
 pub fn drag(target: Point) { @sea.drag(target) }
 

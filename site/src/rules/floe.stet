@@ -17,6 +17,17 @@ pub data Motion { at: Point, angle: F64 = 0.0, velocity: Point = point(0.0, 0.0)
 // Something that rests on the ice.
 pub data Load { kilograms: F64, at: Point }
 
+// The one load that acts as all of these do together.
+pub fn combined(loads: [Load]) -> Load {
+  var kilograms = 0.0, moment = point(0.0, 0.0)
+  for load in loads {
+    kilograms += load.kilograms
+    moment += load.at * load.kilograms
+  }
+
+  Load { kilograms, at: moment / kilograms }
+}
+
 pub type Floe {
   pub readonly id: Int,
   pub readonly weight: Weight,

@@ -2,6 +2,7 @@
 import ../gestures
 import ../play
 import ./backdrop { Backdrop, Water }
+import ./forces { Forces }
 import ./ice { Ice }
 import ./marks { GestureMarks }
 import ./svg
@@ -27,6 +28,7 @@ pub view Stage() {
       for ice in play.sea.floes key ice.id { <Ice ice={ice}/> }
       for one in play.sea.walruses key one.id { <Animal one={one}/> }
       <Water/>
+      if play.shows_physics { <Forces/> }
       <GestureMarks/>
     </g>
     <Complaints/>
