@@ -181,7 +181,18 @@ main {
 .figures {
   dl { display: grid; grid-template-columns: 1fr; gap: 3px; margin: 0 }
   dl > div { display: flex; justify-content: space-between }
-  dt, dd { margin: 0; color: inherit; font-variant-numeric: tabular-nums }
+  dt, dd { margin: 0; color: inherit; font: inherit; font-variant-numeric: tabular-nums }
   .weight { padding-top: 4px; border-top: 1px solid rgb(255 255 255 / 0.2); color: var(--weight); font-weight: 600 }
   .lift { color: var(--lift); font-weight: 600 }
+}
+
+.chart {
+  svg { display: block; width: 100%; overflow: visible }
+  polyline { fill: none; stroke-linejoin: round }
+  .laden { stroke: #e4f4fb; stroke-width: 2 }
+  .bare { stroke: #7fa9c2; stroke-dasharray: 3 3 }
+  .leader { stroke: rgb(255 255 255 / 0.25) }
+  .now { fill: #ffc46b; stroke: var(--ink); stroke-width: 1.5 }
+  .valley polygon { fill: #d6f0fb }
+  .valley path { stroke: #35b5e8; stroke-width: 1 }
 }

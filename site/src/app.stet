@@ -1,6 +1,7 @@
 import ./gestures
 import ./play
 import ./rules/scenes { Scene }
+import ./views/chart { Chart }
 import ./views/dock { Dock }
 import ./views/figures { Figures }
 import ./views/stage { Stage }
@@ -23,7 +24,10 @@ view Page() {
       </button>
     </div>
     if play.shows_physics and play.measures is some(reading) {
-      <aside class="panels"><Figures reading={reading}/></aside>
+      <aside class="panels">
+        <Figures reading={reading}/>
+        <Chart/>
+      </aside>
     }
     <Dock/>
   </main>
