@@ -43,7 +43,15 @@ main {
   nav { display: flex; gap: 6px }
 }
 
-.actions { position: absolute; top: 24px; right: 24px; display: flex; gap: 6px }
+.actions {
+  position: absolute;
+  top: 24px;
+  right: 24px;
+  display: flex;
+  gap: 20px;
+
+  > div { display: flex; gap: 6px }
+}
 
 :is(.masthead, .actions) button {
   border-color: transparent;
@@ -195,4 +203,12 @@ main {
   .now { fill: #ffc46b; stroke: var(--ink); stroke-width: 1.5 }
   .valley polygon { fill: #d6f0fb }
   .valley path { stroke: #35b5e8; stroke-width: 1 }
+}
+
+.help {
+  width: min(36rem, 100vw - 2rem);
+
+  h2 { margin-top: 0 }
+  ul { display: grid; gap: 6px; padding-left: 1.2em }
+  dl.shortcuts { margin-block: 16px }
 }

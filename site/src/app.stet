@@ -1,13 +1,21 @@
-import ./gestures
+import widgets/shortcuts
+import ./commands
 import ./play
 import ./rules/scenes { Scene }
+import ./views/actions { Actions }
 import ./views/chart { Chart }
 import ./views/dock { Dock }
 import ./views/figures { Figures }
+import ./views/help { Help }
 import ./views/stage { Stage }
 
 view Page() {
-  <main class="light" on.keydown.escape={gestures.cancel()}>
+  var listener = shortcuts.Listener()
+
+  <main
+    class="light"
+    on.keydown={if @listener.press(event, commands.all) is some(id) { commands.run(id) }}
+  >
     <Stage/>
     <header class="masthead">
       <h1>"Walruses on the Ice"</h1>
@@ -18,11 +26,7 @@ view Page() {
       </nav>
       <p role="status">{play.news}</p>
     </header>
-    <div class="actions">
-      <button class="small" aria-pressed={play.shows_physics} on.click={play.toggle_physics()}>
-        "Physics"
-      </button>
-    </div>
+    <Actions/>
     if play.shows_physics and play.measures is some(reading) {
       <aside class="panels">
         <Figures reading={reading}/>
@@ -30,5 +34,6 @@ view Page() {
       </aside>
     }
     <Dock/>
+    if commands.shows_help { <Help/> }
   </main>
 }

@@ -1,11 +1,12 @@
 // The sea that's on the screen, and the clock that runs it.
+import extra/undo
 import ./camera { Camera }
 import ./rules/floe { Floe }
 import ./rules/haul_out { Kind }
-import ./rules/polygon { Point, Segment }
+import ./rules/polygon { Point, Segment, point }
 import ./rules/reading
 import ./rules/scenes { Scene }
-import ./rules/sea { tick }
+import ./rules/sea { Refusal, Sea, tick }
 import ./rules/sketch
 import ./words
 
@@ -14,6 +15,9 @@ const first_scene = Scene.late_arrival
 pub var camera = fit_window()
 pub var sea = first_scene.sea(fit_window().half_width())
 pub var news: Text = first_scene.blurb
+
+var history = undo.History<Sea>.new(max_steps: 50)
+pub live can_undo = @history.can_undo()
 
 // The kind of walrus that will be called or dropped next.
 pub var kind = Kind.bull
@@ -56,8 +60,28 @@ task run_sea {
   }
 }
 
+// Makes a change that can be undone, and reports either its news or why it was refused.
+fn attempt(change: fn(edit Sea) -> Text fails Refusal) {
+  var changed = @sea
+  @news = change(edit changed) catch why {
+    @news = words.refusal(why)
+    return
+  }
+
+  @history.record(replace(edit @sea, changed))
+}
+
+pub fn undo_last() {
+  if not @history.undo(edit @sea) { return }
+
+  // The hand and the window may have moved on since then.
+  @sea.let_go()
+  @sea.half_width = @camera.half_width()
+  @news = "Undone."
+}
+
 pub fn open(scene: Scene) {
-  @sea = scene.sea(@camera.half_width())
+  @history.record(replace(edit @sea, scene.sea(@camera.half_width())))
   @news = scene.blurb
   @chosen_id = none
 }
@@ -70,41 +94,61 @@ pub fn freeze(stroke: [Point]) {
     return
   }
 
-  @chosen_id = @sea.add_ice(outline) catch why {
-    @news = words.refusal(why)
-    return
-  }
-
-  @news = "You drew {words.kilograms(floe.weigh(outline))} of ice."
+  attempt((edit changed) => {
+    @chosen_id = changed.add_ice(outline)
+    "You drew {words.kilograms(floe.weigh(outline))} of ice."
+  })
 }
 
-pub fn slice(stroke: Segment) {
-  cuts = @sea.slice(stroke) catch why {
-    @news = words.refusal(why)
-    return
-  }
+pub fn slice(stroke: Segment) { attempt((edit changed) => words.cuts(changed.slice(stroke))) }
 
-  @news = words.cuts(cuts)
+// Slices the chosen floe from top to bottom, through its center of weight.
+pub fn split() {
+  ice = @chosen else return
+  bounds = polygon.bounds(ice.outline())
+  x = ice.motion.at.x
+  slice(Segment { from: point(x, bounds.low.y - 0.01), to: point(x, bounds.high.y + 0.01) })
+}
+
+pub fn melt() {
+  ice = @chosen else return
+  attempt((edit changed) => {
+    changed.melt(ice.id)
+    "{words.kilograms(ice.weight)} of ice melted away."
+  })
+}
+
+pub fn dunk() {
+  ice = @chosen else return
+  @sea.shove(ice.id, velocity: point(0.0, 5.0))
+}
+
+pub fn roll() {
+  ice = @chosen else return
+  @sea.shove(ice.id, spin: 1.5)
 }
 
 pub fn choose_kind(next: Kind) { @kind = next }
 
 pub fn call_walrus() {
-  @sea.call_walrus(@kind) catch why {
-    @news = words.refusal(why)
-    return
-  }
-
-  @news = "Here comes a {@kind.name}, all {words.kilograms(@kind.kilograms)} of it."
+  attempt((edit changed) => {
+    changed.call_walrus(@kind)
+    "Here comes a {@kind.name}, all {words.kilograms(@kind.kilograms)} of it."
+  })
 }
 
 pub fn dangle_walrus(spot: Point) {
-  @sea.dangle_walrus(@kind, spot) catch why { @news = words.refusal(why) }
+  attempt((edit changed) => {
+    changed.dangle_walrus(@kind, spot)
+    "Look out below for a {words.kilograms(@kind.kilograms)} {@kind.name}."
+  })
 }
 
 pub fn shoo_walruses() {
-  @sea.shoo_walruses()
-  @news = "The walruses have gone to look for clams."
+  attempt((edit changed) => {
+    changed.shoo_walruses()
+    "The walruses have gone to look for clams."
+  })
 }
 
 pub fn grab(spot: Point) {

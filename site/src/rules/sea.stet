@@ -39,6 +39,17 @@ pub fn Sea.add_ice(edit self, outline: [Point]) -> ignorable Int {
   @next_id - 1
 }
 
+pub fn Sea.melt(edit self, id: Int) { @floes.retain(ice => ice.id != id) }
+
+// Sets a floe moving. Doing it again doesn't add up, so no number of shoves can fling it away.
+pub fn Sea.shove(edit self, id: Int, velocity: Point? = none, spin: F64? = none) {
+  for edit ice in @floes {
+    if ice.id != id { continue }
+    ice.motion.velocity = velocity else ice.motion.velocity
+    ice.motion.spin = spin else ice.motion.spin
+  }
+}
+
 pub fn Sea.add_walrus(edit self, kind: Kind, at: Point) {
   if @walruses.size >= most_walruses { fail Refusal.too_many_walruses }
   @walruses.push(Walrus(@next_id, kind, at))

@@ -1,0 +1,38 @@
+// Everything that a key can do. The buttons along the top run these too.
+import widgets/shortcuts { Command }
+import ./gestures { Tool }
+import ./play
+
+pub type Action = use(Tool) | call | dunk | roll | split | melt | undo | physics | help | cancel
+
+pub var shows_help = false
+
+pub live all: List<Command<Action>> = [
+  Command { id: :use(:draw), label: "Draw", keys: "1" },
+  Command { id: :use(:push), label: "Push", keys: "2" },
+  Command { id: :use(:slice), label: "Slice", keys: "3" },
+  Command { id: :use(:drop), label: "Drop", keys: "4" },
+  Command { id: :call, label: "Call a walrus", keys: "w" },
+  Command { id: :dunk, label: "Dunk the ice", keys: "d" },
+  Command { id: :roll, label: "Roll it", keys: "r" },
+  Command { id: :split, label: "Split it", keys: "s" },
+  Command { id: :melt, label: "Melt it", keys: "m" },
+  Command { id: :undo, label: "Undo", keys: "mod+z" },
+  Command { id: :physics, label: "Show the physics", keys: "p" },
+  Command { id: :cancel, label: "Abandon a stroke", keys: "escape" },
+]
+
+pub fn run(action: Action) {
+  match action {
+    :use(tool) => gestures.choose(tool)
+    :call => play.call_walrus()
+    :dunk => play.dunk()
+    :roll => play.roll()
+    :split => play.split()
+    :melt => play.melt()
+    :undo => play.undo_last()
+    :physics => play.toggle_physics()
+    :help => @shows_help = not @shows_help
+    :cancel => gestures.cancel()
+  }
+}

@@ -1,0 +1,35 @@
+import widgets/dialog
+import widgets/shortcuts
+import ../commands
+import ../rules/haul_out { Kind, reach, steepest }
+import ../rules/water { ice_density, sea_density, slab_thickness }
+
+pub view Help() {
+  lengths = Kind.all.map(kind => "{(F64(kind.length) / 100.0).to_fixed(1)} m for a {kind.name}")
+
+  <dialog.Dialog class="help" aria-label="How it works" on.close={commands.run(:help)}>
+    <h2>"How it works"</h2>
+    <ul>
+      <li>
+        "Each outline is a slab {slab_thickness.to_fixed(0)} m thick. A cubic meter of ice weighs "
+        "{ice_density.to_fixed(0)} kg and one of sea weighs {sea_density.to_fixed(0)} kg, so "
+        "about nine tenths of it ends up under."
+      </li>
+      <li>
+        "The sea pushes up at the middle of the part that's underwater. Whenever that isn't in "
+        "line with the weight, the ice turns."
+      </li>
+      <li>
+        "A walrus climbs a ledge that's no more than {reach} m high and slopes no more than "
+        "{steepest.to_fixed(0)}°. It needs room too: {lengths.join(", ")}."
+      </li>
+      <li>
+        "The buttons and figures are for the piece that you last drew or pushed, or else the heaviest."
+      </li>
+    </ul>
+    <div class="wide-only"><shortcuts.Sheet commands={commands.all}/></div>
+    <footer>
+      <button class="primary" on.click={commands.run(:help)}>"Back to the ice"</button>
+    </footer>
+  </dialog.Dialog>
+}
