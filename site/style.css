@@ -212,3 +212,18 @@ main {
   ul { display: grid; gap: 6px; padding-left: 1.2em }
   dl.shortcuts { margin-block: 16px }
 }
+
+.spray { stroke: white; stroke-width: 0.13; stroke-linecap: round; opacity: 0.9 }
+
+.cry {
+  fill: var(--ink);
+  font: italic 700 1.9rem var(--font-heading);
+  text-anchor: middle;
+  pointer-events: none;
+  animation: fade 3s both;
+}
+
+@keyframes fade {
+  0%, 100% { opacity: 0 }
+  10%, 75% { opacity: 1 }
+}

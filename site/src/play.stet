@@ -8,12 +8,14 @@ import ./rules/reading
 import ./rules/scenes { Scene }
 import ./rules/sea { Refusal, Sea, tick }
 import ./rules/sketch
+import ./rules/spray { Spray }
 import ./words
 
 const first_scene = Scene.late_arrival
 
 pub var camera = fit_window()
 pub var sea = first_scene.sea(fit_window().half_width())
+pub var spray = Spray()
 pub var news: Text = first_scene.blurb
 
 var history = undo.History<Sea>.new(max_steps: 50)
@@ -55,6 +57,7 @@ task run_sea {
     // Rounding to the nearest tick keeps a frame that comes a hair early from standing still.
     while owed > tick / 2.0 {
       @sea.step()
+      @spray.step(@sea)
       owed -= tick
     }
   }

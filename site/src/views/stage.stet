@@ -2,6 +2,7 @@
 import ../gestures
 import ../play
 import ./backdrop { Backdrop, Water }
+import ./effects { Cry, Splashes }
 import ./forces { Forces }
 import ./ice { Ice }
 import ./marks { GestureMarks }
@@ -28,9 +29,11 @@ pub view Stage() {
       for ice in play.sea.floes key ice.id { <Ice ice={ice}/> }
       for one in play.sea.walruses key one.id { <Animal one={one}/> }
       <Water/>
+      <Splashes/>
       if play.shows_physics { <Forces/> }
       <GestureMarks/>
     </g>
     <Complaints/>
+    <Cry/>
   </svg>
 }

@@ -1,0 +1,17 @@
+import test_tabs { becomes_true, css, open_tab, wait }
+
+with test_tabs
+
+test "the first screen does what it says: one more walrus turns the berg over" {
+  set_time_limit(120s)
+  tab = open_tab("/")
+  tab.set_frame_rate(10)
+  wait(8s)
+  expect tab.count(css(".walrus.riding")) == 2 and tab.count(css(".cry")) == 0
+  tab.click("Call a walrus")
+  expect becomes_true(12s, () => tab.count(css(".walrus.riding")) == 3)
+  expect becomes_true(15s, () => tab.texts(css(".cry")) == ["Over it goes!"])
+  expect tab.count(css(".walrus.riding")) == 0
+  wait(4s)
+  expect tab.count(css(".cry")) == 0
+}
