@@ -1,0 +1,92 @@
+// Random sessions, to check what has to hold whatever someone does.
+import ./haul_out { Kind }
+import ./polygon { Point, Segment, point }
+import ./scenes { Scene }
+import ./sea { Refusal, Sea }
+import ./shapes { Offset, Spoke, star }
+
+type Move =
+  | draw(List<Spoke>, Offset, Offset)
+  | slice(Offset, Offset)
+  | drag(Offset, Offset, Offset)
+  | roll
+  | call(Kind)
+  | drop(Kind, Offset)
+
+fn spot(x: Offset, y: Offset) -> Point { point(F64(x) / 6.0, F64(y) / 8.0) }
+
+fn make(edit sea: Sea, move: Move) {
+  match move {
+    :draw(spokes, x, y) => sea.add_ice(star(spokes).map(corner => corner * 0.6 + spot(x, y)))
+    :slice(a, b) => _ = sea.slice(Segment { from: spot(a, -50), to: spot(b, 50) })
+    :drag(which, x, y) => {
+      if sea.floes.is_empty() { return }
+      _ = sea.grab(sea.floes[which.floor_mod(sea.floes.size)].motion.at)
+      sea.drag(spot(x, y))
+    }
+    :roll => if sea.floes.last()?.id is some(id) { sea.shove(id, spin: 1.5) }
+    :call(kind) => sea.call_walrus(kind)
+    :drop(kind, x) => sea.add_walrus(kind, spot(x, -30))
+  }
+}
+
+// Measures a climber's ledge from the outline alone, without the code that finds ledges.
+fn check_climbers(sea: Sea) {
+  for one in sea.walruses {
+    :climbing(climb) = one.doing else continue
+    ice = sea.floe(climb.seat.floe) else panic("a climber has ice to climb")
+    (berth, side) = polygon.walk(ice.outline(), climb.seat.along)
+    expect side.dip().abs() <= 12.0
+    expect -berth.y <= 0.9 + one.length() * 0.21
+    if climb.progress > 0.0 { continue }
+    for reach in [-0.49, -0.25, 0.25, 0.49] {
+      expect polygon.walk(ice.outline(), climb.seat.along + reach * one.length()).1.dip().abs()
+        <= 12.0
+    }
+  }
+}
+
+fn run(edit sea: Sea, seconds: Int) {
+  for _ in 0..seconds * 60 {
+    were_swimming = sea.walruses.filter(one => one.doing is :swimming).map(one => one.id)
+    sea.step()
+    check_climbers(sea)
+    expect not sea.walruses.any(one => one.doing is :riding(_) and were_swimming.has(one.id))
+  }
+}
+
+// How far the deepest corner of one floe is inside another.
+fn deepest_overlap(sea: Sea) -> F64 {
+  var deepest = 0.0
+  for ice in sea.floes {
+    for other in sea.floes {
+      for corner in ice.outline() {
+        if other.id == ice.id or not other.contains(corner) { continue }
+        var depth = F64.infinity()
+        for side in polygon.edges(other.outline()) { depth = min(depth, side.distance(corner)) }
+        deepest = max(deepest, depth)
+      }
+    }
+  }
+
+  deepest
+}
+
+test "after any session, the ice is apart and the sea holds up all that's on it" (
+  scene: Scene,
+  moves: List<Move>,
+) {
+  set_time_limit(5m)
+  var sea = scene.sea(13.0)
+  for move in moves[..min(moves.size, 10)] {
+    make(edit sea, move) catch Refusal(_) {}
+    run(edit sea, 2)
+    sea.let_go()
+  }
+
+  run(edit sea, 15)
+  expect deepest_overlap(sea) < 0.15
+  expect sea.walruses.all(one => one.at.x.abs() < 20.0 and one.at.y.abs() < 8.0)
+  weight = sea.floes.sum(ice => F64(ice.weight) + sea.loads_on(ice).sum(load => load.kilograms))
+  expect sea.floes.sum(ice => ice.lift()?.kilograms else 0.0).is_near(weight, 0.08 * weight)
+}
