@@ -85,7 +85,7 @@ main {
   color: #e4f4fb;
   pointer-events: none;
 
-  .hint { margin: 0 12px; text-align: center; text-shadow: 0 1px 4px #04182e }
+  .hint { margin: 0; padding: 2px 12px; border-radius: 99px; background: rgb(5 24 45 / 0.55); text-align: center }
 
   .bar {
     display: flex;
@@ -210,10 +210,11 @@ main {
 
   h2 { margin-top: 0 }
   ul { display: grid; gap: 6px; padding-left: 1.2em }
-  dl.shortcuts { margin-block: 16px }
+  dl.shortcuts { display: block; columns: 2; column-gap: 32px; margin-block: 16px }
+  dl.shortcuts > * { break-inside: avoid }
 }
 
-.spray { stroke: white; stroke-width: 0.13; stroke-linecap: round; opacity: 0.9 }
+.spray { stroke: white; stroke-width: 0.09; stroke-linecap: round; opacity: 0.9 }
 
 .cry {
   fill: var(--ink);
@@ -226,4 +227,54 @@ main {
 @keyframes fade {
   0%, 100% { opacity: 0 }
   10%, 75% { opacity: 1 }
+}
+
+@media (max-width: 1000px) {
+  .masthead { top: 12px; left: 12px; right: 12px; max-width: none; gap: 8px }
+  .masthead h1 { font-size: 1.6rem; line-height: 32px }
+  .masthead nav { gap: 4px; overflow-x: auto; scrollbar-width: none; pointer-events: auto }
+  .masthead p { font-size: 0.95rem }
+  .actions { top: 12px; right: 12px; gap: 10px }
+  .actions > div { gap: 4px }
+  .panels { inset-inline: 12px }
+}
+
+/* On a phone, the dock has two rows, and the cards share a strip that scrolls sideways. */
+@media (max-width: 720px) {
+  .masthead nav { margin-bottom: 38px }
+  .masthead button { padding-inline: 9px }
+  .actions { top: 86px; left: 12px; justify-content: space-between }
+  .actions button:not(.icon) { padding-inline: 9px }
+
+  .dock {
+    inset: auto 8px 8px;
+
+    .hint { font-size: 13px }
+    .bar { flex-direction: column; align-items: stretch; gap: 6px; width: 100% }
+    .tools button, button.call { flex: 1; padding-inline: 6px }
+    .herd { padding: 0; border: 0 }
+    .herd > button { padding-inline: 8px }
+    .kinds button { padding-inline: 5px }
+  }
+
+  .panels {
+    inset: auto 0 164px;
+    align-items: stretch;
+    gap: 8px;
+    padding-inline: 8px;
+    overflow-x: auto;
+    pointer-events: auto;
+  }
+
+  .panel { flex: none; width: 250px; padding: 10px 14px; background: var(--glass) }
+  .chart p, .figures p span { display: none }
+}
+
+@media (max-height: 560px) {
+  .masthead h1 { font-size: 1.3rem }
+  .masthead p { max-width: none; font-size: 0.85rem }
+  .dock { bottom: 6px; gap: 2px }
+  .panels { bottom: 70px }
+  .panel { width: 200px; padding: 8px 12px }
+  .panel p { display: none }
 }

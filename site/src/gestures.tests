@@ -1,4 +1,4 @@
-import test_tabs { css, wait }
+import test_tabs { css, open_blank_tab, wait }
 import ./hands { begin_drag, center_of, draw_block, news, open_scene, point_to, use_tool }
 
 with test_tabs
@@ -51,4 +51,20 @@ test "ice that's pressed under stays there until it's let go" {
   point_to(tab, 0.0, 6.0)
   wait(15s)
   expect center_of(tab, ".face").1.is_near(0.79, 0.05)
+}
+
+test "a second finger doesn't disturb the first one's slice" {
+  tab = open_blank_tab()
+  tab.add_touch_screen()
+  tab.resize(1200, 850)
+  tab.visit("/")
+  tab.click("Slice")
+  tab.finger_down(css(".stage"), 600.0, 250.0)
+  tab.finger_down(css(".stage"), 100.0, 300.0, finger: 2)
+  tab.finger_move(css(".stage"), 150.0, 300.0, finger: 2)
+  tab.finger_up(finger: 2)
+  expect tab.count(css(".blade")) == 1
+  tab.finger_move(css(".stage"), 600.0, 760.0)
+  tab.finger_up()
+  expect tab.count(css(".floe")) == 2
 }

@@ -16,7 +16,8 @@ pub view Figures(reading: Reading) {
     </dl>
     <p>
       <strong>"{reading.percent_under.to_fixed(1)}%"</strong>
-      " of the ice is under. Its lift is the weight of the water which that part pushes aside."
+      " of the ice is under."
+      <span>" Its lift is the weight of the water which that part pushes aside."</span>
     </p>
   </section>
 }
