@@ -24,14 +24,13 @@ pub fn step(edit herd: List<Walrus>, edit floes: List<Floe>, half_width: F64, se
     if place.is_level() { shuffle(edit herd, place, seconds) }
   }
 
-  // These are the corners that swimmers are making for, so that each can queue behind the rest.
-  var queues = List<Point>()
+  var queue = List<Turn>()
   for at in 0..herd.size {
     var one = herd[at]
     one.age += seconds
     one.complaint = none
     match one.doing {
-      :swimming => swim(edit one, herd, floes, ledges, edit queues, half_width, seconds)
+      :swimming => swim(edit one, herd, floes, ledges, edit queue, half_width, seconds)
       :climbing(climb) => keep_climbing(edit one, climb, herd, floes, ledges, seconds)
       :riding(seat) => keep_riding(edit one, seat, floes, seconds)
       :falling => one.fall(edit floes, seconds)
@@ -64,12 +63,23 @@ fn best_approach(one: Walrus, herd: [Walrus], ledges: [Ledge]) -> Approach? {
   })
 }
 
+// A swimmer's turn at one corner of a ledge. Those who aren't ready hold up nobody who is.
+data Turn { corner: Point, is_ready: Bool }
+
+// Returns how many swimmers are ahead.
+fn join_queue(edit queue: List<Turn>, turn: Turn) -> Int {
+  ahead =
+    queue.count(other => other.corner == turn.corner and (other.is_ready or not turn.is_ready))
+  queue.push(turn)
+  ahead
+}
+
 fn swim(
   edit one: Walrus,
   herd: [Walrus],
   floes: [Floe],
   ledges: [Ledge],
-  edit queues: List<Point>,
+  edit queue: List<Turn>,
   half_width: F64,
   seconds: F64,
 ) {
@@ -78,29 +88,28 @@ fn swim(
     return
   }
 
-  ahead = queues.count(corner => corner == choice.corner())
-  queues.push(choice.corner())
+  objection = haul_out.objection(choice.landing, one.kind)
+  is_ready = objection is none and not one.is_sulking()
+  ahead = join_queue(edit queue, Turn { corner: choice.corner(), is_ready })
   x = choice.corner().x + choice.end.outward() * (0.5 * one.length() + 2.1 * F64(ahead))
-  goal = x.clamp(0.8 - half_width, max(half_width - 0.8, 0.8 - half_width))
+  in_sight = max(half_width - 0.8, 0.0)
+  goal = x.clamp(-in_sight, in_sight)
   one.swim_toward(goal, seconds)
   if (one.at.x - goal).abs() > 0.4 or one.at.y > walrus.draft + 0.2 { return }
 
   one.facing = -choice.end.outward()
-  if ahead > 0 or one.is_sulking() { return }
-  one.complaint = haul_out.objection(choice.landing, one.kind)
-  foothold = haul_out.foothold(choice.landing, one.kind) else return
-  ice = floes.first_where(ice => ice.id == choice.ledge.floe) else return
-  if (one.at.x - x).abs() > 1.5
-      or ice.motion.spin.abs() > calm_spin
-      or is_being_climbed(ice, herd) {
-    return
-  }
+  if ahead > 0 { return }
+  one.complaint = objection
+  if is_ready { start_climbing(edit one, choice, herd, floes) }
+}
 
-  one.haul(
-    Climb { foothold, seat: seat_at_end(choice, one), end: choice.end, from: one.at },
-    ice,
-    0.0,
-  )
+fn start_climbing(edit one: Walrus, choice: Approach, herd: [Walrus], floes: [Floe]) {
+  foothold = haul_out.foothold(choice.landing, one.kind) else return
+  ice = floes.first_where(ice => ice.id == choice.ledge.floe) else panic("a ledge is on a floe")
+  is_beside = (one.at.x - choice.corner().x).abs() <= one.length()
+  if not is_beside or ice.motion.spin.abs() > calm_spin or is_being_climbed(ice, herd) { return }
+  seat = seat_at_end(choice, one)
+  one.haul(Climb { foothold, seat, end: choice.end, from: one.at }, ice, 0.0)
 }
 
 fn is_being_climbed(ice: Floe, herd: [Walrus]) -> Bool {

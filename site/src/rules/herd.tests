@@ -97,3 +97,25 @@ test "riders float off ice that's held under" {
   run(edit sea, 4)
   expect sea.walruses.all(one => one.doing is :swimming and one.at.y < 2.0)
 }
+
+test "a calf doesn't queue behind a bull who has no room" {
+  var sea = Sea(12.0)
+  sea.add_ice(rectangle(-1.0, -0.2, 2.0, 2.0))
+  sea.add_walrus(:bull, point(-3.0, 0.6))
+  sea.add_walrus(:calf, point(-6.0, 0.6))
+  var has_climbed = false
+  for _ in 0..600 {
+    sea.step()
+    if sea.walruses[1].doing is :climbing(_) { has_climbed = true }
+  }
+
+  expect has_climbed
+}
+
+test "a bull can climb ice that's right at the edge of the window" {
+  var sea = Sea(6.0)
+  sea.add_ice(rectangle(-6.0, -0.3, 8.0, 3.0))
+  sea.call_walrus(:bull)
+  run(edit sea, 10)
+  expect riders(sea).size == 1
+}

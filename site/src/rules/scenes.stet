@@ -36,7 +36,7 @@ fn Scene.fill(self, edit made: Sea) {
 
 fn outline(corners: [(F64, F64)]) -> List<Point> { corners.map(((x, y)) => point(x, y)) }
 
-// This is only just stable. It carries two cows, but not a bull as well.
+// The two cows only just keep this upright, and a bull is too much for it.
 fn barrel() -> List<(F64, F64)> {
   [
     (-2.95, -0.66), (-0.6, -0.74), (2.95, -0.66), (2.97, 0.5), (3.2, 2.09), (3.23, 3.96),
