@@ -26,7 +26,8 @@ pub fn step(edit herd: List<Walrus>, edit floes: List<Floe>, half_width: F64, se
 
   var queue = List<Turn>()
   for at in 0..herd.size {
-    var one = herd[at]
+    // The copy lets it look at the rest of the herd while it changes.
+    var one = copy herd[at]
     one.age += seconds
     one.complaint = none
     match one.doing {
@@ -53,13 +54,15 @@ fn approach(place: Ledge, end: End, one: Walrus, herd: [Walrus]) -> Approach {
   Approach { ledge: place, end, landing: Landing { height, slope: place.slope, room } }
 }
 
-// The nearest end that it can climb. Failing that, it goes to look at the widest ledge.
+// The nearest end that it can climb, on ice that it trusts if there's any. Failing that, it goes
+// to look at the widest ledge.
 fn best_approach(one: Walrus, herd: [Walrus], ledges: [Ledge]) -> Approach? {
   choices = ledges.flat_map(place => End.all.map(end => approach(place, end, one, herd)))
   choices.min_by(choice => {
     is_refused = haul_out.objection(choice.landing, one.kind) is not none
     narrowness = if is_refused { -choice.ledge.centimeters() / 100 } else { 0 }
-    (is_refused, narrowness, (choice.corner().x - one.at.x).abs().ordered_bits())
+    distance = (choice.corner().x - one.at.x).abs()
+    (is_refused, narrowness, one.distrusts.has(choice.ledge.floe), distance.ordered_bits())
   })
 }
 
@@ -135,6 +138,7 @@ fn keep_climbing(
       and floes.first_where(ice => ice.id == climb.seat.floe) is some(ice) {
     one.haul(Climb { ..climb, foothold }, ice, seconds)
   } else {
+    one.distrusts.add(climb.seat.floe)
     one.tumble()
   }
 }

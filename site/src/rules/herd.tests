@@ -119,3 +119,12 @@ test "a bull can climb ice that's right at the edge of the window" {
   run(edit sea, 10)
   expect riders(sea).size == 1
 }
+
+test "a bull who sinks a thin floe gives it up for a better one" {
+  var sea = Sea(12.0)
+  sea.add_ice(rectangle(-8.0, -0.05, 3.0, 0.5))
+  sea.add_ice(rectangle(0.0, -0.3, 8.0, 3.0))
+  sea.call_walrus(:bull)
+  run(edit sea, 25)
+  expect sea.walruses[0].doing is :riding(seat) and seat.floe == 1
+}

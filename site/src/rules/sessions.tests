@@ -72,7 +72,7 @@ fn deepest_overlap(sea: Sea) -> F64 {
   deepest
 }
 
-test "after any session, the ice is apart and the sea holds up all that's on it" (
+test "after any session, the ice is apart and the sea holds it up" (
   scene: Scene,
   moves: List<Move>,
 ) {
@@ -87,6 +87,10 @@ test "after any session, the ice is apart and the sea holds up all that's on it"
   run(edit sea, 15)
   expect deepest_overlap(sea) < 0.15
   expect sea.walruses.all(one => one.at.x.abs() < 20.0 and one.at.y.abs() < 8.0)
-  weight = sea.floes.sum(ice => F64(ice.weight) + sea.loads_on(ice).sum(load => load.kilograms))
-  expect sea.floes.sum(ice => ice.lift()?.kilograms else 0.0).is_near(weight, 0.08 * weight)
+
+  // A walrus may go on trying ice that sinks under it, so the ice only rests once they've left.
+  sea.shoo_walruses()
+  run(edit sea, 15)
+  weight = sea.floes.sum(ice => F64(ice.weight))
+  expect sea.floes.sum(ice => ice.lift()?.kilograms else 0.0).is_near(weight, 0.02 * weight)
 }

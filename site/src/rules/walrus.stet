@@ -43,6 +43,8 @@ pub type Walrus {
   pub facing: F64,
   pub age: F64 = 0.0,
   pub complaint: Objection? = none,
+  // The floes that have given way as it climbed them.
+  pub distrusts: Set<Int> = Set(),
   sulks_until: F64 = 0.0,
 }
   // A climbing walrus has a foothold that suits a walrus of its own size.
