@@ -94,3 +94,15 @@ test "after any session, the ice is apart and the sea holds it up" (
   weight = sea.floes.sum(ice => F64(ice.weight))
   expect sea.floes.sum(ice => ice.lift()?.kilograms else 0.0).is_near(weight, 0.02 * weight)
 }
+
+test "a climb ends when the ice rolls its place out of reach" {
+  var sea = Scene.raft.sea(13.0)
+  moves: List<Move> = [:roll, :drag(0, 2, 1), :draw([2, 1, 1], 0, 0), :roll, :drag(0, 0, 0)]
+  for move in moves {
+    make(edit sea, move)
+    run(edit sea, 2)
+    sea.let_go()
+  }
+
+  run(edit sea, 15)
+}
