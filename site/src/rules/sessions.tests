@@ -88,11 +88,17 @@ test "after any session, the ice is apart and the sea holds it up" (
   expect deepest_overlap(sea) < 0.15
   expect sea.walruses.all(one => one.at.x.abs() < 20.0 and one.at.y.abs() < 8.0)
 
-  // A walrus may go on trying ice that sinks under it, so the ice only rests once they've left.
-  sea.shoo_walruses()
-  run(edit sea, 15)
-  weight = sea.floes.sum(ice => F64(ice.weight))
-  expect sea.floes.sum(ice => ice.lift()?.kilograms else 0.0).is_near(weight, 0.02 * weight)
+  // Ice that's still bobbing has too much lift and too little by turns, so this takes the mean.
+  var weight = 0.0, lift = 0.0
+  for _ in 0..900 {
+    sea.step()
+    for ice in sea.floes {
+      weight += F64(ice.weight) + sea.loads_on(ice).sum(load => load.kilograms)
+      lift += ice.lift()?.kilograms else 0.0
+    }
+  }
+
+  expect lift.is_near(weight, 0.02 * weight)
 }
 
 test "a climb ends when the ice rolls its place out of reach" {
