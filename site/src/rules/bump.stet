@@ -41,19 +41,11 @@ fn contacts(floes: [Floe]) -> List<Contact> {
   for intruder, outline in outlines {
     for host, other in outlines {
       if host == intruder or not bounds[host].meets(bounds[intruder]) { continue }
-      for side in polygon.edges(outline) {
-        for step in side.parts(spacing) {
-          spot = step.from
-          if not (bounds[host].has(spot) and polygon.contains(other, spot)) { continue }
-          wall = facing_wall(other, step) else continue
-          found.push(Contact {
-            intruder,
-            host,
-            spot,
-            way_out: wall.outward(),
-            depth: wall.distance(spot),
-          })
-        }
+      for probe in probes(outline) {
+        spot = probe.spot
+        if not (bounds[host].has(spot) and polygon.contains(other, spot)) { continue }
+        wall = facing_wall(other, probe) else continue
+        found.push(Contact { intruder, host, spot, way_out: wall.outward(), depth: wall.distance(spot) })
       }
     }
   }
@@ -61,12 +53,31 @@ fn contacts(floes: [Floe]) -> List<Contact> {
   found
 }
 
-// The edge of an outline that `step` came in by. One that faces the same way as the step can be
+// A spot on an outline, and the way that the ice faces there.
+data Probe { spot: Point, facing: Point }
+
+fn probes(outline: [Point]) -> List<Probe> {
+  var found = List<Probe>(), before = polygon.edge(outline, outline.size - 1).outward()
+  for side in polygon.edges(outline) {
+    facing = side.outward()
+
+    // A corner faces between its two edges, so a spike faces the way that it points.
+    found.push(Probe { spot: side.from, facing: (before + facing).normalize_or_zero() })
+    for step in side.parts(spacing)[1..] { found.push(Probe { spot: step.from, facing }) }
+    before = facing
+  }
+
+  found
+}
+
+// The edge of an outline that a probe came in by. One that faces the same way as the probe can be
 // nearer, as when two level tops meet, but would push one floe up over the other.
-fn facing_wall(outline: [Point], step: Segment) -> Segment? {
-  polygon.edges(outline)
-    .filter(wall => wall.outward().dot(step.outward()) < 0.5)
-    .min_by(wall => wall.distance(step.from).ordered_bits())
+fn facing_wall(outline: [Point], probe: Probe) -> Segment? {
+  walls = polygon.edges(outline).sorted_by(wall => wall.distance(probe.spot).ordered_bits())
+  facing = try walls.first_where(wall => wall.outward().dot(probe.facing) < 0.5)
+
+  // The back of a spike faces only the far side of the ice, and mustn't be pushed through to it.
+  if facing.distance(probe.spot) > walls[0].distance(probe.spot) + 0.4 { none } else { facing }
 }
 
 // Raises a new outline until it's clear of the ice that's already there.

@@ -112,3 +112,10 @@ test "a climb ends when the ice rolls its place out of reach" {
 
   run(edit sea, 15)
 }
+
+test "a spike rests on the ice, and doesn't sink into it" {
+  var sea = Scene.raft.sea(13.0)
+  make(edit sea, :draw([27, 1, 1, 1, 1], 3, 0))
+  run(edit sea, 17)
+  expect deepest_overlap(sea) < 0.05
+}
