@@ -45,7 +45,13 @@ fn contacts(floes: [Floe]) -> List<Contact> {
         spot = probe.spot
         if not (bounds[host].has(spot) and polygon.contains(other, spot)) { continue }
         wall = facing_wall(other, probe) else continue
-        found.push(Contact { intruder, host, spot, way_out: wall.outward(), depth: wall.distance(spot) })
+        found.push(Contact {
+          intruder,
+          host,
+          spot,
+          way_out: wall.outward(),
+          depth: wall.distance(spot),
+        })
       }
     }
   }

@@ -33,7 +33,10 @@ pub type Floe {
   pub readonly weight: Weight,
   // The outline before it's turned, around its center of weight.
   pub readonly shape: List<Point>,
-  pub readonly inertia: F64,
+  bare_inertia: F64,
+  // These include what the ice is carrying, so that a push from other ice has to move that too.
+  pub readonly mass: F64,
+  inertia: F64,
   pub motion: Motion,
 }
 
@@ -54,7 +57,15 @@ pub fn Floe.new(id: Int, outline: [Point], weight: Weight) -> Floe {
   center = polygon.centroid(outline) else panic("a floe needs an outline with some area")
   shape = outline.map(corner => corner - center)
   inertia = F64(weight) * polygon.spread(shape)
-  Floe { id, weight, shape, inertia, motion: Motion { at: center } }
+  Floe {
+    id,
+    weight,
+    shape,
+    bare_inertia: inertia,
+    mass: F64(weight),
+    inertia,
+    motion: Motion { at: center },
+  }
 }
 
 pub fn Floe.to_world(self, spot: Point) -> Point { @motion.at + spot.rotate(turn(@motion.angle)) }
@@ -84,34 +95,30 @@ pub fn Floe.velocity_at(self, spot: Point) -> Point {
 
 // Gives the ice a sudden push, in kilogram meters a second.
 pub fn Floe.push(edit self, impulse: Point, spot: Point) {
-  @motion.velocity += impulse / F64(@weight)
+  @motion.velocity += impulse / @mass
   @motion.spin += (spot - @motion.at).cross(impulse) / @inertia
 }
 
 // The speed that a push of 1 gives to `spot`, in the direction of that push.
 pub fn Floe.give(self, direction: Point, spot: Point) -> F64 {
   lever = (spot - @motion.at).cross(direction)
-  1.0 / F64(@weight) + lever * lever / @inertia
+  1.0 / @mass + lever * lever / @inertia
 }
 
 // Speeds the ice up by its weight, its loads and its lift, and slows it by the water's drag.
 pub fn Floe.feel_forces(edit self, loads: [Load], seconds: F64) {
-  var mass = F64(@weight), inertia = @inertia, torque = 0.0, displaced = 0.0
-  for load in loads {
-    arm = load.at - @motion.at
-    mass += load.kilograms
-    inertia += load.kilograms * arm.length_squared()
-    torque += load.kilograms * arm.x
-  }
-
+  @mass = F64(@weight) + loads.sum(load => load.kilograms)
+  @inertia =
+    @bare_inertia + loads.sum(load => load.kilograms * (load.at - @motion.at).length_squared())
+  var torque = loads.sum(load => load.kilograms * (load.at.x - @motion.at.x)), displaced = 0.0
   if @lift() is some(lift) {
     displaced = lift.kilograms
     torque -= lift.kilograms * (lift.center.x - @motion.at.x)
   }
 
-  @motion.velocity.y += gravity * (mass - displaced) / mass * seconds
-  @motion.spin += gravity * torque / inertia * seconds
-  @motion.slow_down(displaced / mass * seconds)
+  @motion.velocity.y += gravity * (@mass - displaced) / @mass * seconds
+  @motion.spin += gravity * torque / @inertia * seconds
+  @motion.slow_down(displaced / @mass * seconds)
 }
 
 // Dividing by the drag can't overshoot and turn the ice back, as subtracting it could.

@@ -135,7 +135,7 @@ fn keep_climbing(
   seconds: F64,
 ) {
   if floes.first_where(ice => ice.id == climb.seat.floe) is some(ice)
-    and foothold_now(one, climb, ice, herd, ledges) is some(foothold) {
+      and foothold_now(one, climb, ice, herd, ledges) is some(foothold) {
     one.haul(Climb { ..climb, foothold }, ice, seconds)
   } else {
     one.distrusts.add(climb.seat.floe)
@@ -143,12 +143,22 @@ fn keep_climbing(
   }
 }
 
-fn foothold_now(one: Walrus, climb: Climb, ice: Floe, herd: [Walrus], ledges: [Ledge]) -> Foothold? {
+fn foothold_now(
+  one: Walrus,
+  climb: Climb,
+  ice: Floe,
+  herd: [Walrus],
+  ledges: [Ledge],
+) -> Foothold? {
   place = try ledges.first_where(place => offset_on(place, one) is not none)
 
   // As the ice rolls, the ledge's end can move away, so the height is taken where the climb began.
-  (lip, _) = polygon.walk(ice.outline(), climb.seat.along + climb.end.outward() * one.length() / 2.0)
-  haul_out.foothold(Landing { ..approach(place, climb.end, one, herd).landing, height: -lip.y }, one.kind)
+  (lip, _) =
+    polygon.walk(ice.outline(), climb.seat.along + climb.end.outward() * one.length() / 2.0)
+  haul_out.foothold(
+    Landing { ..approach(place, climb.end, one, herd).landing, height: -lip.y },
+    one.kind,
+  )
 }
 
 fn keep_riding(edit one: Walrus, seat: Seat, floes: [Floe], seconds: F64) {

@@ -128,3 +128,13 @@ test "a bull who sinks a thin floe gives it up for a better one" {
   run(edit sea, 25)
   expect sea.walruses[0].doing is :riding(seat) and seat.floe == 1
 }
+
+test "a walrus on ice that's stacked on other ice still weighs it down" {
+  var sea = Sea(12.0)
+  sea.add_ice(rectangle(-6.0, -0.4, 12.0, 4.0))
+  sea.add_ice(rectangle(-1.5, -1.0, 3.0, 0.5))
+  sea.add_walrus(:bull, point(0.0, -1.5))
+  run(edit sea, 25)
+  expect sea.walruses[0].seat()?.floe == 1
+  expect (sea.floes[0].lift()?.kilograms else 0.0).is_near(88_032.0 + 2751.0 + 1500.0, 100.0)
+}

@@ -151,7 +151,7 @@ fn pull(edit ice: Floe, grip: Grip) {
   gap = grip.target - spot
   change = gap.normalize_or_zero() * min(gap.length() * 7.0, 7.0) - ice.velocity_at(spot)
   direction = change.normalize() else return
-  strongest = F64(ice.weight) * 25.0 * tick
+  strongest = ice.mass * 25.0 * tick
   ice.push(direction * min(0.4 * change.length() / ice.give(direction, spot), strongest), spot)
 
   // Fingers don't hold like a pin, or ice that's lifted out would swing forever.
