@@ -221,13 +221,10 @@ main {
   font: italic 700 1.9rem var(--font-heading);
   text-anchor: middle;
   pointer-events: none;
-  animation: fade 3s both;
+  animation: appear 0.4s;
 }
 
-@keyframes fade {
-  0%, 100% { opacity: 0 }
-  10%, 75% { opacity: 1 }
-}
+@keyframes appear { from { opacity: 0 } }
 
 @media (max-width: 1000px) {
   .masthead { top: 12px; left: 12px; right: 12px; max-width: none; gap: 8px }
