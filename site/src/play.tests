@@ -46,3 +46,16 @@ test "a thirteenth walrus is refused" {
   expect tab.count(css(".walrus")) == 12
   expect news(tab) == "There are only 12 walruses in this bay, and they're all here."
 }
+
+test "a walrus calls a tall berg too high, and a peak too steep" {
+  set_time_limit(120s)
+  tab = open_scene("Open water")
+  draw_block(tab, 14.0, 9.5)
+  tab.click("Call a walrus")
+  wait(8s)
+  expect tab.texts(css(".complaint")) == ["Too high!"]
+  tab.click("Melt")
+  use_tool(tab, "Draw", [(0.0, -1.0), (6.0, 1.0), (6.0, 2.0), (-6.0, 2.0), (-6.0, 1.0)])
+  wait(8s)
+  expect tab.texts(css(".complaint")) == ["Too steep!"]
+}

@@ -138,3 +138,19 @@ test "a walrus on ice that's stacked on other ice still weighs it down" {
   expect sea.walruses[0].seat()?.floe == 1
   expect (sea.floes[0].lift()?.kilograms else 0.0).is_near(88_032.0 + 2751.0 + 1500.0, 100.0)
 }
+
+test "each end of a sloping ledge has its own height" {
+  place = Ledge {
+    floe: 0,
+    start: 0.0,
+    width: 6.0,
+    left: point(0.0, -1.2),
+    right: point(6.0, -0.3),
+    slope: 9.0,
+    lap: 20.0,
+  }
+
+  cow = Walrus(1, :cow, point(-1.0, 0.5))
+  choice = best_approach(cow, [cow], [place]) else panic("there's a ledge")
+  expect choice.end == :right and choice.landing == Landing { height: 0.3, slope: 9.0, room: 600 }
+}

@@ -36,3 +36,11 @@ test "the chart follows a change of scene" {
   tab.click("The postcard")
   expect tab.attribute(css(".bare"), "points") != before
 }
+
+test "the dot climbs to the right as the ice is rolled clockwise" {
+  tab = open_scene("Open water")
+  draw_block(tab, 8.0, 2.0)
+  tab.click("Roll")
+  wait(500ms)
+  expect 134.0 < dot(tab, "cx") < 160.0 and dot(tab, "cy") < 58.0
+}

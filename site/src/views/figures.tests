@@ -43,6 +43,8 @@ test "the arrows start at the middle of the ice and of its wet part" {
   expect center_of(tab, ".forces .weight circle").1.is_near(draft - 2.0, 0.02)
   expect center_of(tab, ".forces .lift circle").1.is_near(draft / 2.0, 0.02)
   expect tab.bounding_box(css(".displaced")).height.is_near(50.0 * draft, 1.0)
+  expect center_of(tab, ".forces .weight path").1.is_near(draft - 2.0 + 0.85, 0.05)
+  expect center_of(tab, ".forces .lift path").1.is_near(draft / 2.0 - 0.85, 0.05)
   tab.click("Physics")
   expect tab.count(css(".forces, .figures")) == 0
 }
