@@ -1,5 +1,5 @@
-import test_tabs { css, open_tab, wait }
-import ./hands { begin_drag, center_of, draw_block, news, open_scene }
+import test_tabs { BrowserTab, css, open_tab, wait }
+import ./hands { begin_drag, center_of, draw_block, news, open_scene, use_tool }
 
 with test_tabs
 
@@ -15,6 +15,46 @@ test "a block is split in half, a half is melted, and both are undone" {
   expect tab.count(css(".floe")) == 2
   tab.click("Undo")
   expect tab.count(css(".floe")) == 1 and tab.texts(css(".figures dd"))[0] == "29,344 kg"
+}
+
+test "each press of Split cuts just the piece that the figures are about" {
+  set_time_limit(120s)
+  tab = open_scene("The late arrival")
+  wait(10s)
+  for _ in 0..6 {
+    heaviest = tab.texts(css(".figures dd"))[0]
+    tab.click("Split")
+    expect news(tab).starts_with("Sliced: {heaviest} = ") and not news(tab).contains(", and ")
+    wait(3s)
+  }
+}
+
+// A C of 57,588 kg, with a block of 10,270 kg in its mouth.
+fn open_c_and_block() -> BrowserTab {
+  tab = open_scene("Open water")
+  use_tool(tab, "Draw", [
+    (-5.0, -0.5), (5.0, -0.5), (5.0, 0.8), (-3.0, 0.8), (-3.0, 3.5), (5.0, 3.5), (5.0, 4.8),
+    (-5.0, 4.8),
+  ])
+  use_tool(tab, "Draw", [(-2.0, 1.4), (2.0, 1.4), (2.0, 2.8), (-2.0, 2.8)])
+  tab
+}
+
+test "Split spares a block in the chosen piece's mouth, by its button or its key" {
+  tab = open_c_and_block()
+  use_tool(tab, "Push", [(-4.0, 2.0)])
+  if each(true, false) { tab.click("Split") } else { tab.press("s") }
+  expect news(tab) == "Sliced: 57,588 kg = 13,561 + 13,561 + 30,466."
+  expect tab.count(css(".floe")) == 4
+  use_tool(tab, "Push", [(1.0, 2.0)])
+  expect tab.texts(css(".figures dd"))[0] == "10,270 kg"
+}
+
+test "Slice cuts both a piece and the block in its mouth" {
+  tab = open_c_and_block()
+  use_tool(tab, "Slice", [(0.0, -2.0), (0.0, 6.0)])
+  expect news(tab) == "Sliced: 57,588 kg = 11,921 + 11,921 + 33,746, and 10,270 kg = 5,135 + 5,135."
+  expect tab.count(css(".floe")) == 5
 }
 
 test "Dunk sends the ice under, and Roll turns it" {
