@@ -105,12 +105,9 @@ pub fn freeze(stroke: [Point]) {
 
 pub fn slice(stroke: Segment) { attempt((edit changed) => words.cuts(changed.slice(stroke))) }
 
-// Slices the chosen floe from top to bottom, through its center of weight.
 pub fn split() {
   ice = @chosen else return
-  bounds = polygon.bounds(ice.outline())
-  x = ice.motion.at.x
-  slice(Segment { from: point(x, bounds.low.y - 0.01), to: point(x, bounds.high.y + 0.01) })
+  attempt((edit changed) => words.cuts(changed.split(ice.id)))
 }
 
 pub fn melt() {

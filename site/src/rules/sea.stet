@@ -106,6 +106,28 @@ pub fn Sea.slice(edit self, stroke: Segment) -> List<Cut> {
   cuts
 }
 
+// Slices one floe from top to bottom, through its center of weight.
+pub fn Sea.split(edit self, id: Int) -> List<Cut> {
+  // Every other floe is still there, just as it was.
+  claim every ice in old @floes { ice.id == id or @floes.any(kept => identical(kept, ice)) }
+
+  // As with a slice, no ice is made or lost, and a refusal changes nothing.
+  claim @floes.sum(ice => ice.weight) == old @floes.sum(ice => ice.weight)
+  claim if fails { identical(self, old self) }
+
+  // One sum is reported, and it's that floe's.
+  claim if succeeds {
+    result.size == 1
+      and result[0].pieces.sum() == result[0].whole
+      and old @floes.any(ice => ice.id == id and ice.weight == result[0].whole)
+  }
+
+  ice = @floe(id) else fail Refusal.nothing_cut
+  bounds = polygon.bounds(ice.outline())
+  x = ice.motion.at.x
+  @slice(Segment { from: point(x, bounds.low.y - 0.01), to: point(x, bounds.high.y + 0.01) })
+}
+
 // Takes hold of the walrus or the ice at `spot`. If it's ice, this returns its id.
 pub fn Sea.grab(edit self, spot: Point) -> Int? {
   if @walruses.find_last_where(one => (one.center() - spot).length() < 0.42 * one.length())
