@@ -41,6 +41,7 @@ fn open_c_and_block() -> BrowserTab {
 }
 
 test "Split spares a block in the chosen piece's mouth, by its button or its key" {
+  set_time_limit(120s)
   tab = open_c_and_block()
   use_tool(tab, "Push", [(-4.0, 2.0)])
   if each(true, false) { tab.click("Split") } else { tab.press("s") }

@@ -107,7 +107,7 @@ pub fn slice(stroke: Segment) { attempt((edit changed) => words.cuts(changed.sli
 
 pub fn split() {
   ice = @chosen else return
-  attempt((edit changed) => words.cuts(changed.split(ice.id)))
+  attempt((edit changed) => words.cuts([changed.split(ice.id)]))
 }
 
 pub fn melt() {

@@ -107,7 +107,7 @@ pub fn Sea.slice(edit self, stroke: Segment) -> List<Cut> {
 }
 
 // Slices one floe from top to bottom, through its center of weight.
-pub fn Sea.split(edit self, id: Int) -> List<Cut> {
+pub fn Sea.split(edit self, id: Int) -> Cut {
   // Every other floe is still there, just as it was.
   claim every ice in old @floes { ice.id == id or @floes.any(kept => identical(kept, ice)) }
 
@@ -115,17 +115,24 @@ pub fn Sea.split(edit self, id: Int) -> List<Cut> {
   claim @floes.sum(ice => ice.weight) == old @floes.sum(ice => ice.weight)
   claim if fails { identical(self, old self) }
 
-  // One sum is reported, and it's that floe's.
+  // The sum that's reported is right, and it's that floe's.
   claim if succeeds {
-    result.size == 1
-      and result[0].pieces.sum() == result[0].whole
-      and old @floes.any(ice => ice.id == id and ice.weight == result[0].whole)
+    result.pieces.sum() == result.whole
+      and old @floes.any(ice => ice.id == id and ice.weight == result.whole)
   }
 
-  ice = @floe(id) else fail Refusal.nothing_cut
+  at = @floes.find_where(ice => ice.id == id) else fail Refusal.nothing_cut
+  ice = @floes[at]
   bounds = polygon.bounds(ice.outline())
   x = ice.motion.at.x
-  @slice(Segment { from: point(x, bounds.low.y - 0.01), to: point(x, bounds.high.y + 0.01) })
+  stroke = Segment { from: point(x, bounds.low.y - 0.01), to: point(x, bounds.high.y + 0.01) }
+  pieces = knife.slice(ice, stroke, @next_id)
+  if pieces.size == 1 { fail Refusal.nothing_cut }
+  if @floes.size - 1 + pieces.size > most_floes { fail Refusal.too_much_ice }
+  cut = Cut { whole: ice.weight, pieces: pieces.map(piece => Int(piece.weight)) }
+  @floes = @floes[..at] + pieces + @floes[at + 1..]
+  @next_id += pieces.size
+  cut
 }
 
 // Takes hold of the walrus or the ice at `spot`. If it's ice, this returns its id.

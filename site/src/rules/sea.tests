@@ -1,5 +1,6 @@
 import ./polygon { point, rectangle }
 import ./scenes { Scene }
+import ./shapes { Spoke, arch, star }
 
 fn Sea.run(edit self, seconds: Int) {
   for _ in 0..seconds * 60 { @step() }
@@ -82,4 +83,32 @@ test "a full sea takes no more ice, drawn or sliced" {
   for at in 0..14 { sea.add_ice(rectangle(F64(at) - 7.0, 0.0, 0.9, 0.9)) }
   expect sea.add_ice(rectangle(0.0, -3.0, 1.0, 1.0)) fails Refusal.too_much_ice
   expect sea.slice(upright_cut(0.5)) fails Refusal.too_much_ice
+}
+
+test "a floe that's alone is split as a stroke down through its center would cut it" (
+  spokes: List<Spoke>,
+) {
+  var sea = Sea(10.0)
+  id = sea.add_ice(star(spokes))
+  var sliced = copy sea
+  cuts = sliced.slice(upright_cut(sea.floes[0].motion.at.x))
+  expect [sea.split(id)] == cuts
+  expect sea.floes.map(ice => ice.id) == sliced.floes.map(ice => ice.id)
+  expect sea.add_ice(star([])) == sliced.add_ice(star([]))
+}
+
+test "a floe that's too small to split is refused" {
+  var sea = Sea(10.0)
+  small = sea.add_ice(rectangle(0.0, 0.0, 0.4, 0.4))
+  expect sea.split(small) fails Refusal.nothing_cut
+}
+
+test "Split can fill the sea's last place, whatever else is in its line, and no more" {
+  var sea = Sea(10.0)
+  chosen = sea.add_ice(arch(0.0))
+  sea.add_ice(rectangle(2.2, 2.0, 1.6, 1.0))
+  for at in 0..11 { sea.add_ice(rectangle(F64(at) - 7.0, -3.0, 0.9, 0.9)) }
+  expect sea.split(chosen) == Cut { whole: 33_012, pieces: [16_506, 16_506] }
+  expect sea.floes.size == 14
+  expect sea.split(1) fails Refusal.too_much_ice
 }
