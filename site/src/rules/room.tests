@@ -7,6 +7,9 @@ import ./sea { Sea }
 import ./shapes { outline_of }
 import ./walrus { Seat, Walrus }
 
+// Twelve bulls in one heap need 11 seconds to spread out.
+const seconds_to_part = 12
+
 // The meters of a climber's ledge that no part of another walrus is on.
 fn free_meters(sea: Sea, climber: Walrus, seat: Seat) -> F64 {
   place = ledge.survey(sea.floes).first_where(place => {
@@ -36,17 +39,35 @@ fn meters_apart(sea: Sea, a: Walrus, b: Walrus) -> F64? {
   shortest(first.along - second.along, polygon.perimeter(ice.outline())).abs()
 }
 
-fn check_climbers(sea: Sea) {
-  for one in sea.walruses {
-    :climbing(climb) = one.doing else continue
-    expect free_meters(sea, one, climb.seat) >= one.length() - 1e-9
+// Checks the two rules about room, at each step of a sea.
+pub type Watch { steps_overlapping: Map<(Int, Int), Int> = Map() }
+
+pub fn Watch.new() -> Watch { Watch {} }
+
+pub fn Watch.check(edit self, sea: Sea) {
+  var overlapping = Map<(Int, Int), Int>()
+  for at, one in sea.walruses {
+    if one.doing is :climbing(climb) {
+      expect free_meters(sea, one, climb.seat) >= one.length() - 1e-9
+    }
+
+    for other in sea.walruses[..at] {
+      meters = meters_apart(sea, one, other) else continue
+      if meters >= (one.length() + other.length()) / 2.0 - 0.05 { continue }
+      steps = 1 + (@steps_overlapping.get((one.id, other.id)) else 0)
+      expect steps < seconds_to_part * 60
+      overlapping[(one.id, other.id)] = steps
+    }
   }
+
+  @steps_overlapping = overlapping
 }
 
 fn run(edit sea: Sea, seconds: Int) {
+  var watch = Watch()
   for _ in 0..seconds * 60 {
     sea.step()
-    check_climbers(sea)
+    watch.check(sea)
   }
 }
 
@@ -100,4 +121,82 @@ test "bulls count one who's lying where the ledge dips under water" {
   }
 
   run(edit sea, 60)
+}
+
+// What lies beyond one end of a level top.
+type Edge = cliff | slope | shallows | bank | step | roof | ridge
+
+// The corners past the top's right end, which is at (0, 0).
+fn Edge.corners(self) -> List<(F64, F64)> {
+  match self {
+    :cliff => []
+    :slope => [(3.5, 1.0)]
+    :shallows => [(6.0, 0.9)]
+    :bank => [(1.5, -0.9), (2.0, -0.9)]
+    :step => [(0.02, -0.3), (1.0, -0.3)]
+    :roof => [(2.0, 0.0), (2.0, -0.6), (0.0, -0.6), (0.0, -0.9), (2.5, -0.9)]
+    :ridge => [(0.3, -0.1), (0.6, 0.0), (2.2, 0.0)]
+  }
+}
+
+type Decimeters = Int where 10 <= it <= 80
+type Percent = Int where -100 <= it <= 100
+
+// A walrus is dropped at some percent of the way from the top's middle to 1.5 m past an end.
+type Arrival = call(Kind) | drop(Kind, Percent) | drop_low(Kind, Percent)
+
+fn ice_between(left: Edge, right: Edge, half: F64) -> List<Point> {
+  top = left.corners().reversed().map(((x, y)) => point(-half - x, y - 0.4))
+    + [point(-half, -0.4), point(half, -0.4)]
+    + right.corners().map(((x, y)) => point(half + x, y - 0.4))
+  top + [point(top[top.size - 1].x, 2.6), point(top[0].x, 2.6)]
+}
+
+test "however a ledge ends, a climber has room and nobody stays lying in another" (
+  left: Edge,
+  right: Edge,
+  width: Decimeters,
+  arrivals: List<Arrival>,
+) {
+  set_time_limit(5m)
+  half = F64(width) / 20.0
+  var sea = Sea(12.0)
+  sea.add_ice(ice_between(left, right, half))
+  drawn = copy sea.floes[0]
+  for arrival in arrivals[..min(arrivals.size, 8)] {
+    match arrival {
+      :call(kind) => sea.call_walrus(kind)
+      :drop(kind, percent) | :drop_low(kind, percent) => {
+        spot = point(
+          F64(percent) / 100.0 * (half + 1.5),
+          if arrival is :drop(_, _) { -2.0 } else { -0.5 },
+        )
+        sea.add_walrus(kind, sea.floes[0].to_world(drawn.to_local(spot)))
+      }
+    }
+
+    run(edit sea, 1)
+  }
+
+  run(edit sea, 25)
+}
+
+type Meters = Int where 5 <= it <= 12
+type Thickness = Int where 10 <= it <= 30
+
+test "a crowd that's called to a plain block has room, however it tips" (
+  width: Meters,
+  decimeters_thick: Thickness,
+  kinds: List<Kind>,
+) {
+  set_time_limit(5m)
+  thickness = F64(decimeters_thick) / 10.0
+  var sea = Sea(12.0)
+  sea.add_ice(rectangle(-F64(width) / 2.0, -thickness / 10.0, F64(width), thickness))
+  for kind in [Kind.bull, :cow, :bull] + kinds[..min(kinds.size, 3)] {
+    sea.call_walrus(kind)
+    run(edit sea, 1)
+  }
+
+  run(edit sea, 25)
 }

@@ -1,6 +1,7 @@
 // Random sessions, to check what has to hold whatever someone does.
 import ./haul_out { Kind }
 import ./polygon { Point, Segment, point }
+import ./room { Watch }
 import ./scenes { Scene }
 import ./sea { Refusal, Sea }
 import ./shapes { Offset, Spoke, star }
@@ -47,10 +48,12 @@ fn check_climbers(sea: Sea) {
 }
 
 fn run(edit sea: Sea, seconds: Int) {
+  var watch = Watch()
   for _ in 0..seconds * 60 {
     were_swimming = sea.walruses.filter(one => one.doing is :swimming).map(one => one.id)
     sea.step()
     check_climbers(sea)
+    watch.check(sea)
     expect not sea.walruses.any(one => one.doing is :riding(_) and were_swimming.has(one.id))
   }
 }
