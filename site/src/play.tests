@@ -59,3 +59,20 @@ test "a walrus calls a tall berg too high, and a peak too steep" {
   wait(8s)
   expect tab.texts(css(".complaint")) == ["Too steep!"]
 }
+
+test "beside a bull who lies across the end of a hump's top, a calf fits and a bull doesn't" {
+  set_time_limit(240s)
+  (newcomer, aboard, weight) =
+    each(("A bull", "1 walrus aboard", "1,500 kg"), ("A calf", "2 walruses aboard", "1,900 kg"))
+  tab = open_scene("Open water")
+  use_tool(tab, "Draw", [
+    (-1.3, -0.8), (1.3, -0.8), (6.0, 0.6), (6.0, 3.4), (-6.0, 3.4), (-6.0, 0.6),
+  ])
+  wait(10s)
+  use_tool(tab, "Drop", [(1.5, -2.0)])
+  wait(10s)
+  tab.click(newcomer)
+  tab.click("Call a walrus")
+  wait(15s)
+  expect tab.texts(css(".figures dd"))[..2] == ["80,366 kg", weight] and tab.is_visible(aboard)
+}

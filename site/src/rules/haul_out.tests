@@ -22,3 +22,10 @@ test "a newcomer at either end shoves the others along" {
 }
 
 test "too many hang over both ends" { expect starts([0, 50, 100], 200) == [-50, 50, 150] }
+
+test "berths that overlap are spread, and one that's well away stays where it is" {
+  berths = [-300, -250, 400].map(start => Berth { start, length: 100 })
+  expect spread(berths).map(berth => berth.start) == [-300, -200, 400]
+  expect spread(berths[..2]).map(berth => berth.start) == [-325, -225]
+  expect spread([]) == []
+}

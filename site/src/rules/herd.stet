@@ -1,16 +1,15 @@
-// What the walruses decide: which ledge to make for, when to climb, and who has to move over.
+// What the walruses decide: which ledge to make for, and when to climb.
+import ./crowd
 import ./floe { Floe }
-import ./haul_out { Berth, Foothold, Landing }
+import ./haul_out { Foothold, Landing }
 import ./ledge { Ledge }
 import ./polygon { Point }
 import ./walrus { Climb, End, Seat, Walrus }
 
-const shuffling_speed = 1.1
-
 // A walrus waits for ice that's turning faster than this many radians a second.
 const calm_spin = 0.12
 
-// One end of a ledge, as a walrus might try it.
+// One end of a ledge, as a walrus might try it. The ledge leaves out any end that's taken.
 data Approach { ledge: Ledge, end: End, landing: Landing }
 
 fn Approach.corner(self) -> Point {
@@ -20,12 +19,13 @@ fn Approach.corner(self) -> Point {
 pub fn step(edit herd: List<Walrus>, edit floes: List<Floe>, half_width: F64, seconds: F64) {
   if herd.is_empty() { return }
   ledges = ledge.survey(floes)
-  for place in ledges {
-    if place.is_level() { shuffle(edit herd, place, seconds) }
-  }
+  for ice in floes { crowd.shuffle(edit herd, ice, ledges, seconds) }
 
+  // Swimmers and climbers go last, so that they judge the room once the rest have landed or slid.
+  order =
+    List.filled_by(herd.size, at => at).sorted_by(at => herd[at].doing is :swimming | :climbing(_))
   var queue = List<Turn>()
-  for at in 0..herd.size {
+  for at in order {
     // The copy lets it look at the rest of the herd while it changes.
     var one = copy herd[at]
     one.age += seconds
@@ -42,22 +42,19 @@ pub fn step(edit herd: List<Walrus>, edit floes: List<Floe>, half_width: F64, se
   }
 }
 
-fn offset_on(place: Ledge, one: Walrus) -> F64? {
-  seat = try one.seat()
-  if seat.floe == place.floe { place.offset_of(seat.along) } else { none }
-}
-
-fn approach(place: Ledge, end: End, one: Walrus, herd: [Walrus]) -> Approach {
-  others = herd.filter(other => other.id != one.id and offset_on(place, other) is not none)
-  room = place.centimeters() - others.sum(other => other.kind.length)
+fn approach(whole: Ledge, end: End, one: Walrus, herd: [Walrus], floes: [Floe]) -> Approach {
+  others = herd.filter(other => other.id != one.id)
+  (left, right) = crowd.taken_ends(whole, others)
+  place = whole.trimmed(left, right, floes)
   height = if end == :left { -place.left.y } else { -place.right.y }
+  room = crowd.free_room(whole, others)
   Approach { ledge: place, end, landing: Landing { height, slope: place.slope, room } }
 }
 
 // The nearest end that it can climb, on ice that it trusts if there's any. Failing that, it goes
 // to look at the widest ledge.
-fn best_approach(one: Walrus, herd: [Walrus], ledges: [Ledge]) -> Approach? {
-  choices = ledges.flat_map(place => End.all.map(end => approach(place, end, one, herd)))
+fn best_approach(one: Walrus, herd: [Walrus], floes: [Floe], ledges: [Ledge]) -> Approach? {
+  choices = ledges.flat_map(place => End.all.map(end => approach(place, end, one, herd, floes)))
   choices.min_by(choice => {
     is_refused = haul_out.objection(choice.landing, one.kind) is not none
     narrowness = if is_refused { -choice.ledge.centimeters() / 100 } else { 0 }
@@ -86,7 +83,7 @@ fn swim(
   half_width: F64,
   seconds: F64,
 ) {
-  choice = best_approach(one, herd, ledges) else {
+  choice = best_approach(one, herd, floes, ledges) else {
     one.swim_toward((0.15 * one.age + 2.4 * F64(one.id)).sin() * (half_width - 1.5), seconds)
     return
   }
@@ -150,15 +147,13 @@ fn foothold_now(
   herd: [Walrus],
   ledges: [Ledge],
 ) -> Foothold? {
-  place = try ledges.first_where(place => offset_on(place, one) is not none)
+  place = try ledges.first_where(place => crowd.offset_on(place, one) is not none)
 
   // As the ice rolls, the ledge's end can move away, so the height is taken where the climb began.
   (lip, _) =
     polygon.walk(ice.outline(), climb.seat.along + climb.end.outward() * one.length() / 2.0)
-  haul_out.foothold(
-    Landing { ..approach(place, climb.end, one, herd).landing, height: -lip.y },
-    one.kind,
-  )
+  room = crowd.free_room(place, herd.filter(other => other.id != one.id))
+  haul_out.foothold(Landing { height: -lip.y, slope: place.slope, room }, one.kind)
 }
 
 fn keep_riding(edit one: Walrus, seat: Seat, floes: [Floe], seconds: F64) {
@@ -170,29 +165,4 @@ fn keep_riding(edit one: Walrus, seat: Seat, floes: [Floe], seconds: F64) {
 
   one.ride(seat, ice, seconds)
   if floes.any(other => other.id != ice.id and other.contains(one.center())) { one.tumble() }
-}
-
-// Moves each walrus on a ledge a step toward a berth of its own.
-fn shuffle(edit herd: List<Walrus>, place: Ledge, seconds: F64) {
-  var crowd = List<(Int, F64)>()
-  for at, one in herd {
-    if offset_on(place, one) is some(offset) { crowd.push((at, offset)) }
-  }
-
-  // A climber comes in at the very end, however near to it someone else is lying.
-  crowd.sort_by(((at, offset)) => {
-    side = if herd[at].doing is :climbing(climb) { climb.end.outward() } else { 0.0 }
-    (side.ordered_bits(), offset.ordered_bits())
-  })
-
-  wanted = crowd.map(((at, offset)) => {
-    length = herd[at].kind.length
-    Berth { start: (offset * 100.0).round().to_int_clamped() - length / 2, length: Size(length) }
-  })
-
-  stride = shuffling_speed * seconds
-  for turn, berth in haul_out.make_room(wanted, place.centimeters()) {
-    meters = F64(berth.start - wanted[turn].start) / 100.0
-    herd[crowd[turn].0].shuffle(meters.clamp(-stride, stride))
-  }
 }

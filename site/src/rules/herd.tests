@@ -1,7 +1,7 @@
 import ./haul_out { Kind }
 import ./polygon { Segment, point, rectangle }
 import ./sea { Sea }
-import ./shapes { outline_of }
+import ./shapes { floe_of, outline_of }
 
 fn run(edit sea: Sea, seconds: Int) {
   for _ in 0..seconds * 60 { sea.step() }
@@ -151,6 +151,20 @@ test "each end of a sloping ledge has its own height" {
   }
 
   cow = Walrus(1, :cow, point(-1.0, 0.5))
-  choice = best_approach(cow, [cow], [place]) else panic("there's a ledge")
+  choice = best_approach(cow, [cow], [], [place]) else panic("there's a ledge")
   expect choice.end == :right and choice.landing == Landing { height: 0.3, slope: 9.0, room: 600 }
+}
+
+test "beside a walrus who lies across a ledge's end, the height is taken where the free ice begins" {
+  // The top rises from 0.8 m at its left end to 1.4 m at its right, and a slope leads up to it.
+  floes = [floe_of(outline_of([(-2.0, -0.2), (0.0, -0.8), (6.0, -1.4), (6.0, 3.0), (-2.0, 3.0)]))]
+  top = ledge.survey(floes).first_where(place => place.is_level()) else panic("the top is level")
+  var bull = Walrus(1, :bull, point(0.0, 0.0))
+  bull.ride(Seat { floe: 0, along: 2.0 }, floes[0], 0.0)
+  cow = Walrus(2, :cow, point(-3.0, 0.5))
+  landing = approach(top, :left, cow, [bull, cow], floes).landing
+
+  // The slope is 2.09 m long, so 1.02 m of the bull is on the top's 6.02 m, rounded against the
+  // cow.
+  expect landing.room == 500 and landing.height.is_near(0.9015, 0.001)
 }

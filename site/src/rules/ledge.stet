@@ -34,6 +34,34 @@ pub fn Ledge.offset_of(self, along: F64) -> F64? {
   if offset <= @width { offset } else { none }
 }
 
+// How far right of the ledge's middle a place on the floe's outline is, by the shorter way round.
+pub fn Ledge.past_middle(self, along: F64) -> F64 {
+  (along - @start - @width / 2.0 + @lap / 2.0).floor_mod(@lap) - @lap / 2.0
+}
+
+// The centimeters of the ledge, rounded up, that are under a body whose middle is at `along`.
+pub fn Ledge.part_under(self, along: F64, length: Int) -> Int {
+  spare = (F64(length) - @width * 100.0) / 2.0
+  off_center = @past_middle(along) * 100.0
+  overhang = max(spare + off_center, 0.0) + max(spare - off_center, 0.0)
+  max(length - overhang.floor().to_int_clamped(), 0)
+}
+
+// What remains without some centimeters at each end.
+pub fn Ledge.trimmed(self, left: Int, right: Int, floes: [Floe]) -> Ledge {
+  if left == 0 and right == 0 { return self }
+  ice = floes.first_where(ice => ice.id == @floe) else panic("a ledge is on a floe")
+  start = @start + F64(left) / 100.0
+  width = max(@width - F64(left + right) / 100.0, 0.0)
+  Ledge {
+    ..self,
+    start,
+    width,
+    left: polygon.walk(ice.outline(), start).0,
+    right: polygon.walk(ice.outline(), start + width).0,
+  }
+}
+
 data Roof { outline: List<Point>, bounds: Bounds }
 
 pub fn survey(floes: [Floe]) -> List<Ledge> {

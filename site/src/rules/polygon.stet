@@ -81,6 +81,21 @@ pub fn walk(outline: [Point], along: F64) -> (Point, Segment) {
   (outline[0], edge(outline, 0))
 }
 
+// How far round an outline the middle of its lowest downward-facing edge is.
+pub fn keel(outline: [Point]) -> F64 {
+  var along = 0.0, found = 0.0, lowest = -F64.infinity()
+  for side in edges(outline) {
+    if side.span().x < 0.0 and side.at(0.5).y > lowest {
+      found = along + side.length() / 2.0
+      lowest = side.at(0.5).y
+    }
+
+    along += side.length()
+  }
+
+  found
+}
+
 // The area is negative if the outline goes counterclockwise.
 pub fn area(outline: [Point]) -> F64 { edges(outline).sum(side => side.from.cross(side.to)) / 2.0 }
 

@@ -7,7 +7,7 @@ import ./sea { Sea }
 import ./shapes { outline_of }
 import ./walrus { Seat, Walrus }
 
-// Twelve bulls in one heap need 11 seconds to spread out.
+// This is time enough to shuffle from one end of the drawn ledges to the other.
 const seconds_to_part = 12
 
 // The meters of a climber's ledge that no part of another walrus is on.
@@ -78,11 +78,14 @@ fn afloat(outline: [Point]) -> Sea {
   sea
 }
 
-// The hump's level top is 2.6 m wide, and the bull lies over 0.9 m of it, at its right end.
+// Its level top is 2.6 m wide.
+fn hump() -> List<Point> {
+  outline_of([(-1.3, -0.8), (1.3, -0.8), (6.0, 0.6), (6.0, 3.4), (-6.0, 3.4), (-6.0, 0.6)])
+}
+
+// The bull lies over 0.9 m of the top, at its right end.
 fn hump_with_bull() -> Sea {
-  var sea = afloat(outline_of([
-    (-1.3, -0.8), (1.3, -0.8), (6.0, 0.6), (6.0, 3.4), (-6.0, 3.4), (-6.0, 0.6),
-  ]))
+  var sea = afloat(hump())
   expect sea.floes[0].weight == 80_366
   sea.add_walrus(:bull, point(1.5, -2.0))
   run(edit sea, 10)
@@ -107,8 +110,10 @@ test "a bull stays in the water when another lies across the end of the ledge" {
 
 test "a calf fits beside that bull, and doesn't lie in it" {
   var sea = hump_with_bull()
+  lay_at = sea.walruses[0].along(0)
   sea.call_walrus(:calf)
   run(edit sea, 60)
+  expect sea.walruses[0].along(0) == lay_at
   expect aboard(sea) == (2, 1900)
   expect meters_apart(sea, sea.walruses[0], sea.walruses[1]) is some(meters) and meters >= 1.65
 }
@@ -121,6 +126,46 @@ test "bulls count one who's lying where the ledge dips under water" {
   }
 
   run(edit sea, 60)
+}
+
+test "a climber lets go when another lands across the far end of its ledge" {
+  var sea = afloat(hump())
+  sea.call_walrus(:bull)
+  while sea.walruses[0].doing is not :climbing(_) { sea.step() }
+  sea.add_walrus(:bull, point(1.5, -1.2))
+  run(edit sea, 10)
+  expect sea.walruses[0].doing is :swimming and sea.walruses[1].doing is :riding(_)
+}
+
+test "a lone walrus stays where it lands past a ledge's end, and pulls itself in if it's short of that" {
+  (dropped, settled) = each((1.5, 1.5), (-1.5, -1.5), (1.1, 0.2), (-1.1, -0.2))
+  var sea = afloat(hump())
+  drawn = copy sea.floes[0]
+  sea.add_walrus(:bull, point(dropped, -2.0))
+  run(edit sea, 10)
+  expect drawn.to_world(sea.floes[0].to_local(sea.walruses[0].at)).x.is_near(settled, 0.03)
+}
+
+test "twelve bulls in one heap all find room" {
+  var sea = Sea(16.0)
+  sea.add_ice(outline_of([(0.0, -0.6), (15.0, -0.5), (15.0, 4.5), (-15.0, 4.5), (-15.0, -0.5)]))
+  for _ in 0..12 { sea.add_walrus(:bull, point(0.0, -1.0)) }
+
+  // The last has 13.9 m to go, at 1.1 m a second.
+  for _ in 0..13 * 60 { sea.step() }
+  expect aboard(sea) == (12, 18_000)
+  for at in 1..12 {
+    expect meters_apart(sea, sea.walruses[at - 1], sea.walruses[at]) is some(meters)
+      and meters >= 2.18
+  }
+}
+
+test "two cows on either side of a peak move apart, though the outline begins between them" {
+  var sea = afloat(outline_of([(0.0, -1.2), (6.0, 0.4), (6.0, 3.0), (-6.0, 3.0), (-6.0, 0.4)]))
+  for x in [-0.3, 0.3] { sea.add_walrus(:cow, point(x, -2.0)) }
+  run(edit sea, 5)
+  expect meters_apart(sea, sea.walruses[0], sea.walruses[1]) is some(meters)
+    and meters.is_near(1.7, 0.02)
 }
 
 // What lies beyond one end of a level top.
@@ -152,18 +197,13 @@ fn ice_between(left: Edge, right: Edge, half: F64) -> List<Point> {
   top + [point(top[top.size - 1].x, 2.6), point(top[0].x, 2.6)]
 }
 
-test "however a ledge ends, a climber has room and nobody stays lying in another" (
-  left: Edge,
-  right: Edge,
-  width: Decimeters,
-  arrivals: List<Arrival>,
-) {
-  set_time_limit(5m)
+// Has walruses arrive a second apart, and gives them time to settle.
+fn gather(left: Edge, right: Edge, width: Decimeters, arrivals: [Arrival]) -> ignorable Sea {
   half = F64(width) / 20.0
   var sea = Sea(12.0)
   sea.add_ice(ice_between(left, right, half))
   drawn = copy sea.floes[0]
-  for arrival in arrivals[..min(arrivals.size, 8)] {
+  for arrival in arrivals {
     match arrival {
       :call(kind) => sea.call_walrus(kind)
       :drop(kind, percent) | :drop_low(kind, percent) => {
@@ -179,6 +219,34 @@ test "however a ledge ends, a climber has room and nobody stays lying in another
   }
 
   run(edit sea, 25)
+  sea
+}
+
+test "however a ledge ends, a climber has room and nobody stays lying in another" (
+  left: Edge,
+  right: Edge,
+  width: Decimeters,
+  arrivals: List<Arrival>,
+) {
+  set_time_limit(5m)
+  gather(left, right, width, arrivals[..min(arrivals.size, 12)])
+}
+
+test "one whose middle is right at a ledge's end keeps its place in the row" {
+  gather(:slope, :ridge, 54, [
+    :drop_low(:calf, 0), :drop(:calf, 0), :call(:calf), :call(:calf), :drop(:cow, 0),
+    :drop(:bull, 0), :drop(:bull, 0), :drop(:calf, 0),
+  ])
+}
+
+test "bulls who overflow a hollow don't slide back into each other" {
+  var sea = afloat(outline_of([
+    (-7.0, -1.2), (-3.3, -1.2), (-1.8, -0.3), (1.8, -0.3), (3.3, -1.2), (7.0, -1.2), (7.0, 7.5),
+    (-7.0, 7.5),
+  ]))
+  for x in [-1.0, 0.0, 1.0] { sea.add_walrus(:bull, point(x, -1.0)) }
+  run(edit sea, 20)
+  expect aboard(sea) == (3, 4500)
 }
 
 type Meters = Int where 5 <= it <= 12

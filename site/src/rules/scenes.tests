@@ -15,6 +15,8 @@ test "two cows ride the first berg for good, and a bull turns it over whenever h
 
 test "the raft carries a crowd" {
   var sea = Scene.raft.sea(13.6)
-  run(edit sea, 40)
+  run(edit sea, 30)
+  expect riders(sea) == 6
+  run(edit sea, 10)
   expect riders(sea) >= 5 and sea.floes[0].motion.angle.to_degrees().abs() < 5.0
 }

@@ -71,6 +71,12 @@ pub fn Walrus.seat(self) -> Seat? {
   }
 }
 
+// How far round a floe's outline its middle is, if it's on that floe or climbing onto it.
+pub fn Walrus.along(self, floe: Int) -> F64? {
+  seat = try @seat()
+  if seat.floe == floe { seat.along } else { none }
+}
+
 // What the walrus puts on a floe. A climber's weight comes on bit by bit, as it leaves the water.
 pub fn Walrus.load_on(self, ice: Floe) -> Load? {
   seat = try @seat()
@@ -142,6 +148,13 @@ pub fn Walrus.ride(edit self, take seat: Seat, ice: Floe, seconds: F64) {
 
 pub fn Walrus.shuffle(edit self, meters: F64) {
   if edit @doing is :riding(seat) { seat.along += meters }
+}
+
+// Stops a slide toward the right if `direction` is 1, or toward the left if it's -1.
+pub fn Walrus.stop_sliding(edit self, direction: F64) {
+  if edit @doing is :riding(seat) and seat.sliding_speed * direction > 0.0 {
+    seat.sliding_speed = 0.0
+  }
 }
 
 pub fn Walrus.tumble(edit self) {
