@@ -24,37 +24,45 @@ pub fn step(edit herd: List<Walrus>, edit floes: List<Floe>, half_width: F64, se
   // Swimmers and climbers go last, so that they judge the room once the rest have landed or slid.
   order =
     List.filled_by(herd.size, at => at).sorted_by(at => herd[at].doing is :swimming | :climbing(_))
-  var queue = List<Turn>()
+  var queue = List<Turn>(), choices = List<Approach>()
   for at in order {
     // The copy lets it look at the rest of the herd while it changes.
     var one = copy herd[at]
     one.age += seconds
     one.complaint = none
     match one.doing {
-      :swimming => swim(edit one, herd, floes, ledges, edit queue, half_width, seconds)
+      :swimming => {
+        if choices.is_empty() { choices = approaches(ledges, herd, floes) }
+        swim(edit one, herd, floes, choices, edit queue, half_width, seconds)
+      }
       :climbing(climb) => keep_climbing(edit one, climb, herd, floes, ledges, seconds)
       :riding(seat) => keep_riding(edit one, seat, floes, seconds)
       :falling => one.fall(edit floes, seconds)
       :held => {}
     }
 
+    // Measuring every ledge is slow, so swimmers share that until someone takes room or frees it.
+    if one.seat()?.floe != herd[at].seat()?.floe { choices.clear() }
     herd[at] = one
   }
 }
 
-fn approach(whole: Ledge, end: End, one: Walrus, herd: [Walrus], floes: [Floe]) -> Approach {
-  others = herd.filter(other => other.id != one.id)
-  (left, right) = crowd.taken_ends(whole, others)
-  place = whole.trimmed(left, right, floes)
-  height = if end == :left { -place.left.y } else { -place.right.y }
-  room = crowd.free_room(whole, others)
-  Approach { ledge: place, end, landing: Landing { height, slope: place.slope, room } }
+// Both ends of every ledge, which are the same for any swimmer.
+fn approaches(ledges: [Ledge], herd: [Walrus], floes: [Floe]) -> List<Approach> {
+  ledges.flat_map(whole => {
+    room = crowd.free_room(whole, herd)
+    (left, right) = crowd.taken_ends(whole, herd)
+    place = whole.trimmed(left, right, floes)
+    End.all.map(end => {
+      height = if end == :left { -place.left.y } else { -place.right.y }
+      Approach { ledge: place, end, landing: Landing { height, slope: place.slope, room } }
+    })
+  })
 }
 
 // The nearest end that it can climb, on ice that it trusts if there's any. Failing that, it goes
 // to look at the widest ledge.
-fn best_approach(one: Walrus, herd: [Walrus], floes: [Floe], ledges: [Ledge]) -> Approach? {
-  choices = ledges.flat_map(place => End.all.map(end => approach(place, end, one, herd, floes)))
+fn best_approach(one: Walrus, choices: [Approach]) -> Approach? {
   choices.min_by(choice => {
     is_refused = haul_out.objection(choice.landing, one.kind) is not none
     narrowness = if is_refused { -choice.ledge.centimeters() / 100 } else { 0 }
@@ -78,12 +86,12 @@ fn swim(
   edit one: Walrus,
   herd: [Walrus],
   floes: [Floe],
-  ledges: [Ledge],
+  choices: [Approach],
   edit queue: List<Turn>,
   half_width: F64,
   seconds: F64,
 ) {
-  choice = best_approach(one, herd, floes, ledges) else {
+  choice = best_approach(one, choices) else {
     one.swim_toward((0.15 * one.age + 2.4 * F64(one.id)).sin() * (half_width - 1.5), seconds)
     return
   }

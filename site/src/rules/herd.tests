@@ -151,7 +151,7 @@ test "each end of a sloping ledge has its own height" {
   }
 
   cow = Walrus(1, :cow, point(-1.0, 0.5))
-  choice = best_approach(cow, [cow], [], [place]) else panic("there's a ledge")
+  choice = best_approach(cow, approaches([place], [cow], [])) else panic("there's a ledge")
   expect choice.end == :right and choice.landing == Landing { height: 0.3, slope: 9.0, room: 600 }
 }
 
@@ -162,7 +162,7 @@ test "beside a walrus who lies across a ledge's end, the height is taken where t
   var bull = Walrus(1, :bull, point(0.0, 0.0))
   bull.ride(Seat { floe: 0, along: 2.0 }, floes[0], 0.0)
   cow = Walrus(2, :cow, point(-3.0, 0.5))
-  landing = approach(top, :left, cow, [bull, cow], floes).landing
+  landing = approaches([top], [bull, cow], floes)[0].landing
 
   // The slope is 2.09 m long, so 1.02 m of the bull is on the top's 6.02 m, rounded against the
   // cow.
