@@ -52,7 +52,7 @@ pub fn weigh(outline: [Point]) -> Weight {
 }
 
 pub fn Floe.new(id: Int, outline: [Point], weight: Weight) -> Floe {
-  claim result.weight == weight
+  claim result.id == id and result.weight == weight
 
   center = polygon.centroid(outline) else panic("a floe needs an outline with some area")
   shape = outline.map(corner => corner - center)

@@ -18,11 +18,10 @@ pub fn divide(weight: Weight, share: F64) -> (Weight, Weight) {
 // in one side and out of another, so there's just one piece if it misses or stops short.
 pub fn slice(ice: Floe, stroke: Segment, first_id: Int) -> List<Floe> {
   claim result.sum(piece => piece.weight) == ice.weight
+  claim result.size == piece_count(ice, stroke) and result.size >= 1
+  claim every at in 0..result.size { result[at].id == first_id + at }
 
-  (outline, chords) = mark(ice.outline(), stroke)
-  var parts: List<Part> = [Part { outline, weight: ice.weight }]
-  for chord in chords { parts = split_all(parts, chord) }
-
+  parts = parts_of(ice, stroke)
   var pieces = List<Floe>()
   for at, part in parts {
     var piece = Floe(first_id + at, part.outline, part.weight)
@@ -35,6 +34,20 @@ pub fn slice(ice: Floe, stroke: Segment, first_id: Int) -> List<Floe> {
   }
 
   pieces
+}
+
+// How many pieces a stroke leaves of a floe.
+pub spec fn piece_count(ice: Floe, stroke: Segment) -> Int { parts_of(ice, stroke).size }
+
+pub spec fn divides(ice: Floe, stroke: Segment) -> Bool { piece_count(ice, stroke) > 1 }
+
+fn parts_of(ice: Floe, stroke: Segment) -> List<Part> {
+  claim result.sum(part => part.weight) == ice.weight
+
+  (outline, chords) = mark(ice.outline(), stroke)
+  var parts: List<Part> = [Part { outline, weight: ice.weight }]
+  for chord in chords { parts = split_all(parts, chord) }
+  parts
 }
 
 // Adds a corner wherever the stroke's line crosses the outline, and finds the chords between

@@ -26,6 +26,19 @@ pub type Sea {
   pub half_width: F64,
   next_id: Int = 0,
 }
+  // The sea is never overfull.
+  claim @floes.size <= 14 and @walruses.size <= 12
+  // An id names one piece of ice, and is never given to another.
+  claim every ice in @floes { ice.id < @next_id }
+  claim have_own_ids(@floes)
+
+spec fn have_own_ids(floes: [Floe]) -> Bool {
+  every later in 0..floes.size {
+    every earlier in 0..later { floes[earlier].id != floes[later].id }
+  }
+}
+
+spec fn weights(floes: [Floe]) -> [Int] { floes.map(ice => Int(ice.weight)) }
 
 pub fn Sea.new(half_width: F64) -> Sea { Sea { half_width } }
 
@@ -83,11 +96,45 @@ pub fn Sea.slice(edit self, stroke: Segment) -> List<Cut> {
 
   // The sum that's reported for each floe is right.
   claim if succeeds {
-    every cut in result { cut.pieces.sum() == cut.whole }
+    every cut in result { cut.pieces.sum() == cut.whole and cut.pieces.size >= 2 }
   }
 
+  // The pieces that are reported are the ones that are new in the sea, weight for weight.
+  claim if succeeds {
+    result.flat_map(cut => cut.pieces) == weights(@floes.filter(ice => ice.id >= old @next_id))
+  }
+
+  // The wholes that are reported are the floes that were in the way, and the rest are as they were.
+  spec in_the_way = (old @floes).filter(ice => knife.divides(ice, stroke))
+  spec missed = (old @floes).filter(ice => not knife.divides(ice, stroke))
+  claim if succeeds {
+    result.map(cut => cut.whole) == weights(in_the_way)
+      and identical(@floes.filter(ice => ice.id < old @next_id), missed)
+  }
+
+  // It's refused only if nothing is in the way, or the pieces wouldn't fit in the sea.
+  claim (fails :nothing_cut) == in_the_way.is_empty()
+  claim (fails :too_much_ice) == ((old @floes).sum(ice => knife.piece_count(ice, stroke)) > 14)
+  claim never fails :too_many_walruses
+
   var floes = List<Floe>(), cuts = List<Cut>(), next_id = @next_id
-  for ice in @floes {
+  for at, ice in @floes {
+    invariant next_id >= @next_id
+    invariant every made in floes { made.id < next_id }
+    invariant every made in floes {
+      every later in at..@floes.size { made.id != @floes[later].id }
+    }
+
+    invariant have_own_ids(floes)
+    invariant cuts.flat_map(cut => cut.pieces) == weights(floes.filter(made => made.id >= @next_id))
+    invariant cuts.map(cut => cut.whole)
+      == weights(@floes[..at].filter(done => knife.divides(done, stroke)))
+    invariant identical(
+      floes.filter(made => made.id < @next_id),
+      @floes[..at].filter(done => not knife.divides(done, stroke)),
+    )
+    invariant floes.size == @floes[..at].sum(done => knife.piece_count(done, stroke))
+
     pieces = knife.slice(ice, stroke, next_id)
     if pieces.size == 1 {
       floes.push(ice)
@@ -121,18 +168,37 @@ pub fn Sea.split(edit self, id: Int) -> Cut {
       and old @floes.any(ice => ice.id == id and ice.weight == result.whole)
   }
 
+  // The pieces that are reported are the ones that are new in the sea, and that floe has gone.
+  claim if succeeds {
+    result.pieces.size >= 2
+      and result.pieces == weights(@floes.filter(ice => ice.id >= old @next_id))
+      and every ice in @floes { ice.id != id }
+  }
+
+  // It succeeds whenever the stroke divides that floe into pieces that fit in the sea.
+  claim every ice in old @floes {
+    count = knife.piece_count(ice, plumb_line(ice))
+    if ice.id == id {
+      succeeds == (count > 1 and old @floes.size - 1 + count <= 14)
+    }
+  }
+
   at = @floes.find_where(ice => ice.id == id) else fail Refusal.nothing_cut
   ice = @floes[at]
-  bounds = polygon.bounds(ice.outline())
-  x = ice.motion.at.x
-  stroke = Segment { from: point(x, bounds.low.y - 0.01), to: point(x, bounds.high.y + 0.01) }
-  pieces = knife.slice(ice, stroke, @next_id)
+  prove every other in 0..@floes.size { other == at or @floes[other].id != id }
+  pieces = knife.slice(ice, plumb_line(ice), @next_id)
   if pieces.size == 1 { fail Refusal.nothing_cut }
   if @floes.size - 1 + pieces.size > most_floes { fail Refusal.too_much_ice }
   cut = Cut { whole: ice.weight, pieces: pieces.map(piece => Int(piece.weight)) }
   @floes = @floes[..at] + pieces + @floes[at + 1..]
   @next_id += pieces.size
   cut
+}
+
+fn plumb_line(ice: Floe) -> Segment {
+  bounds = polygon.bounds(ice.outline())
+  x = ice.motion.at.x
+  Segment { from: point(x, bounds.low.y - 0.01), to: point(x, bounds.high.y + 0.01) }
 }
 
 // Takes hold of the walrus or the ice at `spot`. If it's ice, this returns its id.
