@@ -2,6 +2,7 @@
 import widgets/shortcuts { Command }
 import ./gestures { Tool }
 import ./play
+import ./rules/sea { have_as_much_ice }
 
 pub type Action = use(Tool) | call | dunk | roll | split | melt | undo | physics | help | cancel
 
@@ -23,6 +24,8 @@ pub live all: List<Command<Action>> = [
 ]
 
 pub fn run(action: Action) {
+  claim action is :melt | :undo or have_as_much_ice(play.sea, old play.sea)
+
   match action {
     :use(tool) => gestures.choose(tool)
     :call => play.call_walrus()

@@ -1,6 +1,7 @@
 // What the pointer does with each tool.
 import ./play
 import ./rules/polygon { Point, Segment }
+import ./rules/sea { have_as_much_ice }
 
 pub table Tool | label: Str | hint: Str {
   draw         | "Draw"     | "Drag a loop anywhere, and let go to drop it in."
@@ -34,6 +35,8 @@ pub fn choose(next: Tool) {
 }
 
 pub fn press(event: PointerEvent) {
+  claim have_as_much_ice(play.sea, old play.sea)
+
   if event.button != 0 or (@gesture is not :idle and event.id != @pointer_id) { return }
   cancel()
   @pointer_id = event.id
@@ -53,6 +56,9 @@ pub fn press(event: PointerEvent) {
 }
 
 pub fn move(event: PointerEvent) {
+  claim (@gesture is :drawing(_)) == (old @gesture is :drawing(_))
+  claim have_as_much_ice(play.sea, old play.sea)
+
   if event.id != @pointer_id { return }
   spot = play.camera.to_sea(event.x, event.y)
   match edit @gesture {
@@ -66,6 +72,8 @@ pub fn move(event: PointerEvent) {
 }
 
 pub fn release(event: PointerEvent) {
+  claim old @gesture is :drawing(_) or have_as_much_ice(play.sea, old play.sea)
+
   if event.id != @pointer_id { return }
   move(event)
   match @gesture {
@@ -78,11 +86,15 @@ pub fn release(event: PointerEvent) {
 }
 
 pub fn lose(event: PointerEvent) {
+  claim have_as_much_ice(play.sea, old play.sea)
+
   if event.id == @pointer_id { cancel() }
 }
 
 // Ends the gesture without drawing or slicing anything.
 pub fn cancel() {
+  claim have_as_much_ice(play.sea, old play.sea)
+
   play.let_go()
   @gesture = :idle
 }

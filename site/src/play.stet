@@ -1,12 +1,12 @@
 // The sea that's on the screen, and the clock that runs it.
 import extra/undo
 import ./camera { Camera }
-import ./rules/floe { Floe }
+import ./rules/floe { Floe, total_weight }
 import ./rules/haul_out { Kind }
 import ./rules/polygon { Point, Segment, point }
 import ./rules/reading
 import ./rules/scenes { Scene }
-import ./rules/sea { Refusal, Sea, tick }
+import ./rules/sea { Refusal, Sea, have_as_much_ice, tick }
 import ./rules/sketch
 import ./rules/spray { Spray }
 import ./words
@@ -14,7 +14,7 @@ import ./words
 const first_scene = Scene.late_arrival
 
 pub var camera = fit_window()
-pub var sea = first_scene.sea(fit_window().half_width())
+pub var sea = first_sea()
 pub var spray = Spray()
 pub var news: Text = first_scene.blurb
 
@@ -37,12 +37,20 @@ fn fit_window() -> Camera {
   Camera { width: F64(width), height: F64(height) }
 }
 
+fn first_sea() -> Sea { first_scene.sea(fit_window().half_width()) }
+
 task follow_window {
   loop {
     await Window.wait_for(["resize"])
-    @camera = fit_window()
-    @sea.half_width = @camera.half_width()
+    resize()
   }
+}
+
+fn resize() {
+  claim have_as_much_ice(@sea, old @sea)
+
+  @camera = fit_window()
+  @sea.half_width = @camera.half_width()
 }
 
 task run_sea {
@@ -56,11 +64,17 @@ task run_sea {
 
     // Rounding to the nearest tick keeps a frame that comes a hair early from standing still.
     while owed > tick / 2.0 {
-      @sea.step()
-      @spray.step(@sea)
+      step()
       owed -= tick
     }
   }
+}
+
+fn step() {
+  claim have_as_much_ice(@sea, old @sea)
+
+  @sea.step()
+  @spray.step(@sea)
 }
 
 // Makes a change that can be undone, and reports either its news or why it was refused.
@@ -103,14 +117,23 @@ pub fn freeze(stroke: [Point]) {
   })
 }
 
-pub fn slice(stroke: Segment) { attempt((edit changed) => words.cuts(changed.slice(stroke))) }
+pub fn slice(stroke: Segment) {
+  claim have_as_much_ice(@sea, old @sea)
+
+  attempt((edit changed) => words.cuts(changed.slice(stroke)))
+}
 
 pub fn split() {
+  // It's the piece that the figures are about.
+  claim before Sea.split(_, id) { (old @chosen)?.id == id }
+
   ice = @chosen else return
   attempt((edit changed) => words.cuts([changed.split(ice.id)]))
 }
 
 pub fn melt() {
+  claim total_weight(@sea.floes) == total_weight(old @sea.floes) - ((old @chosen)?.weight else 0)
+
   ice = @chosen else return
   attempt((edit changed) => {
     changed.melt(ice.id)
@@ -128,7 +151,11 @@ pub fn roll() {
   @sea.shove(ice.id, spin: 1.5)
 }
 
-pub fn choose_kind(next: Kind) { @kind = next }
+pub fn choose_kind(next: Kind) {
+  claim have_as_much_ice(@sea, old @sea)
+
+  @kind = next
+}
 
 pub fn call_walrus() {
   attempt((edit changed) => {
@@ -145,6 +172,8 @@ pub fn dangle_walrus(spot: Point) {
 }
 
 pub fn shoo_walruses() {
+  claim have_as_much_ice(@sea, old @sea)
+
   attempt((edit changed) => {
     changed.shoo_walruses()
     "The walruses have gone to look for clams."

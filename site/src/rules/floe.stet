@@ -40,6 +40,17 @@ pub type Floe {
   pub motion: Motion,
 }
 
+pub spec fn total_weight(floes: [Floe]) -> Int { floes.sum(ice => ice.weight) }
+
+// Whether these are the same pieces of ice, however they've moved.
+pub spec fn are_same_ice(now: [Floe], before: [Floe]) -> Bool {
+  now.size == before.size and every at in 0..now.size {
+    now[at].id == before[at].id
+      and now[at].weight == before[at].weight
+      and identical(now[at].shape, before[at].shape)
+  }
+}
+
 // Whether an outline is too small or too thin to be a piece of its own.
 pub fn is_crumb(outline: [Point]) -> Bool {
   area = polygon.area(outline)

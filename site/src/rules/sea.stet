@@ -1,6 +1,6 @@
 // Everything that's in the sea, and all that can happen to it.
 import ./bump
-import ./floe { Floe, Load }
+import ./floe { Floe, Load, are_same_ice, total_weight }
 import ./haul_out { Kind }
 import ./herd
 import ./knife
@@ -31,6 +31,10 @@ pub type Sea {
   // An id names one piece of ice, and is never given to another.
   claim every ice in @floes { ice.id < @next_id }
   claim have_own_ids(@floes)
+  // Only drawing and melting change how much ice there is.
+  claim every method except [add_ice, melt] { total_weight(@floes) == total_weight(old @floes) }
+  // Apart from those and cutting, nothing adds a piece, removes one or changes one's size.
+  claim every method except [add_ice, melt, slice, split] { are_same_ice(@floes, old @floes) }
 
 spec fn have_own_ids(floes: [Floe]) -> Bool {
   every later in 0..floes.size {
@@ -40,19 +44,38 @@ spec fn have_own_ids(floes: [Floe]) -> Bool {
 
 spec fn weights(floes: [Floe]) -> [Int] { floes.map(ice => Int(ice.weight)) }
 
+pub spec fn have_as_much_ice(now: Sea, before: Sea) -> Bool {
+  total_weight(now.floes) == total_weight(before.floes)
+}
+
 pub fn Sea.new(half_width: F64) -> Sea { Sea { half_width } }
 
 pub fn Sea.floe(self, id: Int) -> read Floe? { @floes.first_where(ice => ice.id == id) }
 
 // Returns the new floe's id.
 pub fn Sea.add_ice(edit self, outline: [Point]) -> ignorable Int {
+  claim fails == (old @floes.size == 14)
+  claim if fails { identical(self, old self) }
+  claim if succeeds {
+    total_weight(@floes) == total_weight(old @floes) + floe.weigh(outline)
+  }
+
   if @floes.size >= most_floes { fail Refusal.too_much_ice }
   @floes.push(Floe(@next_id, bump.raise_clear(outline, @floes), floe.weigh(outline)))
   @next_id += 1
   @next_id - 1
 }
 
-pub fn Sea.melt(edit self, id: Int) { @floes.retain(ice => ice.id != id) }
+pub fn Sea.melt(edit self, id: Int) {
+  claim identical(@floes, (old @floes).filter(ice => ice.id != id))
+  claim every ice in old @floes {
+    if ice.id == id {
+      total_weight(@floes) == total_weight(old @floes) - ice.weight
+    }
+  }
+
+  @floes.retain(ice => ice.id != id)
+}
 
 // Sets a floe moving. Doing it again doesn't add up, so no number of shoves can fling it away.
 pub fn Sea.shove(edit self, id: Int, velocity: Point? = none, spin: F64? = none) {
@@ -91,7 +114,7 @@ pub data Cut { whole: Int, pieces: List<Int> }
 
 pub fn Sea.slice(edit self, stroke: Segment) -> List<Cut> {
   // No ice is made or lost, and a slice that's refused changes nothing.
-  claim @floes.sum(ice => ice.weight) == old @floes.sum(ice => ice.weight)
+  claim total_weight(@floes) == total_weight(old @floes)
   claim if fails { identical(self, old self) }
 
   // The sum that's reported for each floe is right.
@@ -159,7 +182,7 @@ pub fn Sea.split(edit self, id: Int) -> Cut {
   claim every ice in old @floes { ice.id == id or @floes.any(kept => identical(kept, ice)) }
 
   // As with a slice, no ice is made or lost, and a refusal changes nothing.
-  claim @floes.sum(ice => ice.weight) == old @floes.sum(ice => ice.weight)
+  claim total_weight(@floes) == total_weight(old @floes)
   claim if fails { identical(self, old self) }
 
   // The sum that's reported is right, and it's that floe's.
@@ -177,8 +200,8 @@ pub fn Sea.split(edit self, id: Int) -> Cut {
 
   // It succeeds whenever the stroke divides that floe into pieces that fit in the sea.
   claim every ice in old @floes {
-    count = knife.piece_count(ice, plumb_line(ice))
     if ice.id == id {
+      count = knife.piece_count(ice, plumb_line(ice))
       succeeds == (count > 1 and old @floes.size - 1 + count <= 14)
     }
   }
