@@ -12,6 +12,8 @@ const friction = 0.15
 data Contact { intruder: Int, host: Int, spot: Point, way_out: Point, depth: F64 }
 
 pub fn resolve(edit floes: List<Floe>) {
+  claim if old floes.size <= 1 { identical(floes, old floes) }
+
   found = contacts(floes)
 
   // Each push upsets the others a little, so it takes a few rounds for them to agree.
@@ -35,6 +37,8 @@ fn push_apart(edit floes: List<Floe>, contact: Contact) {
 }
 
 fn contacts(floes: [Floe]) -> List<Contact> {
+  claim if floes.size <= 1 { result.is_empty() }
+
   outlines = floes.map(ice => ice.outline())
   bounds = outlines.map(outline => polygon.bounds(outline))
   var found = List<Contact>()

@@ -118,6 +118,13 @@ pub fn Floe.give(self, direction: Point, spot: Point) -> F64 {
 
 // Speeds the ice up by its weight, its loads and its lift, and slows it by the water's drag.
 pub fn Floe.feel_forces(edit self, loads: [Load], seconds: F64) {
+  // The only lift that it feels is that of its own outline, as it lies in the sea now.
+  claim identical(
+    @motion,
+    (old self).motion_under(water.lift((old self).outline()), loads, seconds),
+  )
+  claim identical(self, Floe { ..old self, motion: @motion, mass: @mass, inertia: @inertia })
+
   @mass = F64(@weight) + loads.sum(load => load.kilograms)
   @inertia =
     @bare_inertia + loads.sum(load => load.kilograms * (load.at - @motion.at).length_squared())
@@ -129,13 +136,65 @@ pub fn Floe.feel_forces(edit self, loads: [Load], seconds: F64) {
 
   @motion.velocity.y += gravity * (@mass - displaced) / @mass * seconds
   @motion.spin += gravity * torque / @inertia * seconds
-  @motion.slow_down(displaced / @mass * seconds)
+  @motion = dragged(@motion, displaced / @mass * seconds)
+}
+
+// Newton's law, for a floe's weight, its loads and the lift on the part that's underwater.
+pub spec fn Floe.motion_under(self, lift: water.Lift?, loads: [Load], seconds: F64) -> Motion {
+  mass = F64(@weight) + loads.sum(load => load.kilograms)
+  inertia =
+    @bare_inertia + loads.sum(load => load.kilograms * (load.at - @motion.at).length_squared())
+  tipping = loads.sum(load => load.kilograms * (load.at.x - @motion.at.x))
+  (displaced, torque) = match lift {
+    some(found) => (found.kilograms, tipping - found.kilograms * (found.center.x - @motion.at.x))
+    none => (0.0, tipping)
+  }
+
+  velocity =
+    point(@motion.velocity.x, @motion.velocity.y + 9.81 * (mass - displaced) / mass * seconds)
+  spin = @motion.spin + 9.81 * torque / inertia * seconds
+  dragged(Motion { ..@motion, velocity, spin }, displaced / mass * seconds)
+}
+
+// With no lift, ice falls freely, and no drag holds it back.
+pub proof fn falls_in_the_air(ice: Floe, seconds: F64) {
+  require ice.motion.velocity.x.abs() <= 100.0 and ice.motion.velocity.y.abs() <= 100.0
+  require 0.001 <= seconds <= 1.0
+
+  falling = ice.motion_under(none, [], seconds).velocity.y
+  claim (falling - (ice.motion.velocity.y + 9.81 * seconds)).abs() <= 1e-9
+}
+
+// Still ice starts to rise if it displaces more than it weighs, and to sink if less.
+pub proof fn rises_by_its_lift(ice: Floe, lift: water.Lift, seconds: F64) {
+  require ice.motion.velocity.x == 0.0 and ice.motion.velocity.y == 0.0
+  require 0.001 <= seconds <= 1.0 and 0.0 <= lift.kilograms <= 2.0 * F64(ice.weight)
+
+  falling = ice.motion_under(lift, [], seconds).velocity.y
+  claim if lift.kilograms >= 1.001 * F64(ice.weight) { falling < 0.0 }
+  claim if lift.kilograms <= 0.999 * F64(ice.weight) { falling > 0.0 }
 }
 
 // Dividing by the drag can't overshoot and turn the ice back, as subtracting it could.
-fn Motion.slow_down(edit self, seconds: F64) {
-  @velocity = @velocity / (1.0 + (drift_drag + plunge_drag * @velocity.length()) * seconds)
-  @spin = @spin / (1.0 + (roll_drag + whirl_drag * @spin.abs()) * seconds)
+fn dragged(motion: Motion, seconds: F64) -> Motion {
+  // Drag only ever slows the ice.
+  claim identical(result.at, motion.at) and identical(result.angle, motion.angle)
+  claim if 0.0 <= seconds <= 10.0
+      and motion.velocity.x.abs() <= 1000.0
+      and motion.velocity.y.abs() <= 1000.0 {
+    min(motion.velocity.y, 0.0) - 1e-9 <= result.velocity.y <= max(motion.velocity.y, 0.0) + 1e-9
+  }
+
+  claim if 0.0 <= seconds <= 10.0 and motion.spin.abs() <= 1000.0 {
+    min(motion.spin, 0.0) - 1e-9 <= result.spin <= max(motion.spin, 0.0) + 1e-9
+  }
+
+  Motion {
+    ..motion,
+    velocity: motion.velocity
+      / (1.0 + (drift_drag + plunge_drag * motion.velocity.length()) * seconds),
+    spin: motion.spin / (1.0 + (roll_drag + whirl_drag * motion.spin.abs()) * seconds),
+  }
 }
 
 pub fn Motion.advance(edit self, seconds: F64) {

@@ -17,6 +17,8 @@ fn Approach.corner(self) -> Point {
 }
 
 pub fn step(edit herd: List<Walrus>, edit floes: List<Floe>, half_width: F64, seconds: F64) {
+  claim if old herd.is_empty() { identical(floes, old floes) }
+
   if herd.is_empty() { return }
   ledges = ledge.survey(floes)
   for ice in floes { crowd.shuffle(edit herd, ice, ledges, seconds) }

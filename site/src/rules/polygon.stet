@@ -99,6 +99,25 @@ pub fn keel(outline: [Point]) -> F64 {
 // The area is negative if the outline goes counterclockwise.
 pub fn area(outline: [Point]) -> F64 { edges(outline).sum(side => side.from.cross(side.to)) / 2.0 }
 
+// A block that hangs from y = 0 has the area that it should, though its top corners are a hair off.
+pub proof fn measures_a_block(block: [Point], left: F64, right: F64, height: F64) {
+  require -100.0 <= left <= 100.0 and -100.0 <= right <= 100.0 and 0.0 <= height <= 100.0
+  require block.size == 4
+  require right - 1e-9 <= block[0].x <= right + 1e-9 and block[0].y == 0.0
+  require identical(block[1], point(right, height)) and identical(block[2], point(left, height))
+  require left - 1e-9 <= block[3].x <= left + 1e-9 and block[3].y == 0.0
+  claim (area(block) - (right - left) * height).abs() <= 3e-7
+
+  (a, b, c, d) = (block[0], block[1], block[2], block[3])
+  sides = edges(block)
+  prove sides.size == 4
+  prove identical(sides[0], Segment { from: a, to: b })
+    and identical(sides[1], Segment { from: b, to: c })
+  prove identical(sides[2], Segment { from: c, to: d })
+    and identical(sides[3], Segment { from: d, to: a })
+  prove identical(area(block), (0.0 + a.cross(b) + b.cross(c) + c.cross(d) + d.cross(a)) / 2.0)
+}
+
 // The center of the area inside an outline, unless there's too little to have one.
 pub fn centroid(outline: [Point]) -> Point? {
   size = area(outline)

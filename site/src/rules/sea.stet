@@ -1,11 +1,12 @@
 // Everything that's in the sea, and all that can happen to it.
 import ./bump
-import ./floe { Floe, Load, are_same_ice, total_weight }
+import ./floe { Floe, Load, Motion, are_same_ice, total_weight }
 import ./haul_out { Kind }
 import ./herd
 import ./knife
 import ./polygon { Point, Segment, point }
 import ./walrus { Walrus }
+import ./water
 
 // The sea always moves on by this many seconds at a time, so it acts alike on every screen.
 pub const tick = 1.0 / 60.0
@@ -107,7 +108,11 @@ pub fn Sea.dangle_walrus(edit self, kind: Kind, at: Point) {
 
 pub fn Sea.shoo_walruses(edit self) { @walruses.clear() }
 
-pub fn Sea.loads_on(self, ice: Floe) -> List<Load> { @walruses.filter_map(one => one.load_on(ice)) }
+pub fn Sea.loads_on(self, ice: Floe) -> List<Load> { loads_on(ice, @walruses) }
+
+fn loads_on(ice: Floe, walruses: [Walrus]) -> List<Load> {
+  walruses.filter_map(one => one.load_on(ice))
+}
 
 // What a stroke of the knife did to one floe.
 pub data Cut { whole: Int, pieces: List<Int> }
@@ -252,15 +257,63 @@ pub fn Sea.let_go(edit self) {
 }
 
 pub fn Sea.step(edit self) {
-  for edit ice in @floes {
-    ice.feel_forces(@walruses.filter_map(one => one.load_on(ice)), tick)
+  // Before any bumps, each floe that isn't held rises and turns just as its weight, its own
+  // walruses and its lift say.
+  claim bump.resolve.calls.size == 1
+  claim before bump.resolve(floes) {
+    floes.size == old @floes.size and every at in 0..floes.size {
+      (old @grip)?.floe == floes[at].id or floats((old @floes)[at], old @walruses, floes[at].motion)
+    }
+  }
+
+  // So with nothing to bump it or land on it, that's how it moves.
+  claim if old @floes.size == 1 and old @grip is none and old @walruses.is_empty() {
+    (was, now) = ((old @floes)[0].motion, @floes[0].motion)
+    floats((old @floes)[0], old @walruses, now)
+      and identical(now.at.y, was.at.y + now.velocity.y * tick)
+      and identical(now.angle, was.angle + now.spin * tick)
+  }
+
+  spec before = @floes
+  for at, edit ice in @floes {
+    invariant every done in 0..at {
+      @grip?.floe == before[done].id or floats(before[done], @walruses, @floes[done].motion)
+    }
+
+    ice.feel_forces(loads_on(ice, @walruses), tick)
     keep_in_sight(edit ice, @half_width)
     if @grip is some(grip) and grip.floe == ice.id { pull(edit ice, grip) }
   }
 
   bump.resolve(edit @floes)
-  for edit ice in @floes { ice.motion.advance(tick) }
+  spec bumped = @floes
+
+  // A lone floe has nothing to bump.
+  prove if before.size == 1 and @grip is none {
+    floats(before[0], @walruses, bumped[0].motion)
+      and identical(bumped[0].motion.at, before[0].motion.at)
+      and identical(bumped[0].motion.angle, before[0].motion.angle)
+  }
+
+  for at, edit ice in @floes {
+    invariant every done in 0..at {
+      (was, now) = (bumped[done].motion, @floes[done].motion)
+      identical(now, Motion {
+        ..was,
+        at: was.at + was.velocity * tick,
+        angle: was.angle + was.spin * tick,
+      })
+    }
+
+    ice.motion.advance(tick)
+  }
+
   herd.step(edit @walruses, edit @floes, @half_width, tick)
+}
+
+spec fn floats(ice: Floe, walruses: [Walrus], after: Motion) -> Bool {
+  wanted = ice.motion_under(water.lift(ice.outline()), loads_on(ice, walruses), tick)
+  identical(after.velocity.y, wanted.velocity.y) and identical(after.spin, wanted.spin)
 }
 
 // The hand's speed and strength are limited, so that it can't force one floe through another.

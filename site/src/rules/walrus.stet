@@ -79,6 +79,10 @@ pub fn Walrus.along(self, floe: Int) -> F64? {
 
 // What the walrus puts on a floe. A climber's weight comes on bit by bit, as it leaves the water.
 pub fn Walrus.load_on(self, ice: Floe) -> Load? {
+  // A rider puts its whole weight on its own floe, and nobody weighs on a floe that it isn't on.
+  claim (result is none) == (@seat()?.floe != ice.id)
+  claim if @doing is :riding(_) and result is some(load) { load.kilograms == F64(@kind.kilograms) }
+
   seat = try @seat()
   if seat.floe != ice.id { return none }
   share = if @doing is :climbing(climb) { climb.progress } else { 1.0 }
