@@ -9,6 +9,10 @@ const awash = 0.25
 // A walrus doesn't even look at anything steeper than this many degrees.
 const cliff = 50.0
 
+// A walrus needs this many meters clear above a ledge. Ice that only skims it doesn't count.
+const headroom = 0.7
+const skim = 0.01
+
 // The surface is examined in steps of this many meters.
 const tread = 0.25
 
@@ -71,12 +75,62 @@ pub fn survey(floes: [Floe]) -> List<Ledge> {
   ledges
 }
 
-// Whether there's no room to lie at a spot, because of ice just above it.
-fn is_covered(spot: Point, roofs: [Roof]) -> Bool {
-  [0.2, 0.45, 0.7].any(height => {
-    above = spot - point(0.0, height)
-    roofs.any(roof => roof.bounds.has(above) and polygon.contains(roof.outline, above))
-  })
+// The parts of an edge that faces up which have no ice just above them.
+fn open_parts(side: Segment, roofs: [Roof]) -> List<Segment> {
+  space = Bounds {
+    low: side.from.min(side.to) - point(0.0, headroom),
+    high: side.from.max(side.to),
+  }
+
+  var shades: List<(F64, F64)> = [(1.0, 1.0)]
+  for roof in roofs {
+    if not roof.bounds.meets(space) { continue }
+    for corner in 0..roof.outline.size {
+      if shade(polygon.edge(roof.outline, corner), side) is some(found) { shades.push(found) }
+    }
+  }
+
+  // No edge passes over a gap between shades, so it's either all in the open or all inside ice.
+  shades.sort_with((a, b) => a.0 < b.0)
+  var open = List<Segment>(), shaded_to = 0.0
+  for (from, to) in shades {
+    if from - shaded_to > 1e-9 {
+      gap = Segment { from: side.at(shaded_to), to: side.at(from) }
+      if not is_in_ice(gap.at(0.5) - point(0.0, headroom / 2.0), roofs) { open.push(gap) }
+    }
+
+    shaded_to = max(shaded_to, to)
+  }
+
+  open
+}
+
+// The fractions of the way along `floor` between which an edge is in its headroom.
+fn shade(edge: Segment, floor: Segment) -> (F64, F64)? {
+  if max(edge.from.x, edge.to.x) <= floor.from.x { return none }
+  if min(edge.from.x, edge.to.x) >= floor.to.x { return none }
+  (a, b) = (seen_from(floor, edge.from), seen_from(floor, edge.to))
+  if max(a.y, b.y) <= skim or min(a.y, b.y) >= headroom { return none }
+  (first, second) = (within_headroom(a, b), within_headroom(b, a))
+  (from, to) = (min(first, second), max(first, second))
+  if to <= 0.0 or from >= 1.0 { none } else { (from, to) }
+}
+
+// x is the fraction of the way along `floor` that's under a spot, and y is the height above it.
+fn seen_from(floor: Segment, spot: Point) -> Point {
+  fraction = (spot.x - floor.from.x) / floor.span().x
+  point(fraction, floor.at(fraction).y - spot.y)
+}
+
+// The x at which a line first is in the headroom, on its way from one end to the other.
+fn within_headroom(from: Point, to: Point) -> F64 {
+  height = from.y.clamp(skim, headroom)
+  if height == from.y { return from.x }
+  from.x + (to.x - from.x) * (height - from.y) / (to.y - from.y)
+}
+
+fn is_in_ice(spot: Point, roofs: [Roof]) -> Bool {
+  roofs.any(roof => roof.bounds.has(spot) and polygon.contains(roof.outline, spot))
 }
 
 fn ledges_of(id: Int, outline: [Point], roofs: [Roof]) -> List<Ledge> {
@@ -88,27 +142,22 @@ fn ledges_of(id: Int, outline: [Point], roofs: [Roof]) -> List<Ledge> {
   var ledges = List<Ledge>(), along = sides[..first].sum(side => side.length())
   for side in sides[first..] + sides[..first] {
     slope = side.dip().abs()
-    if slope > cliff {
-      along += side.length()
-      continue
-    }
-
-    for step in side.parts(tread) {
-      if max(step.from.y, step.to.y) <= awash and not is_covered(step.at(0.5), roofs) {
-        width = step.length()
+    if slope <= cliff and side.span().x > 0.0 and min(side.from.y, side.to.y) <= awash {
+      for step in open_parts(side, roofs).flat_map(open => open.parts(tread)) {
+        if max(step.from.y, step.to.y) > awash { continue }
         add(edit ledges, Ledge {
           floe: id,
-          start: along,
-          width,
+          start: along + (step.from - side.from).length(),
+          width: step.length(),
           left: step.from,
           right: step.to,
           slope,
           lap,
         })
       }
-
-      along += step.length()
     }
+
+    along += side.length()
   }
 
   ledges

@@ -268,3 +268,19 @@ test "a crowd that's called to a plain block has room, however it tips" (
 
   run(edit sea, 25)
 }
+
+test "a bull doesn't climb into a gap of 2.03 m between two blocks, and a cow does" {
+  (kind, fits) = each((Kind.bull, false), (Kind.cow, true))
+  var sea = Sea(12.0)
+  sea.add_ice(rectangle(-3.0, -0.2, 6.0, 5.0))
+  sea.add_ice(rectangle(-3.0, -0.65, 1.87, 0.44))
+  sea.add_ice(rectangle(0.9, -0.65, 2.1, 0.44))
+  sea.add_walrus(kind, point(-2.0, 0.6))
+  var has_climbed = false
+  for _ in 0..5 * 60 {
+    sea.step()
+    if sea.walruses[0].seat()?.floe == 0 { has_climbed = true }
+  }
+
+  expect has_climbed == fits
+}
