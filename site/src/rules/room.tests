@@ -5,6 +5,7 @@ import ./polygon { Point, point, rectangle }
 import ./reading
 import ./sea { Sea }
 import ./shapes { outline_of }
+import ./tape
 import ./walrus { Seat, Walrus }
 
 // This is time enough to shuffle from one end of the drawn ledges to the other.
@@ -39,7 +40,7 @@ fn meters_apart(sea: Sea, a: Walrus, b: Walrus) -> F64? {
   shortest(first.along - second.along, polygon.perimeter(ice.outline())).abs()
 }
 
-// Checks the two rules about room, at each step of a sea.
+// Checks the rules about climbing and room, at each step of a sea.
 pub type Watch { steps_overlapping: Map<(Int, Int), Int> = Map() }
 
 pub fn Watch.new() -> Watch { Watch {} }
@@ -49,6 +50,7 @@ pub fn Watch.check(edit self, sea: Sea) {
   for at, one in sea.walruses {
     if one.doing is :climbing(climb) {
       expect free_meters(sea, one, climb.seat) >= one.length() - 1e-9
+      tape.check_climb(sea, one, climb)
     }
 
     for other in sea.walruses[..at] {
@@ -237,6 +239,10 @@ test "one whose middle is right at a ledge's end keeps its place in the row" {
     :drop_low(:calf, 0), :drop(:calf, 0), :call(:calf), :call(:calf), :drop(:cow, 0),
     :drop(:bull, 0), :drop(:bull, 0), :drop(:calf, 0),
   ])
+}
+
+test "a climber whose middle is right on a corner has the ledge that ends there" {
+  gather(:slope, :cliff, 11, [:drop_low(:bull, 0), :call(:bull)])
 }
 
 test "bulls who overflow a hollow don't slide back into each other" {

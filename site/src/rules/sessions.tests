@@ -31,7 +31,8 @@ fn make(edit sea: Sea, move: Move) {
   }
 }
 
-// Measures a climber's ledge from the outline alone, without the code that finds ledges.
+// The berth that a climber heads for can be higher than the lip, by as much as a level ledge rises.
+// The Watch checks the lip itself.
 fn check_climbers(sea: Sea) {
   for one in sea.walruses {
     :climbing(climb) = one.doing else continue

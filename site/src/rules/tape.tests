@@ -1,7 +1,10 @@
 // A tape measure for ledges, written from the README's rules. It shares no geometry and no limit
 // with the code that finds ledges, so a slip there can't fool it.
 import ./floe { Floe }
+import ./haul_out { Kind }
 import ./polygon { Point, point }
+import ./sea { Sea }
+import ./walrus { Climb, Walrus }
 
 // This allows for rounding, in meters or degrees.
 pub const hair = 1e-6
@@ -67,11 +70,60 @@ pub fn Tape.is_ledge(self, along: F64) -> Bool {
 
 // How far the ledge runs on from a place that's on it, to the right if `direction` is 1 and to the
 // left if it's -1. It stops looking after `most` meters.
-pub fn Tape.run(self, along: F64, direction: F64, most: F64) -> F64 {
+fn Tape.run(self, along: F64, direction: F64, most: F64) -> F64 {
   var meters = 0.0, stride = 0.05
   while meters < most and stride > hair / 10.0 {
     if @is_ledge(along + direction * (meters + stride)) { meters += stride } else { stride /= 2.0 }
   }
 
   meters
+}
+
+table meters_of(kind: Kind) -> F64 {
+  :calf => 1.2
+  :cow  => 1.7
+  :bull => 2.2
+}
+
+// The meters from `from` to `to` that none of the bodies is on. They're in order of their starts.
+fn uncovered(from: F64, to: F64, bodies: [(F64, F64)]) -> F64 {
+  var free = 0.0, reached = from
+  for (tail, head) in bodies {
+    free += max(min(tail, to) - reached, 0.0)
+    reached = max(reached, head)
+  }
+
+  free + max(to - reached, 0.0)
+}
+
+// Checks that a climber's ledge is low, level and wide enough.
+pub fn check_climb(sea: Sea, climber: Walrus, climb: Climb) {
+  (seat, length) = (climb.seat, meters_of(climber.kind))
+  measure = Tape(sea.floe(seat.floe) else panic("a climber has ice to climb"), sea.floes)
+  lip = measure.mark(seat.along + (if climb.end == :left { -length } else { length }) / 2.0).spot
+  expect -lip.y <= 0.9 + hair
+
+  // A ledge includes its ends, and a climber's middle can be right on one.
+  nearby = [seat.along, seat.along - hair / 2.0, seat.along + hair / 2.0]
+  expect nearby.any(along => measure.is_ledge(along))
+
+  // From here on, meters are counted from the climber's middle.
+  var bodies = List<(F64, F64)>()
+  for other in sea.walruses {
+    berth = other.seat() else continue
+    if other.id == climber.id or berth.floe != seat.floe { continue }
+    ahead = (berth.along - seat.along).floor_mod(measure.lap)
+    half = meters_of(other.kind) / 2.0
+    for middle in [ahead, ahead - measure.lap] { bodies.push((middle - half, middle + half)) }
+  }
+
+  bodies.sort_with((a, b) => a.0 < b.0)
+  enough = length + 2.2 * F64(bodies.size / 2)
+  (left, right) = (measure.run(seat.along, -1.0, enough), measure.run(seat.along, 1.0, enough))
+  expect uncovered(-left, right, bodies) >= length - hair
+
+  // It starts from the water beside that lip, and heads for a berth that's all on the ledge.
+  if climb.progress > 0.0 { return }
+  expect (climb.from.x - lip.x).abs() <= length + hair and climb.from.y <= 0.7
+  expect min(left, right) >= length / 2.0 - hair
 }
