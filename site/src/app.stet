@@ -2,8 +2,10 @@ import extra/undo
 import widgets/shortcuts
 import ./commands
 import ./play
+import ./rules/herd
 import ./rules/scenes { Scene }
 import ./rules/sea { Sea }
+import ./rules/walrus { Walrus }
 import ./views/actions { Actions }
 import ./views/chart { Chart }
 import ./views/dock { Dock }
@@ -19,6 +21,9 @@ claim never uses Sea.new except [Scene.sea]
 claim never uses Scene.sea except [play.open, play.first_sea]
 claim never uses undo.History.undo except [play.undo_last]
 claim never uses undo.History.redo
+
+// Nothing moves a climber but the herd, whose claims say what it may climb.
+claim never uses Walrus.haul except [herd.step]
 
 view Page() {
   var listener = shortcuts.Listener()

@@ -13,6 +13,13 @@ pub fn offset_on(place: Ledge, one: Walrus) -> F64? { place.offset_of(try one.al
 
 // The centimeters of a ledge that no part of these walruses is on.
 pub fn free_room(place: Ledge, herd: [Walrus]) -> Int {
+  claim result <= place.centimeters()
+  claim every one in herd {
+    if one.along(place.floe) is some(along) {
+      result <= place.centimeters() - place.part_under(along, one.kind.length)
+    }
+  }
+
   place.centimeters() - herd.sum(one => {
     along = one.along(place.floe) else return 0
     place.part_under(along, one.kind.length)

@@ -51,6 +51,14 @@ pub spec fn are_same_ice(now: [Floe], before: [Floe]) -> Bool {
   }
 }
 
+// Whether these pieces of ice are in the same places, whatever their speeds.
+pub spec fn lie_alike(now: [Floe], before: [Floe]) -> Bool {
+  are_same_ice(now, before) and every at in 0..now.size {
+    identical(now[at].motion.at, before[at].motion.at)
+      and identical(now[at].motion.angle, before[at].motion.angle)
+  }
+}
+
 // Whether an outline is too small or too thin to be a piece of its own.
 pub fn is_crumb(outline: [Point]) -> Bool {
   area = polygon.area(outline)

@@ -19,6 +19,18 @@ fn Approach.corner(self) -> Point {
 pub fn step(edit herd: List<Walrus>, edit floes: List<Floe>, half_width: F64, seconds: F64) {
   claim if old herd.is_empty() { identical(floes, old floes) }
 
+  // Every move of every climb is onto ice that's in the sea, and is judged by its ledges as they
+  // are now.
+  claim before keep_climbing(_, _, _, ice, ledges) {
+    identical(ledges, ledge.survey(old floes)[..]) and floe.lie_alike(ice, old floes)
+  }
+
+  claim before start_climbing(_, _, _, ice, ledges) {
+    identical(ledges, ledge.survey(old floes)[..]) and floe.lie_alike(ice, old floes)
+  }
+
+  claim never uses Walrus.haul except [start_climbing, keep_climbing]
+
   if herd.is_empty() { return }
   ledges = ledge.survey(floes)
   for ice in floes { crowd.shuffle(edit herd, ice, ledges, seconds) }
@@ -35,7 +47,9 @@ pub fn step(edit herd: List<Walrus>, edit floes: List<Floe>, half_width: F64, se
     match one.doing {
       :swimming => {
         if choices.is_empty() { choices = approaches(ledges, herd, floes) }
-        swim(edit one, herd, floes, choices, edit queue, half_width, seconds)
+        if swim(edit one, choices, edit queue, half_width, seconds) is some(choice) {
+          start_climbing(edit one, choice, herd, floes, ledges)
+        }
       }
       :climbing(climb) => keep_climbing(edit one, climb, herd, floes, ledges, seconds)
       :riding(seat) => keep_riding(edit one, seat, floes, seconds)
@@ -84,18 +98,17 @@ fn join_queue(edit queue: List<Turn>, turn: Turn) -> Int {
   ahead
 }
 
+// Returns the end of a ledge, once the walrus is there and it's its turn to climb.
 fn swim(
   edit one: Walrus,
-  herd: [Walrus],
-  floes: [Floe],
   choices: [Approach],
   edit queue: List<Turn>,
   half_width: F64,
   seconds: F64,
-) {
+) -> Approach? {
   choice = best_approach(one, choices) else {
     one.swim_toward((0.15 * one.age + 2.4 * F64(one.id)).sin() * (half_width - 1.5), seconds)
-    return
+    return none
   }
 
   objection = haul_out.objection(choice.landing, one.kind)
@@ -105,20 +118,30 @@ fn swim(
   in_sight = max(half_width - 0.8, 0.0)
   goal = x.clamp(-in_sight, in_sight)
   one.swim_toward(goal, seconds)
-  if (one.at.x - goal).abs() > 0.4 or one.at.y > walrus.draft + 0.2 { return }
+  if (one.at.x - goal).abs() > 0.4 or one.at.y > walrus.draft + 0.2 { return none }
 
   one.facing = -choice.end.outward()
-  if ahead > 0 { return }
+  if ahead > 0 { return none }
   one.complaint = objection
-  if is_ready { start_climbing(edit one, choice, herd, floes) }
+  if is_ready { choice } else { none }
 }
 
-fn start_climbing(edit one: Walrus, choice: Approach, herd: [Walrus], floes: [Floe]) {
-  foothold = haul_out.foothold(choice.landing, one.kind) else return
+fn start_climbing(
+  edit one: Walrus,
+  choice: Approach,
+  herd: [Walrus],
+  floes: [Floe],
+  ledges: [Ledge],
+) {
+  claim before Walrus.haul(who, climb, ice) {
+    may_climb(who, climb, ice, herd, ledges) and floes.any(it => identical(it, ice))
+  }
+
   ice = floes.first_where(ice => ice.id == choice.ledge.floe) else panic("a ledge is on a floe")
   is_beside = (one.at.x - choice.corner().x).abs() <= one.length()
   if not is_beside or ice.motion.spin.abs() > calm_spin or is_being_climbed(ice, herd) { return }
   seat = seat_at_end(choice, one)
+  foothold = foothold_at(seat, choice.end, one, ice, herd, ledges) else return
   one.haul(Climb { foothold, seat, end: choice.end, from: one.at }, ice, 0.0)
 }
 
@@ -141,8 +164,13 @@ fn keep_climbing(
   ledges: [Ledge],
   seconds: F64,
 ) {
+  proved require one.doing is :climbing(_)
+  claim before Walrus.haul(who, next, ice) {
+    may_climb(who, next, ice, herd, ledges) and floes.any(it => identical(it, ice))
+  }
+
   if floes.first_where(ice => ice.id == climb.seat.floe) is some(ice)
-      and foothold_now(one, climb, ice, herd, ledges) is some(foothold) {
+      and foothold_at(climb.seat, climb.end, one, ice, herd, ledges) is some(foothold) {
     one.haul(Climb { ..climb, foothold }, ice, seconds)
   } else {
     one.distrusts.add(climb.seat.floe)
@@ -150,23 +178,45 @@ fn keep_climbing(
   }
 }
 
-fn foothold_now(
+// The rule for climbing, in terms of the ice itself and the other walruses.
+spec fn may_climb(one: Walrus, climb: Climb, ice: Floe, herd: [Walrus], ledges: [Ledge]) -> Bool {
+  lip = polygon.walk(ice.outline(), climb.seat.along + climb.end.outward() * one.length() / 2.0).0
+  ice.id == climb.seat.floe and -lip.y <= 0.9 and any place in ledges {
+    place.floe == ice.id
+      and place.offset_of(climb.seat.along) is not none
+      and place.slope <= 12.0
+      and place.centimeters() - herd.sum(other => taken_by(other, one, place)) >= one.kind.length
+  }
+}
+
+spec fn taken_by(other: Walrus, climber: Walrus, place: Ledge) -> Int {
+  if other.id == climber.id { return 0 }
+  along = other.along(place.floe) else return 0
+  place.part_under(along, other.kind.length)
+}
+
+// Measures the ledge that a seat is on. Every climb begins and goes on by this.
+fn foothold_at(
+  seat: Seat,
+  end: End,
   one: Walrus,
-  climb: Climb,
   ice: Floe,
   herd: [Walrus],
   ledges: [Ledge],
 ) -> Foothold? {
-  place = try ledges.first_where(place => crowd.offset_on(place, one) is not none)
+  place = try ledges.first_where(
+    place => place.floe == seat.floe and place.offset_of(seat.along) is not none
+  )
 
   // As the ice rolls, the ledge's end can move away, so the height is taken where the climb began.
-  (lip, _) =
-    polygon.walk(ice.outline(), climb.seat.along + climb.end.outward() * one.length() / 2.0)
+  (lip, _) = polygon.walk(ice.outline(), seat.along + end.outward() * one.length() / 2.0)
   room = crowd.free_room(place, herd.filter(other => other.id != one.id))
   haul_out.foothold(Landing { height: -lip.y, slope: place.slope, room }, one.kind)
 }
 
 fn keep_riding(edit one: Walrus, seat: Seat, floes: [Floe], seconds: F64) {
+  proved require one.doing is :riding(_)
+
   // If its floe has been sliced, it lands on the piece that's beneath it.
   ice = floes.first_where(ice => ice.id == seat.floe) else {
     one.drop()

@@ -30,7 +30,12 @@ pub data Ledge {
 
 pub fn Ledge.is_level(self) -> Bool { @slope <= haul_out.steepest }
 
-pub fn Ledge.centimeters(self) -> Size { Size((@width * 100.0).to_int_clamped(0, 1_000_000)) }
+pub fn Ledge.centimeters(self) -> Size {
+  // It's rounded down.
+  claim if 0.0 <= @width <= 1000.0 { F64(result) <= @width * 100.0 < F64(result) + 1.0 }
+
+  Size((@width * 100.0).to_int_clamped(0, 1_000_000))
+}
 
 // How far from the left end a place on the floe's outline is, if it's on this ledge.
 pub fn Ledge.offset_of(self, along: F64) -> F64? {
@@ -45,8 +50,19 @@ pub fn Ledge.past_middle(self, along: F64) -> F64 {
 
 // The centimeters of the ledge, rounded up, that are under a body whose middle is at `along`.
 pub fn Ledge.part_under(self, along: F64, length: Int) -> Int {
-  spare = (F64(length) - @width * 100.0) / 2.0
-  off_center = @past_middle(along) * 100.0
+  overlap(@width, @past_middle(along), length)
+}
+
+// A ledge is `width` meters wide, and the body's middle is `off` meters from its middle.
+fn overlap(width: F64, off: F64, length: Int) -> Int {
+  claim result >= 0
+
+  // All of the body counts if it's all on the ledge.
+  spec is_small = 0 <= length <= 1000 and 0.0 <= width <= 1000.0 and -1000.0 <= off <= 1000.0
+  claim if is_small and off.abs() + F64(length) / 200.0 <= width / 2.0 { result == length }
+
+  spare = (F64(length) - width * 100.0) / 2.0
+  off_center = off * 100.0
   overhang = max(spare + off_center, 0.0) + max(spare - off_center, 0.0)
   max(length - overhang.floor().to_int_clamped(), 0)
 }

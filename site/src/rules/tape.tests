@@ -100,7 +100,8 @@ fn uncovered(from: F64, to: F64, bodies: [(F64, F64)]) -> F64 {
 pub fn check_climb(sea: Sea, climber: Walrus, climb: Climb) {
   (seat, length) = (climb.seat, meters_of(climber.kind))
   measure = Tape(sea.floe(seat.floe) else panic("a climber has ice to climb"), sea.floes)
-  lip = measure.mark(seat.along + (if climb.end == :left { -length } else { length }) / 2.0).spot
+  outward = if climb.end == :left { -1.0 } else { 1.0 }
+  lip = measure.mark(seat.along + outward * length / 2.0).spot
   expect -lip.y <= 0.9 + hair
 
   // A ledge includes its ends, and a climber's middle can be right on one.
@@ -126,4 +127,10 @@ pub fn check_climb(sea: Sea, climber: Walrus, climb: Climb) {
   if climb.progress > 0.0 { return }
   expect (climb.from.x - lip.x).abs() <= length + hair and climb.from.y <= 0.7
   expect min(left, right) >= length / 2.0 - hair
+
+  // The lip is where the free ledge ends, unless that's nearly under water.
+  beyond = outward * (length / 2.0 + 10.0 * hair)
+  expect not measure.is_ledge(seat.along + beyond)
+    or lip.y > 0.19
+    or bodies.any(((tail, head)) => tail - 0.02 <= beyond <= head + 0.02)
 }

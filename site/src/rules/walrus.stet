@@ -49,6 +49,18 @@ pub type Walrus {
 }
   // A climbing walrus has a foothold that suits a walrus of its own size.
   claim if @doing is :climbing(climb) { climb.foothold.kind == @kind }
+  // Hauling is the only way to begin a climb or get on with it.
+  claim every method except [haul] {
+    if @doing is :climbing(_) { identical(@doing, old @doing) }
+  }
+  // A swimmer has no other way out of the water, unless a hand picks it up.
+  claim every method except [haul, pick_up] {
+    if old @doing is :swimming { @doing is :swimming }
+  }
+  // Nor does a climber get aboard in any other way, unless it falls on the ice.
+  claim every method except [haul] {
+    if @doing is :riding(_) { old @doing is :riding(_) | :falling }
+  }
 
 // A new walrus faces the middle of the sea, and falls until it meets ice or water.
 pub fn Walrus.new(id: Int, kind: Kind, at: Point) -> Walrus {
@@ -115,6 +127,7 @@ pub fn Walrus.swim_toward(edit self, x: F64, seconds: F64) {
 // Carries on a climb, with the foothold that the ledge gives now.
 pub fn Walrus.haul(edit self, take climb: Climb, ice: Floe, seconds: F64) {
   proved require climb.foothold.kind == @kind
+  claim identical(@seat(), some(climb.seat))
 
   climb.progress += seconds / climbing_seconds
   done = min(climb.progress, 1.0)
@@ -130,6 +143,8 @@ pub fn Walrus.haul(edit self, take climb: Climb, ice: Floe, seconds: F64) {
 }
 
 pub fn Walrus.ride(edit self, take seat: Seat, ice: Floe, seconds: F64) {
+  proved require @doing is :riding(_) | :falling
+
   (spot, side) = surface(ice, seat.along)
   dip = side.dip()
   @at = spot
@@ -162,6 +177,8 @@ pub fn Walrus.stop_sliding(edit self, direction: F64) {
 }
 
 pub fn Walrus.tumble(edit self) {
+  proved require @doing is not :swimming
+
   @doing = :falling
   @sulks_until = @age + sulking_seconds
 }
@@ -174,9 +191,15 @@ pub fn Walrus.pick_up(edit self) {
 }
 
 // It lands on whatever ice is right beneath it.
-pub fn Walrus.drop(edit self) { @doing = :falling }
+pub fn Walrus.drop(edit self) {
+  proved require @doing is not :swimming
+
+  @doing = :falling
+}
 
 pub fn Walrus.fall(edit self, edit floes: List<Floe>, seconds: F64) {
+  proved require @doing is :falling
+
   @velocity.y += gravity * seconds
   @at += @velocity * seconds
   if @at.y > draft {
@@ -210,6 +233,8 @@ fn landing_place(ice: Floe, spot: Point) -> F64? {
 }
 
 fn Walrus.land_on(edit self, edit ice: Floe, along: F64) {
+  proved require @doing is :falling
+
   down = point(0.0, 1.0)
   closing = max(@velocity.y - ice.velocity_at(@at).y, 0.0)
   ice.push(down * (closing / (1.0 / F64(@kind.kilograms) + ice.give(down, @at))), @at)
