@@ -2,6 +2,7 @@
 import ./haul_out { Kind }
 import ./polygon { Point, Segment, point }
 import ./room { Watch }
+import ./scales
 import ./scenes { Scene }
 import ./sea { Refusal, Sea }
 import ./shapes { Offset, Spoke, star }
@@ -52,7 +53,9 @@ fn run(edit sea: Sea, seconds: Int) {
   var watch = Watch()
   for _ in 0..seconds * 60 {
     were_swimming = sea.walruses.filter(one => one.doing is :swimming).map(one => one.id)
+    before = copy sea
     sea.step()
+    scales.check_step(before, sea)
     check_climbers(sea)
     watch.check(sea)
     expect not sea.walruses.any(one => one.doing is :riding(_) and were_swimming.has(one.id))
