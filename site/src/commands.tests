@@ -90,6 +90,18 @@ test "undoing to a time when the ice was held doesn't leave it held" {
   expect center_of(tab, ".face").1 > 0.0
 }
 
+test "after an undo, the ice is kept in the window as it is now" {
+  set_time_limit(120s)
+  tab = open_scene("Open water")
+  use_tool(tab, "Draw", [(8.0, -0.1), (11.0, -0.1), (11.0, 0.9), (8.0, 0.9)])
+  tab.click("Melt")
+  tab.resize(650, 850)
+  tab.click("Undo")
+  wait(15s)
+  box = tab.bounding_box(css(".face"))
+  expect box.x >= 0.0 and box.x + box.width <= 655.0
+}
+
 test "keys choose tools, and do nothing to ice that isn't there" {
   tab = open_tab("/")
   tab.press("3")

@@ -90,10 +90,7 @@ fn attempt(change: fn(edit Sea) -> Text fails Refusal) {
 
 pub fn undo_last() {
   if not @history.undo(edit @sea) { return }
-
-  // The hand and the window may have moved on since then.
-  @sea.let_go()
-  @sea.half_width = @camera.half_width()
+  @sea.resume(@camera.half_width())
   @news = "Undone."
 }
 

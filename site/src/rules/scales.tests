@@ -14,7 +14,8 @@ fn pressure_on(corners: [Point], x: F64) -> (F64, F64) {
     to = corners[(at + 1) % corners.size]
     if from.y <= 0.0 and to.y <= 0.0 { continue }
     surface = from.y / (from.y - to.y)
-    (first, last) = (if from.y < 0.0 { surface } else { 0.0 }, if to.y < 0.0 { surface } else { 1.0 })
+    (first, last) =
+      (if from.y < 0.0 { surface } else { 0.0 }, if to.y < 0.0 { surface } else { 1.0 })
 
     // Simpson's rule is exact here, since the pressure grows evenly with depth.
     for (fraction, share) in [(first, 1.0), ((first + last) / 2.0, 4.0), (last, 1.0)] {

@@ -256,6 +256,15 @@ pub fn Sea.let_go(edit self) {
   }
 }
 
+// Carries on from a sea that was put aside. The hand and the window may have moved on since then.
+pub fn Sea.resume(edit self, half_width: F64) {
+  claim @grip is none and every one in @walruses { one.doing is not :held }
+  claim identical(@floes, old @floes) and identical(@half_width, half_width)
+
+  @let_go()
+  @half_width = half_width
+}
+
 pub fn Sea.step(edit self) {
   // Before any bumps, each floe that isn't held rises and turns just as its weight, its own
   // walruses and its lift say.

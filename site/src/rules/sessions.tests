@@ -7,7 +7,7 @@ import ./scenes { Scene }
 import ./sea { Refusal, Sea }
 import ./shapes { Offset, Spoke, star }
 
-type Move =
+pub type Move =
   | draw(List<Spoke>, Offset, Offset)
   | slice(Offset, Offset)
   | drag(Offset, Offset, Offset)
@@ -15,9 +15,9 @@ type Move =
   | call(Kind)
   | drop(Kind, Offset)
 
-fn spot(x: Offset, y: Offset) -> Point { point(F64(x) / 6.0, F64(y) / 8.0) }
+pub fn spot(x: Offset, y: Offset) -> Point { point(F64(x) / 6.0, F64(y) / 8.0) }
 
-fn make(edit sea: Sea, move: Move) {
+pub fn make(edit sea: Sea, move: Move) {
   match move {
     :draw(spokes, x, y) => sea.add_ice(star(spokes).map(corner => corner * 0.6 + spot(x, y)))
     :slice(a, b) => _ = sea.slice(Segment { from: spot(a, -50), to: spot(b, 50) })
@@ -49,9 +49,11 @@ fn check_climbers(sea: Sea) {
   }
 }
 
-fn run(edit sea: Sea, seconds: Int) {
+fn run(edit sea: Sea, seconds: Int) { run_steps(edit sea, seconds * 60) }
+
+pub fn run_steps(edit sea: Sea, steps: Int) {
   var watch = Watch()
-  for _ in 0..seconds * 60 {
+  for _ in 0..steps {
     were_swimming = sea.walruses.filter(one => one.doing is :swimming).map(one => one.id)
     before = copy sea
     sea.step()
@@ -91,9 +93,13 @@ test "after any session, the ice is apart and the sea holds it up" (
     sea.let_go()
   }
 
+  check_it_settles(edit sea)
+}
+
+pub fn check_it_settles(edit sea: Sea) {
   run(edit sea, 15)
   expect deepest_overlap(sea) < 0.15
-  expect sea.walruses.all(one => one.at.x.abs() < 20.0 and one.at.y.abs() < 8.0)
+  expect sea.walruses.all(one => one.at.x.abs() < sea.half_width + 7.0 and one.at.y.abs() < 8.0)
 
   // Ice that's still bobbing has too much lift and too little by turns, so this takes the mean.
   var weight = 0.0, lift = 0.0

@@ -128,9 +128,10 @@ pub fn check_climb(sea: Sea, climber: Walrus, climb: Climb) {
   expect (climb.from.x - lip.x).abs() <= length + hair and climb.from.y <= 0.7
   expect min(left, right) >= length / 2.0 - hair
 
-  // The lip is where the free ledge ends, unless that's nearly under water.
-  beyond = outward * (length / 2.0 + 10.0 * hair)
-  expect not measure.is_ledge(seat.along + beyond)
+  // The lip is where the free ledge ends, unless that's nearly under water. What ends it may be a
+  // spike's tip, or a wedge so thin that a hair's height is a millimeter along.
+  rear = outward * length / 2.0
+  expect [1e-5, 0.001].any(past => not measure.is_ledge(seat.along + rear + outward * past))
     or lip.y > 0.19
-    or bodies.any(((tail, head)) => tail - 0.02 <= beyond <= head + 0.02)
+    or bodies.any(((tail, head)) => tail - 0.02 <= rear <= head + 0.02)
 }
