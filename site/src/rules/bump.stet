@@ -12,6 +12,7 @@ const friction = 0.15
 data Contact { intruder: Int, host: Int, spot: Point, way_out: Point, depth: F64 }
 
 pub fn resolve(edit floes: List<Floe>) {
+  // A floe never bumps itself.
   claim if old floes.size <= 1 { identical(floes, old floes) }
 
   found = contacts(floes)

@@ -17,6 +17,7 @@ fn Approach.corner(self) -> Point {
 }
 
 pub fn step(edit herd: List<Walrus>, edit floes: List<Floe>, half_width: F64, seconds: F64) {
+  // With no walruses, nothing here touches the ice.
   claim if old herd.is_empty() { identical(floes, old floes) }
 
   // Every move of every climb is onto ice that's in the sea, and is judged by its ledges as they

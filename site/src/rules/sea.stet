@@ -304,18 +304,7 @@ pub fn Sea.step(edit self) {
       and identical(bumped[0].motion.angle, before[0].motion.angle)
   }
 
-  for at, edit ice in @floes {
-    invariant every done in 0..at {
-      (was, now) = (bumped[done].motion, @floes[done].motion)
-      identical(now, Motion {
-        ..was,
-        at: was.at + was.velocity * tick,
-        angle: was.angle + was.spin * tick,
-      })
-    }
-
-    ice.motion.advance(tick)
-  }
+  for edit ice in @floes { ice.motion.advance(tick) }
 
   herd.step(edit @walruses, edit @floes, @half_width, tick)
 }

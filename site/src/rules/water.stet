@@ -32,6 +32,7 @@ pub fn underwater(outline: [Point]) -> List<Point> {
 
   var wet = List<Point>()
   for at, corner in outline {
+    // So far, it has the wet parts of the edges before this one.
     invariant identical(wet[..], range_list(0, at).flat_map(done => wet_part(outline, done)))
     invariant if outline.all(other => other.y > 0.0) { identical(wet[..], outline[..at]) }
 
