@@ -82,12 +82,16 @@ pub fn Ledge.trimmed(self, left: Int, right: Int, floes: [Floe]) -> Ledge {
   }
 }
 
-data Roof { outline: List<Point>, bounds: Bounds }
+data Roof { outline: List<Point>, edges: List<Segment>, bounds: Bounds }
 
 pub fn survey(floes: [Floe]) -> List<Ledge> {
-  roofs = floes.map(ice => Roof { outline: ice.outline(), bounds: polygon.bounds(ice.outline()) })
+  roofs = floes.map(ice => {
+    outline = ice.outline()
+    Roof { edges: polygon.edges(outline), bounds: polygon.bounds(outline), outline }
+  })
+
   var ledges = List<Ledge>()
-  for at, ice in floes { ledges.append(ledges_of(ice.id, roofs[at].outline, roofs)) }
+  for at, ice in floes { ledges.append(ledges_of(ice.id, roofs[at].edges, roofs)) }
   ledges
 }
 
@@ -101,8 +105,8 @@ fn open_parts(side: Segment, roofs: [Roof]) -> List<Segment> {
   var shades: List<(F64, F64)> = [(1.0, 1.0)]
   for roof in roofs {
     if not roof.bounds.meets(space) { continue }
-    for corner in 0..roof.outline.size {
-      if shade(polygon.edge(roof.outline, corner), side) is some(found) { shades.push(found) }
+    for edge in roof.edges {
+      if shade(edge, side) is some(found) { shades.push(found) }
     }
   }
 
@@ -149,9 +153,8 @@ fn is_in_ice(spot: Point, roofs: [Roof]) -> Bool {
   roofs.any(roof => roof.bounds.has(spot) and polygon.contains(roof.outline, spot))
 }
 
-fn ledges_of(id: Int, outline: [Point], roofs: [Roof]) -> List<Ledge> {
-  sides = polygon.edges(outline)
-  lap = polygon.perimeter(outline)
+fn ledges_of(id: Int, sides: [Segment], roofs: [Roof]) -> List<Ledge> {
+  lap = sides.sum(side => side.length())
 
   // Starting on the underside keeps a ledge from being split where the outline begins.
   first = sides.find_where(side => side.span().x < 0.0) else return []
