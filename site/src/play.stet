@@ -103,6 +103,10 @@ pub fn open(scene: Scene) {
 pub fn toggle_physics() { @shows_physics = not @shows_physics }
 
 pub fn freeze(stroke: [Point]) {
+  spec drawn = if sketch.outline_from(stroke) is some(found) { Int(floe.weigh(found)) } else { 0 }
+  claim total_weight(@sea.floes)
+    == total_weight(old @sea.floes) + (if old @sea.floes.size < 14 { drawn } else { 0 })
+
   outline = sketch.outline_from(stroke) else {
     @news = "That's too small or thin to float. Hold and drag to draw a bigger loop."
     return
