@@ -118,3 +118,13 @@ test "the help gives the limits that the walruses keep" {
   tab.click("Back to the ice")
   expect tab.count(css(".help")) == 0
 }
+
+test "after a drawing is undone, Melt still takes the heavier piece of a slice" {
+  tab = open_scene("Open water")
+  draw_block(tab, 8.0, 2.0)
+  use_tool(tab, "Draw", [(7.0, -0.1), (9.0, -0.1), (9.0, 0.9), (7.0, 0.9)])
+  tab.click("Undo")
+  use_tool(tab, "Slice", [(2.0, -1.0), (2.0, 3.0)])
+  tab.click("Melt")
+  expect news(tab) == "22,008 kg of ice melted away."
+}
