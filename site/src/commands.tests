@@ -128,3 +128,24 @@ test "after a drawing is undone, Melt still takes the heavier piece of a slice" 
   tab.click("Melt")
   expect news(tab) == "22,008 kg of ice melted away."
 }
+
+fn figures_are_about(tab: BrowserTab) -> Text { tab.texts(css(".figures dd"))[0] }
+
+test "whatever is undone, the same piece is chosen as if it had never been done" {
+  set_time_limit(5m)
+  tab = open_scene("Open water")
+  draw_block(tab, 8.0, 2.0)
+  use_tool(tab, "Draw", [(7.0, -0.1), (9.0, -0.1), (9.0, 0.9), (7.0, 0.9)])
+  match each("Draw", "Split", "Melt", "The raft", "Call a walrus") {
+    "Draw" => use_tool(tab, "Draw", [(-9.0, -0.1), (-6.0, -0.1), (-6.0, 0.9), (-9.0, 0.9)])
+    button => tab.click(button)
+  }
+
+  if each(false, true) { use_tool(tab, "Push", [(0.0, 1.0)]) }
+  tab.click("Undo")
+  expect figures_are_about(tab) == "3,668 kg"
+
+  // New pieces haven't been drawn or pushed, so that leaves the heaviest.
+  tab.click("Split")
+  expect figures_are_about(tab) == "29,344 kg"
+}
