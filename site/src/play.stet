@@ -27,9 +27,7 @@ pub var kind = Kind.bull
 // A phone has no room to spare for the cards, so there they start hidden.
 pub var shows_physics = fit_window().width >= 900.0
 
-// The figures are about the floe that was last drawn or touched, or else the heaviest.
-var chosen_id: Int? = none
-pub live chosen: Floe? = @sea.floes.max_by(ice => (ice.id == @chosen_id, ice.weight))
+pub live chosen: Floe? = @sea.chosen()
 pub live measures = @chosen.map(ice => reading.of(ice, @sea.loads_on(ice)))
 
 fn fit_window() -> Camera {
@@ -97,7 +95,6 @@ pub fn undo_last() {
 pub fn open(scene: Scene) {
   @history.record(replace(edit @sea, scene.sea(@camera.half_width())))
   @news = scene.blurb
-  @chosen_id = none
 }
 
 pub fn toggle_physics() { @shows_physics = not @shows_physics }
@@ -113,7 +110,7 @@ pub fn freeze(stroke: [Point]) {
   }
 
   attempt((edit changed) => {
-    @chosen_id = changed.add_ice(outline)
+    changed.add_ice(outline)
     "You drew {words.kilograms(floe.weigh(outline))} of ice."
   })
 }
@@ -181,9 +178,7 @@ pub fn shoo_walruses() {
   })
 }
 
-pub fn grab(spot: Point) {
-  if @sea.grab(spot) is some(id) { @chosen_id = id }
-}
+pub fn grab(spot: Point) { @sea.grab(spot) }
 
 pub fn drag(target: Point) { @sea.drag(target) }
 

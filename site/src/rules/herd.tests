@@ -67,7 +67,7 @@ test "a climber lets go if its ledge is lifted out of reach" {
   sea.add_ice(rectangle(-4.0, -0.3, 8.0, 3.0))
   sea.call_walrus(:cow)
   while sea.walruses[0].doing is not :climbing(_) { sea.step() }
-  _ = sea.grab(point(0.0, 1.0))
+  sea.grab(point(0.0, 1.0))
   sea.drag(point(0.0, -2.0))
   run(edit sea, 3)
   expect sea.walruses[0].doing is :swimming
@@ -92,7 +92,7 @@ test "riders stay on their own pieces when the ice is sliced between them" {
 test "riders float off ice that's held under" {
   var sea = visit(rectangle(-4.0, -0.3, 8.0, 3.0), [:cow, :bull])
   expect riders(sea).size == 2
-  _ = sea.grab(point(0.0, 1.0))
+  sea.grab(point(0.0, 1.0))
   sea.drag(point(0.0, 6.0))
   run(edit sea, 4)
   expect sea.walruses.all(one => one.doing is :swimming and one.at.y < 2.0)

@@ -25,6 +25,8 @@ pub type Sea {
   pub readonly grip: Grip? = none,
   // The meters from the middle to either side of what can be seen.
   pub half_width: F64,
+  // The floe that was last drawn or taken hold of, which may since have gone.
+  touched_id: Int? = none,
   next_id: Int = 0,
 }
   // The sea is never overfull.
@@ -32,6 +34,9 @@ pub type Sea {
   // An id names one piece of ice, and is never given to another.
   claim every ice in @floes { ice.id < @next_id }
   claim have_own_ids(@floes)
+  // A new piece is never mistaken for one that was touched before it was made.
+  claim if @touched_id is some(id) { id < @next_id }
+  claim every method except [add_ice, grab] { @touched_id == old @touched_id }
   // Only drawing and melting change how much ice there is.
   claim every method except [add_ice, melt] { total_weight(@floes) == total_weight(old @floes) }
   // Apart from those and cutting, nothing adds a piece, removes one or changes one's size.
@@ -53,6 +58,22 @@ pub fn Sea.new(half_width: F64) -> Sea { Sea { half_width } }
 
 pub fn Sea.floe(self, id: Int) -> read Floe? { @floes.first_where(ice => ice.id == id) }
 
+// The floe that the buttons and the figures are about.
+pub fn Sea.chosen(self) -> read Floe? {
+  // It's the one that was last drawn or pushed, or else the heaviest.
+  claim (result is none) == @floes.is_empty()
+  claim if result is some(found) {
+    @floes.any(ice => identical(ice, found))
+      and if @floes.any(ice => ice.id == @touched_id) {
+        found.id == @touched_id
+      } else {
+        every ice in @floes { ice.weight <= found.weight }
+      }
+  }
+
+  @floes.max_by(ice => (ice.id == @touched_id, ice.weight))
+}
+
 // Returns the new floe's id.
 pub fn Sea.add_ice(edit self, outline: [Point]) -> ignorable Int {
   claim fails == (old @floes.size == 14)
@@ -63,6 +84,7 @@ pub fn Sea.add_ice(edit self, outline: [Point]) -> ignorable Int {
 
   if @floes.size >= most_floes { fail Refusal.too_much_ice }
   @floes.push(Floe(@next_id, bump.raise_clear(outline, @floes), floe.weigh(outline)))
+  @touched_id = @next_id
   @next_id += 1
   @next_id - 1
 }
@@ -229,17 +251,17 @@ fn plumb_line(ice: Floe) -> Segment {
   Segment { from: point(x, bounds.low.y - 0.01), to: point(x, bounds.high.y + 0.01) }
 }
 
-// Takes hold of the walrus or the ice at `spot`. If it's ice, this returns its id.
-pub fn Sea.grab(edit self, spot: Point) -> Int? {
+// Takes hold of the walrus or the ice at `spot`.
+pub fn Sea.grab(edit self, spot: Point) {
   if @walruses.find_last_where(one => (one.center() - spot).length() < 0.42 * one.length())
       is some(at) {
     @walruses[at].pick_up()
-    return none
+    return
   }
 
-  ice = try @floes.first_where(ice => ice.contains(spot))
+  ice = @floes.first_where(ice => ice.contains(spot)) else return
   @grip = Grip { floe: ice.id, spot: ice.to_local(spot), target: spot }
-  ice.id
+  @touched_id = ice.id
 }
 
 pub fn Sea.drag(edit self, target: Point) {

@@ -23,7 +23,7 @@ pub fn make(edit sea: Sea, move: Move) {
     :slice(a, b) => _ = sea.slice(Segment { from: spot(a, -50), to: spot(b, 50) })
     :drag(which, x, y) => {
       if sea.floes.is_empty() { return }
-      _ = sea.grab(sea.floes[which.floor_mod(sea.floes.size)].motion.at)
+      sea.grab(sea.floes[which.floor_mod(sea.floes.size)].motion.at)
       sea.drag(spot(x, y))
     }
     :roll => if sea.floes.last()?.id is some(id) { sea.shove(id, spin: 1.5) }

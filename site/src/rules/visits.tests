@@ -78,7 +78,7 @@ fn Visit.change(edit self, act: Act) {
       @ledger.push(@sea.floes[@sea.floes.size - 1].weight)
     }
     :carry(which, x, y) => if not @sea.walruses.is_empty() {
-      _ = @sea.grab(@sea.walruses[which.floor_mod(@sea.walruses.size)].center())
+      @sea.grab(@sea.walruses[which.floor_mod(@sea.walruses.size)].center())
       @sea.drag(spot(x, y))
     }
     :dangle(kind, x, y) => @sea.dangle_walrus(kind, spot(x, y))
