@@ -15,3 +15,15 @@ test "the first screen does what it says: one more walrus turns the berg over" {
   wait(4s)
   expect tab.count(css(".cry")) == 0
 }
+
+test "there's no cry when Undo stands the berg up again" {
+  set_time_limit(120s)
+  tab = open_tab("/")
+  tab.set_frame_rate(10)
+  wait(3s)
+  tab.click("Call a walrus")
+  wait(45s)
+  tab.click("Undo")
+  wait(500ms)
+  expect tab.count(css(".cry")) == 0
+}
