@@ -27,3 +27,22 @@ test "there's no cry when Undo stands the berg up again" {
   wait(500ms)
   expect tab.count(css(".cry")) == 0
 }
+
+test "a cry is only about the sea that's showing, however the last one was left" {
+  set_time_limit(5m)
+  scene = each("The late arrival", "The postcard")
+  tab = open_tab("/")
+  tab.set_frame_rate(10)
+  tab.click(scene)
+  wait(2s)
+  tab.click("Call a walrus")
+  expect becomes_true(30s, () => tab.count(css(".cry")) == 1)
+  wait(each(0s, 30s))
+  tab.click(each("Undo", scene))
+
+  // Neither berg can turn far in this time.
+  for _ in 0..5 {
+    wait(100ms)
+    expect tab.count(css(".cry")) == 0
+  }
+}
