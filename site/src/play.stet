@@ -21,6 +21,9 @@ pub var news: Text = first_scene.blurb
 var history = undo.History<Sea>.new(max_steps: 50)
 pub live can_undo = @history.can_undo()
 
+// How often an undo or a scene has swapped the sea for another, in which an id may be other ice.
+pub var swaps = 0
+
 // The kind of walrus that will be called or dropped next.
 pub var kind = Kind.bull
 
@@ -89,11 +92,13 @@ fn attempt(change: fn(edit Sea) -> Text fails Refusal) {
 pub fn undo_last() {
   if not @history.undo(edit @sea) { return }
   @sea.resume(@camera.half_width())
+  @swaps += 1
   @news = "Undone."
 }
 
 pub fn open(scene: Scene) {
   @history.record(replace(edit @sea, scene.sea(@camera.half_width())))
+  @swaps += 1
   @news = scene.blurb
 }
 

@@ -12,7 +12,7 @@ pub view Cry() {
   var x: F64? = none
 
   task watch {
-    restart on play.chosen?.shape
+    restart on play.chosen?.id, play.swaps
 
     @x = none
     var lookout = Lookout()
