@@ -52,3 +52,8 @@ test "any scribble goes just once round all that it encloses" (scribble: List<(P
     expect winding(outline, spot) == (if polygon.contains(outline, spot) { 1.0 } else { 0.0 })
   }
 }
+
+test "a figure of eight with a little loop at one end keeps a big loop" {
+  stroke = [(-1.0, -0.5), (4.0, 2.0), (11.0, -3.2), (11.0, 3.2), (4.0, -2.0), (-1.0, 0.5)]
+  expect area_of(stroke) == 13.78
+}
