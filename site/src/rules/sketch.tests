@@ -57,3 +57,24 @@ test "a figure of eight with a little loop at one end keeps a big loop" {
   stroke = [(-1.0, -0.5), (4.0, 2.0), (11.0, -3.2), (11.0, 3.2), (4.0, -2.0), (-1.0, 0.5)]
   expect area_of(stroke) == 13.78
 }
+
+type Decimeters = Int where 5 <= it <= 40
+type Braid = List<Decimeters> where 2 <= it.size <= 8
+
+// The stroke zigzags out, and comes back as its mirror image, so each zig makes one loop.
+test "of any row of loops, the largest is kept, wherever the stroke begins" (
+  zigs: Braid,
+  skip: u8,
+) {
+  heights = zigs.map(zig => F64(zig) / 10.0)
+  out = List.filled_by(heights.size, at => (4.0 * F64(at), heights[at] * F64(1 - at % 2 * 2)))
+  stroke = out + out.reversed().map(((x, y)) => (x, -y))
+  var largest = 0.0
+  for at, height in heights {
+    neighbors = [at - 1, at + 1].filter_map(other => heights.get(other))
+    largest = max(largest, height * neighbors.sum(other => 4.0 * height / (height + other)))
+  }
+
+  start = Int(skip) % stroke.size
+  expect (area_of(stroke[start..] + stroke[..start]) else 0.0).is_near(largest, 0.01)
+}
