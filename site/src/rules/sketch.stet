@@ -18,7 +18,7 @@ pub fn outline_from(stroke: [Point]) -> List<Point>? {
 
   // Pixels line up exactly, so edges can touch without crossing. This tiny nudge parts them.
   for at, edit corner in corners { corner += polygon.turn(F64(at * at)) * 1e-6 }
-  while largest_loop(corners) is some(smaller) { corners = smaller }
+  corners = largest_loop(corners)
   if polygon.area(corners) < 0.0 { corners.reverse() }
   if floe.is_crumb(corners) { none } else { corners }
 }
@@ -37,18 +37,19 @@ fn simplify(line: [Point], tolerance: F64) -> List<Point> {
   simplify(line[..farthest + 1], tolerance) + simplify(line[farthest..], tolerance)[1..]
 }
 
-// If an outline crosses itself, returns the larger of the two loops that meet there.
-fn largest_loop(corners: [Point]) -> List<Point>? {
+// The largest of an outline's loops, which is all of it unless it crosses itself. Only untangled
+// loops are compared, since the area of a tangle sets one loop off against another.
+fn largest_loop(corners: [Point]) -> List<Point> {
   for first in 0..corners.size {
     for second in first + 2..corners.size {
       are_neighbors = first == 0 and second == corners.size - 1
       if are_neighbors { continue }
       knot = polygon.edge(corners, first).crossing(polygon.edge(corners, second)) else continue
-      inner = [knot] + corners[first + 1..second + 1]
-      outer = corners[..first + 1] + [knot] + corners[second + 1..]
+      inner = largest_loop([knot] + corners[first + 1..second + 1])
+      outer = largest_loop(corners[..first + 1] + [knot] + corners[second + 1..])
       return if polygon.area(inner).abs() > polygon.area(outer).abs() { inner } else { outer }
     }
   }
 
-  none
+  corners
 }
