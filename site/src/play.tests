@@ -1,4 +1,4 @@
-import test_tabs { css, open_tab, wait }
+import test_tabs { becomes_true, css, open_tab, wait }
 import ./hands { begin_drag, center_of, draw_block, news, open_scene, use_tool }
 
 with test_tabs
@@ -75,4 +75,14 @@ test "beside a bull who lies across the end of a hump's top, a calf fits and a b
   tab.click("Call a walrus")
   wait(15s)
   expect tab.texts(css(".figures dd"))[..2] == ["80,366 kg", weight] and tab.is_visible(aboard)
+}
+
+test "a bull climbs a flat top, though the drawing began and ended in the middle of it" {
+  set_time_limit(120s)
+  tab = open_scene("Open water")
+  use_tool(tab, "Draw", [
+    (0.0, -0.3), (2.0, -0.3), (2.0, 2.7), (-2.0, 2.7), (-2.0, -0.3), (0.0, -0.26),
+  ])
+  tab.click("Call a walrus")
+  expect becomes_true(10s, () => tab.is_visible("1 walrus aboard"))
 }

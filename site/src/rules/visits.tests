@@ -159,3 +159,10 @@ test "a narrow window holds a sea that's full of ice and walruses" {
   calls = List.filled(8, (Act.move(:call(:bull)), Pause(5)))
   play(:raft, splits + calls + [(:resize(13), 40)])
 }
+
+test "a stroke that doubles back along its top leaves no nick for a climber to take as its end" {
+  play(:late_arrival, [
+    (:melt(0), 0),
+    (:scribble([(-1, 2), (1, 2), (0, 0), (0, 2), (16, 2), (0, 5)]), 0),
+  ])
+}
