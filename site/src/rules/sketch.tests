@@ -1,4 +1,5 @@
-import ./shapes { outline_of }
+import ./ledge
+import ./shapes { Offset, floe_of, outline_of }
 
 fn area_of(stroke: [(F64, F64)]) -> F64? {
   polygon.area(try outline_from(outline_of(stroke))).round_to(2)
@@ -77,4 +78,24 @@ test "of any row of loops, the largest is kept, wherever the stroke begins" (
 
   start = Int(skip) % stroke.size
   expect (area_of(stroke[start..] + stroke[..start]) else 0.0).is_near(largest, 0.01)
+}
+
+// The stroke ends up to a meter short of its start or past it, and up to 10 cm above or below.
+test "a flat top is one ledge, wherever on it the stroke begins and ends" (
+  start: Offset,
+  past: Offset,
+  below: Offset,
+  is_clockwise: Bool,
+) {
+  x = F64(start) / 30.0
+  end = (x + F64(past) / 50.0, F64(below) / 500.0 - 0.3)
+  stroke = outline_of([(x, -0.3), (3.0, -0.3), (3.0, 2.7), (-3.0, 2.7), (-3.0, -0.3), end])
+  outline = outline_from(if is_clockwise { stroke } else { stroke.reversed() })
+    else panic("it's big enough")
+  expect ledge.survey([floe_of(outline)]).any(place => place.is_level() and place.width >= 5.99)
+}
+
+test "no scribble leaves an edge that's too short to see" (scribble: List<(Pixel, Pixel)>) {
+  outline = outline_from(scribble.map(((x, y)) => point(F64(x), F64(y)))) else return
+  expect polygon.edges(outline).all(side => side.length() >= 0.1)
 }
