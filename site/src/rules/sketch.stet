@@ -19,6 +19,13 @@ pub fn outline_from(stroke: [Point]) -> List<Point>? {
   // Pixels line up exactly, so edges can touch without crossing. This tiny nudge parts them.
   for at, edit corner in corners { corner += polygon.turn(F64(at * at)) * 1e-6 }
   corners = largest_loop(corners)
+
+  // Closing and untangling make new corners, and the least nick in a flat top would end a ledge.
+  while slightest_corner(corners) is some(at) {
+    corners.remove(at)
+    corners = largest_loop(corners)
+  }
+
   if polygon.area(corners) < 0.0 { corners.reverse() }
   if floe.is_crumb(corners) { none } else { corners }
 }
@@ -35,6 +42,25 @@ fn simplify(line: [Point], tolerance: F64) -> List<Point> {
 
   if shortcut.distance(line[farthest]) <= tolerance { return [shortcut.from, shortcut.to] }
   simplify(line[..farthest + 1], tolerance) + simplify(line[farthest..], tolerance)[1..]
+}
+
+// The corner that makes the thinnest triangle with its neighbors, if that's only a wobble.
+fn slightest_corner(corners: [Point]) -> Int? {
+  if corners.size <= 3 { return none }
+  thicknesses = List.filled_by(corners.size, at => {
+    before = corners[(at + corners.size - 1) % corners.size]
+    Segment { from, to } = polygon.edge(corners, at)
+    across = Segment { from: before, to }.distance(from)
+
+    // If the outline doubles back here, one neighbor lies beside the edge to the other.
+    min(
+      across,
+      min(Segment { from, to }.distance(before), Segment { from: before, to: from }.distance(to)),
+    )
+  })
+
+  thinnest = try thicknesses.min()
+  if thinnest < wobble { thicknesses.find(thinnest) } else { none }
 }
 
 // The largest of an outline's loops, which is all of it unless it crosses itself. Only untangled
