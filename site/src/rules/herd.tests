@@ -168,3 +168,18 @@ test "beside a walrus who lies across a ledge's end, the height is taken where t
   // cow.
   expect landing.room == 500 and landing.height.is_near(0.9015, 0.001)
 }
+
+test "a bull lets go when its weight tips the ice under its tail past 12 degrees" {
+  // The top's first 0.8 m slopes at 10 degrees, and the rest is flat.
+  var sea = Sea(12.0)
+  sea.add_ice(outline_of([(-3.0, -0.2), (-2.2, -0.34), (3.0, -0.34), (3.0, 2.8), (-3.0, 2.8)]))
+  run(edit sea, 10)
+  sea.call_walrus(:bull)
+  while sea.walruses[0].doing is not :climbing(_) { sea.step() }
+  while sea.walruses[0].doing is :climbing(_) {
+    expect polygon.edge(sea.floes[0].outline(), 0).dip().abs() <= 12.0
+    sea.step()
+  }
+
+  expect sea.walruses[0].doing is :falling
+}
