@@ -290,3 +290,27 @@ test "a bull doesn't climb into a gap of 2.03 m between two blocks, and a cow do
 
   expect has_climbed == fits
 }
+
+type Bevel = Int where 1 <= it <= 20
+
+test "however the ends of a top are beveled, and however it tips, a climber's berth is level" (
+  width: Meters,
+  decimeters_long: Bevel,
+  centimeters_down: Bevel,
+  kind: Kind,
+) {
+  set_time_limit(5m)
+  (half, run_in) = (F64(width) / 2.0, F64(decimeters_long) / 10.0)
+  end = F64(centimeters_down) / 100.0 - 0.3
+  var sea = Sea(12.0)
+  sea.add_ice(outline_of([
+    (-half, end),
+    (run_in - half, -0.3),
+    (half - run_in, -0.3),
+    (half, end),
+    (half, 2.5),
+    (-half, 2.5),
+  ]))
+  sea.call_walrus(kind)
+  run(edit sea, 8)
+}

@@ -108,6 +108,11 @@ pub fn check_climb(sea: Sea, climber: Walrus, climb: Climb) {
   nearby = [seat.along, seat.along - hair / 2.0, seat.along + hair / 2.0]
   expect nearby.any(along => measure.is_ledge(along))
 
+  // All of the ice that it's to lie on is level, from tail to head.
+  for fiftieth in -24..=24 {
+    expect measure.mark(seat.along + length * F64(fiftieth) / 50.0).degrees <= 12.0 + hair
+  }
+
   // From here on, meters are counted from the climber's middle.
   var bodies = List<(F64, F64)>()
   for other in sea.walruses {
