@@ -182,7 +182,8 @@ fn keep_climbing(
 // The rule for climbing, in terms of the ice itself and the other walruses.
 spec fn may_climb(one: Walrus, climb: Climb, ice: Floe, herd: [Walrus], ledges: [Ledge]) -> Bool {
   lip = polygon.walk(ice.outline(), climb.seat.along + climb.end.outward() * one.length() / 2.0).0
-  ice.id == climb.seat.floe and -lip.y <= 0.9 and any place in ledges {
+  under_body = polygon.steepest_near(ice.outline(), climb.seat.along, one.length() / 2.0 - 0.01)
+  ice.id == climb.seat.floe and -lip.y <= 0.9 and under_body <= 12.0 and any place in ledges {
     place.floe == ice.id
       and place.offset_of(climb.seat.along) is not none
       and place.slope <= 12.0
@@ -211,8 +212,12 @@ fn foothold_at(
 
   // As the ice rolls, the ledge's end can move away, so the height is taken where the climb began.
   (lip, _) = polygon.walk(ice.outline(), seat.along + end.outward() * one.length() / 2.0)
+
+  // That can leave some of the berth off the ledge. Its last centimeter may be round a corner.
+  under_body = polygon.steepest_near(ice.outline(), seat.along, one.length() / 2.0 - 0.01)
+  slope = max(place.slope, under_body)
   room = crowd.free_room(place, herd.filter(other => other.id != one.id))
-  haul_out.foothold(Landing { height: -lip.y, slope: place.slope, room }, one.kind)
+  haul_out.foothold(Landing { height: -lip.y, slope, room }, one.kind)
 }
 
 fn keep_riding(edit one: Walrus, seat: Seat, floes: [Floe], seconds: F64) {

@@ -81,6 +81,19 @@ pub fn walk(outline: [Point], along: F64) -> (Point, Segment) {
   (outline[0], edge(outline, 0))
 }
 
+// The greatest slope, in degrees, within `reach` meters of a place that's `along` an outline.
+pub fn steepest_near(outline: [Point], along: F64, reach: F64) -> F64 {
+  lap = perimeter(outline)
+  var start = 0.0, steepest = 0.0
+  for side in edges(outline) {
+    is_near = (along + reach - start).floor_mod(lap) < side.length() + 2.0 * reach
+    if is_near { steepest = max(steepest, side.dip().abs()) }
+    start += side.length()
+  }
+
+  steepest
+}
+
 // How far round an outline the middle of its lowest downward-facing edge is.
 pub fn keel(outline: [Point]) -> F64 {
   var along = 0.0, found = 0.0, lowest = -F64.infinity()
