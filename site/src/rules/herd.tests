@@ -183,3 +183,18 @@ test "a bull lets go when its weight tips the ice under its tail past 12 degrees
 
   expect sea.walruses[0].doing is :falling
 }
+
+test "a climber stays with ice that's dragged away" {
+  var sea = Sea(13.0)
+  sea.add_ice(rectangle(-8.0, -0.3, 6.0, 3.0))
+  sea.call_walrus(:cow)
+  while sea.walruses[0].doing is not :climbing(_) { sea.step() }
+  sea.grab(sea.floes[0].motion.at)
+  sea.drag(point(9.0, sea.floes[0].motion.at.y))
+  while sea.walruses[0].doing is :climbing(_) {
+    expect polygon.bounds(sea.floes[0].outline()).low.x - sea.walruses[0].at.x <= 1.7
+    sea.step()
+  }
+
+  expect riders(sea).size == 1
+}
