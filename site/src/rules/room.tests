@@ -314,3 +314,21 @@ test "however the ends of a top are beveled, and however it tips, a climber's be
   sea.call_walrus(kind)
   run(edit sea, 8)
 }
+
+type Steps = Int where 0 <= it <= 80
+
+test "wherever its ice is dragged, and whenever, a climber is within reach of it" (
+  kind: Kind,
+  delay: Steps,
+  percent: Percent,
+) {
+  var sea = Sea(12.0)
+  sea.add_ice(rectangle(-3.0, -0.3, 6.0, 3.0))
+  sea.add_walrus(kind, point(-4.0, 0.5))
+  while sea.walruses[0].doing is not :climbing(_) { sea.step() }
+  for _ in 0..delay { sea.step() }
+  center = sea.floes[0].motion.at
+  sea.grab(center)
+  sea.drag(point(F64(percent) / 10.0, center.y))
+  run(edit sea, 2)
+}

@@ -104,6 +104,9 @@ pub fn check_climb(sea: Sea, climber: Walrus, climb: Climb) {
   lip = measure.mark(seat.along + outward * length / 2.0).spot
   expect -lip.y <= 0.9 + hair
 
+  // However the ice moves, the climber is never farther from its berth than it may start.
+  expect (climber.at.x - measure.mark(seat.along).spot.x).abs() <= 1.5 * length + hair
+
   // A ledge includes its ends, and a climber's middle can be right on one.
   nearby = [seat.along, seat.along - hair / 2.0, seat.along + hair / 2.0]
   expect nearby.any(along => measure.is_ledge(along))
