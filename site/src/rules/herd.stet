@@ -143,7 +143,8 @@ fn start_climbing(
   if not is_beside or ice.motion.spin.abs() > calm_spin or is_being_climbed(ice, herd) { return }
   seat = seat_at_end(choice, one)
   foothold = foothold_at(seat, choice.end, one, ice, herd, ledges) else return
-  one.haul(Climb { foothold, seat, end: choice.end, from: one.at }, ice, 0.0)
+  offset = one.at.x - polygon.walk(ice.outline(), seat.along).0.x
+  one.haul(Climb { foothold, seat, end: choice.end, depth: one.at.y, offset }, ice, 0.0)
 }
 
 fn is_being_climbed(ice: Floe, herd: [Walrus]) -> Bool {

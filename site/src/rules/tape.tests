@@ -133,7 +133,7 @@ pub fn check_climb(sea: Sea, climber: Walrus, climb: Climb) {
 
   // It starts from the water beside that lip, and heads for a berth that's all on the ledge.
   if climb.progress > 0.0 { return }
-  expect (climb.from.x - lip.x).abs() <= length + hair and climb.from.y <= 0.7
+  expect (climber.at.x - lip.x).abs() <= length + hair and climber.at.y <= 0.7
   expect min(left, right) >= length / 2.0 - hair
 
   // The lip is where the free ledge ends, unless that's nearly under water. What ends it may be a

@@ -27,7 +27,16 @@ pub fn End.outward(self) -> F64 {
   if self == :left { -1.0 } else { 1.0 }
 }
 
-pub data Climb { foothold: Foothold, seat: Seat, end: End, from: Point, progress: F64 = 0.0 }
+// The walrus set out from `depth` under the surface, and `offset` meters to the right of its seat.
+// That's measured from the seat, so that ice which is moving takes its climber along.
+pub data Climb {
+  foothold: Foothold,
+  seat: Seat,
+  end: End,
+  depth: F64,
+  offset: F64,
+  progress: F64 = 0.0,
+}
 
 pub type Doing = swimming | climbing(Climb) | riding(Seat) | falling | held
 
@@ -136,7 +145,7 @@ pub fn Walrus.haul(edit self, take climb: Climb, ice: Floe, seconds: F64) {
   // It rears up first, and then heaves itself forward.
   rise = 1.0 - (1.0 - done).powi(3)
   heave = done * done * (3.0 - 2.0 * done)
-  @at = climb.from + (spot - climb.from).times(point(heave, rise))
+  @at = point(spot.x + climb.offset * (1.0 - heave), climb.depth + (spot.y - climb.depth) * rise)
   @facing = -climb.end.outward()
   @lean(if done < 0.55 { -0.7 * @facing } else { side.dip().to_radians() }, seconds)
   @doing = if done < 1.0 { :climbing(climb) } else { :riding(climb.seat) }
