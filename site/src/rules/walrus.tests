@@ -40,3 +40,10 @@ test "a landing knocks the ice down at that end" {
   while bull.doing is :falling { bull.fall(edit floes, 1.0 / 60.0) }
   expect floes[0].motion.velocity.y > 0.3 and floes[0].motion.spin < -0.1
 }
+
+test "a walrus that's falling fast lands on ice that's 15 cm thick" {
+  var floes: List<Floe> = [floe_of(polygon.rectangle(-3.0, -0.6, 6.0, 0.15))]
+  var calf = Walrus(0, :calf, point(0.0, -7.0))
+  while calf.doing is :falling { calf.fall(edit floes, 1.0 / 60.0) }
+  expect calf.doing is :riding(_)
+}
