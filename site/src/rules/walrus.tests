@@ -47,3 +47,19 @@ test "a walrus that's falling fast lands on ice that's 15 cm thick" {
   while calf.doing is :falling { calf.fall(edit floes, 1.0 / 60.0) }
   expect calf.doing is :riding(_)
 }
+
+type Centimeters = Int where 1 <= it <= 1200
+type Thickness = Int where 12 <= it <= 50
+
+// The hand holds a walrus by its center, so its belly may be lower than the ice that it's over.
+test "a walrus that's let go over level ice lands there, however high it is or thin the ice" (
+  kind: Kind,
+  height: Centimeters,
+  thickness: Thickness,
+) {
+  var floes: List<Floe> = [floe_of(polygon.rectangle(-3.0, -0.6, 6.0, F64(thickness) / 100.0))]
+  var one = Walrus(0, kind, point(0.0, 0.0))
+  one.at += point(1.0, -0.6 - F64(height) / 100.0) - one.center()
+  while one.doing is :falling { one.fall(edit floes, 1.0 / 60.0) }
+  expect one.doing is :riding(seat) and seat.along.is_near(4.0, 1e-9)
+}
