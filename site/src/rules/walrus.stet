@@ -225,12 +225,14 @@ pub fn Walrus.fall(edit self, edit floes: List<Floe>, seconds: F64) {
   }
 }
 
-// Finds the top of the ice that a falling point has just gone through, if it has.
+// Finds the top of the ice that a falling point has just gone through, if it has. If the ice is
+// thin, the point may already be out of the other side.
 fn landing_place(ice: Floe, spot: Point) -> F64? {
-  if not ice.contains(spot) { return none }
+  is_inside = ice.contains(spot)
   var along = 0.0, best: F64? = none, best_distance = 0.5
   for side in polygon.edges(ice.outline()) {
-    if side.dip().abs() <= sheer_degrees and side.distance(spot) < best_distance {
+    is_through = is_inside or (side.from.x <= spot.x <= side.to.x and side.side(spot) > 0.0)
+    if is_through and side.dip().abs() <= sheer_degrees and side.distance(spot) < best_distance {
       best = along + (side.nearest(spot) - side.from).length()
       best_distance = side.distance(spot)
     }
