@@ -69,6 +69,18 @@ test "Dunk sends the ice under, and Roll turns it" {
   expect tab.bounding_box(css(".face")).height > 200.0
 }
 
+test "holding down the key for Dunk doesn't send the ice out of the window" {
+  set_time_limit(120s)
+  tab = open_scene("Open water")
+  draw_block(tab, 5.0, 2.0)
+  for _ in 0..20 {
+    tab.press("d")
+    wait(300ms)
+  }
+
+  expect tab.bounding_box(css(".face")).y < 850.0
+}
+
 test "what's refused isn't a step to undo" {
   tab = open_tab("/")
   expect tab.is_disabled("Undo")
