@@ -3,7 +3,7 @@ import extra/undo
 import ./camera { Camera }
 import ./rules/floe { Floe, total_weight }
 import ./rules/haul_out { Kind }
-import ./rules/polygon { Point, Segment, point }
+import ./rules/polygon { Point, Segment }
 import ./rules/reading
 import ./rules/scenes { Scene }
 import ./rules/sea { Refusal, Sea, have_as_much_ice, tick }
@@ -146,12 +146,12 @@ pub fn melt() {
 
 pub fn dunk() {
   ice = @chosen else return
-  @sea.shove(ice.id, velocity: point(0.0, 5.0))
+  @sea.dunk(ice.id)
 }
 
 pub fn roll() {
   ice = @chosen else return
-  @sea.shove(ice.id, spin: 1.5)
+  @sea.roll(ice.id)
 }
 
 pub fn choose_kind(next: Kind) {

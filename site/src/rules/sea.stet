@@ -100,12 +100,16 @@ pub fn Sea.melt(edit self, id: Int) {
   @floes.retain(ice => ice.id != id)
 }
 
-// Sets a floe moving. Doing it again doesn't add up, so no number of shoves can fling it away.
-pub fn Sea.shove(edit self, id: Int, velocity: Point? = none, spin: F64? = none) {
+pub fn Sea.dunk(edit self, id: Int) {
   for edit ice in @floes {
-    if ice.id != id { continue }
-    ice.motion.velocity = velocity else ice.motion.velocity
-    ice.motion.spin = spin else ice.motion.spin
+    if ice.id == id { ice.motion.velocity = point(0.0, 5.0) }
+  }
+}
+
+// Rolling it again doesn't add up, so no number of rolls can set it whirling.
+pub fn Sea.roll(edit self, id: Int) {
+  for edit ice in @floes {
+    if ice.id == id { ice.motion.spin = 1.5 }
   }
 }
 

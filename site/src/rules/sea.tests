@@ -115,3 +115,28 @@ test "Split can fill the sea's last place, whatever else is in its line, and no 
   expect sea.floes.size == 14
   expect sea.split(1) fails Refusal.too_much_ice
 }
+
+type Steps = Int where 1 <= it <= 60
+
+// Any window shows 9.8 m of water, but the tools lie over the bottom of that.
+test "however it's dunked and rolled, ice stays in sight, and is soon up again" (
+  spokes: List<Spoke>,
+  steps_between: Steps,
+  rolls_too: Bool,
+) {
+  var sea = Sea(10.0)
+  id = sea.add_ice(star(spokes))
+  sea.run(5)
+  for step in 0..10 * 60 {
+    if step % steps_between == 0 {
+      sea.dunk(id)
+      if rolls_too { sea.roll(id) }
+    }
+
+    sea.step()
+    expect sea.floes[0].outline().any(corner => corner.y < 7.5)
+  }
+
+  sea.run(12)
+  expect sea.floes[0].outline().any(corner => corner.y < 0.5)
+}

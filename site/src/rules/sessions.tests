@@ -26,7 +26,7 @@ pub fn make(edit sea: Sea, move: Move) {
       sea.grab(sea.floes[which.floor_mod(sea.floes.size)].motion.at)
       sea.drag(spot(x, y))
     }
-    :roll => if sea.floes.last()?.id is some(id) { sea.shove(id, spin: 1.5) }
+    :roll => if sea.floes.last()?.id is some(id) { sea.roll(id) }
     :call(kind) => sea.call_walrus(kind)
     :drop(kind, x) => sea.add_walrus(kind, spot(x, -30))
   }

@@ -1,7 +1,7 @@
 // Random visits, which add all that a session leaves out, and check the ice's weights as they go.
 import extra/undo
 import ./haul_out { Kind }
-import ./polygon { Segment, point }
+import ./polygon { Segment }
 import ./scenes { Scene }
 import ./sea { Cut, Refusal, Sea }
 import ./sessions { Move, spot }
@@ -67,7 +67,7 @@ fn Visit.change(edit self, act: Act) {
       @strike_off(@sea.floe(id)?.weight else 0)
       @sea.melt(id)
     }
-    :dunk(which) => if @floe_id(which) is some(id) { @sea.shove(id, velocity: point(0.0, 5.0)) }
+    :dunk(which) => if @floe_id(which) is some(id) { @sea.dunk(id) }
     :slash(x, y, across, down) => {
       (middle, reach) = (spot(x, y) * 0.5, spot(across, down).normalize_or_zero() * 8.0)
       @enter(@sea.slice(Segment { from: middle - reach, to: middle + reach }))
@@ -121,10 +121,7 @@ fn play(scene: Scene, acts: [(Act, Pause)]) {
     sessions.run_steps(edit visit.sea, 6 * pause)
   }
 
-  // Ice that's dunked again and again goes deep, and rises at less than a meter a second.
   visit.sea.let_go()
-  depth = visit.sea.floes.map(ice => ice.motion.at.y.to_int_clamped(0, 100)).max() else 0
-  sessions.run_steps(edit visit.sea, 2 * 60 * depth)
   sessions.check_it_settles(edit visit.sea)
 }
 
