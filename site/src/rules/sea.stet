@@ -14,6 +14,9 @@ pub const tick = 1.0 / 60.0
 pub const most_floes = 14
 pub const most_walruses = 12
 
+// Dunk only pushes ice whose top is less than this many meters down.
+const deepest_dunk = 1.0
+
 pub type Refusal = too_much_ice | too_many_walruses | nothing_cut
 
 // A hand that's pulling `spot`, a place on a floe's shape, toward `target`.
@@ -100,9 +103,11 @@ pub fn Sea.melt(edit self, id: Int) {
   @floes.retain(ice => ice.id != id)
 }
 
+// Ice that's deep already is left to come up, or dunk after dunk would send it out of sight.
 pub fn Sea.dunk(edit self, id: Int) {
   for edit ice in @floes {
-    if ice.id == id { ice.motion.velocity = point(0.0, 5.0) }
+    if ice.id != id { continue }
+    if polygon.bounds(ice.outline()).low.y < deepest_dunk { ice.motion.velocity = point(0.0, 5.0) }
   }
 }
 
