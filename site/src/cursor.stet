@@ -1,0 +1,1 @@
+// The crosshair that the keys steer, for someone who has no pointer.
