@@ -1,5 +1,6 @@
 import test_tabs { BrowserTab, css, wait }
-import ./hands { news, open_scene }
+import ./gestures { Tool }
+import ./hands { begin_drag, draw_block, news, open_scene, use_tool }
 
 with test_tabs
 
@@ -12,4 +13,54 @@ test "someone with only a keyboard can draw ice in open water" {
   press_all(tab, ["shift+up", "space", "shift+right", "shift+right", "shift+down"])
   press_all(tab, ["shift+left", "shift+left", "space"])
   expect news(tab) == "You drew 3,668 kg of ice."
+}
+
+// The crosshair starts 3 m above the middle of the sea, and goes a meter at a time with Shift.
+fn drag_by_keys(tab: BrowserTab, spots: [(Int, Int)]) {
+  var x = 0, y = -3
+  for at, spot in spots {
+    for _ in 0..(spot.0 - x).abs() {
+      tab.press(if spot.0 > x { "shift+right" } else { "shift+left" })
+    }
+
+    for _ in 0..(spot.1 - y).abs() {
+      tab.press(if spot.1 > y { "shift+down" } else { "shift+up" })
+    }
+
+    x = spot.0
+    y = spot.1
+    if at == 0 { tab.press("space") }
+  }
+}
+
+// The news, the chosen piece's weight, and where all the ice and the walruses end up.
+fn outcome(tool: Tool, spots: [(Int, Int)], by_keys: Bool) -> (Text, Text, List<(F64, F64)>) {
+  tab = open_scene("Open water")
+  draw_block(tab, 6.0, 2.0)
+  use_tool(tab, "Draw", [(7.0, -0.1), (9.0, -0.1), (9.0, 0.9), (7.0, 0.9)])
+  tab.click(tool.label)
+  if by_keys {
+    drag_by_keys(tab, spots)
+  } else {
+    begin_drag(tab, spots.map(((x, y)) => (F64(x), F64(y))))
+  }
+
+  wait(500ms)
+  if by_keys { tab.press("space") } else { tab.pointer_up() }
+  wait(500ms)
+  places = tab.bounding_boxes(css(".face, .walrus ellipse")).map(box => (box.x, box.y))
+  found = (news(tab), tab.texts(css(".figures dd"))[0], places)
+  tab.close()
+  found
+}
+
+test "every tool does by the keys just what it does by the pointer" {
+  set_time_limit(5m)
+  tool = each(Tool.all)
+  spots: List<(Int, Int)> = each([(-1, 1), (-4, 1), (-4, -2)], [(1, -2), (1, 3), (2, 3)])
+  (keys, pointer) = (outcome(tool, spots, true), outcome(tool, spots, false))
+  expect (keys.0, keys.1, keys.2.size) == (pointer.0, pointer.1, pointer.2.size)
+  for at, (x, y) in keys.2 {
+    expect x.is_near(pointer.2[at].0, 1.0) and y.is_near(pointer.2[at].1, 1.0)
+  }
 }
