@@ -76,6 +76,12 @@ main {
 .blade { stroke: #ff5d47; stroke-dasharray: 0.25 0.15 }
 .hold { fill: white; stroke: var(--ink); stroke-width: 0.05 }
 
+/* The crosshair stands in for the sea's focus ring. */
+.stage:focus { outline: none }
+.crosshair { fill: none; stroke: var(--ink); stroke-width: 2; filter: drop-shadow(0 0 1px white) drop-shadow(0 0 1px white) }
+.stage:not(:focus-visible) .crosshair { visibility: hidden }
+.stage:not(:focus-visible) ~ .dock .for-keys { display: none }
+
 .dock {
   position: absolute;
   inset: auto 0 16px;

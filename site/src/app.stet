@@ -1,6 +1,7 @@
 import extra/undo
 import widgets/shortcuts
 import ./commands
+import ./cursor
 import ./play
 import ./rules/herd
 import ./rules/scenes { Scene }
@@ -30,7 +31,13 @@ view Page() {
 
   <main
     class="light"
-    on.keydown={if @listener.press(event, commands.all) is some(id) { commands.run(id) }}
+    on.keydown={
+      if @listener.press(event, commands.all) is some(id) {
+        commands.run(id)
+      } else {
+        cursor.steer(event)
+      }
+    }
   >
     <Stage/>
     <header class="masthead">

@@ -19,6 +19,11 @@ pub fn Camera.to_sea(self, x: F64, y: F64) -> Point {
   (point(x.clamp(0.0, @width), y.clamp(0.0, @height)) - @origin()) / @scale()
 }
 
+// The nearest spot that's inside the window.
+pub fn Camera.in_sight(self, spot: Point) -> Point {
+  spot.max(@to_sea(0.0, 0.0)).min(@to_sea(@width, @height))
+}
+
 test "pixels and meters convert both ways" {
   camera = Camera { width: 1200.0, height: 850.0 }
   expect camera.to_sea(700.0, 307.0) == point(2.0, -1.0)

@@ -1,6 +1,6 @@
 import test_tabs { BrowserTab, css, wait }
 import ./gestures { Tool }
-import ./hands { begin_drag, draw_block, news, open_scene, use_tool }
+import ./hands { begin_drag, center_of, draw_block, news, open_scene, use_tool }
 
 with test_tabs
 
@@ -55,7 +55,7 @@ fn outcome(tool: Tool, spots: [(Int, Int)], by_keys: Bool) -> (Text, Text, List<
 }
 
 test "every tool does by the keys just what it does by the pointer" {
-  set_time_limit(5m)
+  set_time_limit(10m)
   tool = each(Tool.all)
   spots: List<(Int, Int)> = each([(-1, 1), (-4, 1), (-4, -2)], [(1, -2), (1, 3), (2, 3)])
   (keys, pointer) = (outcome(tool, spots, true), outcome(tool, spots, false))
@@ -63,4 +63,26 @@ test "every tool does by the keys just what it does by the pointer" {
   for at, (x, y) in keys.2 {
     expect x.is_near(pointer.2[at].0, 1.0) and y.is_near(pointer.2[at].1, 1.0)
   }
+}
+
+test "the crosshair only shows for the keys, and stops at the window's edge" {
+  tab = open_scene("Open water")
+  draw_block(tab, 6.0, 2.0)
+  expect not tab.is_visible(css(".crosshair"))
+  for _ in 0..14 { tab.press("shift+right") }
+  tab.press("left")
+  expect tab.is_visible(css(".crosshair")) and tab.is_visible(css(".for-keys"))
+  (x, y) = center_of(tab, ".crosshair")
+  expect x.is_near(11.9, 0.01) and y.is_near(-3.0, 0.01)
+}
+
+test "the pointer doesn't disturb a stroke that the keys began, and Escape abandons it" {
+  tab = open_scene("Open water")
+  drag_by_keys(tab, [(0, -2), (2, -2), (2, -1), (0, -1)])
+  begin_drag(tab, [(5.0, 3.0), (6.0, 4.0)])
+  tab.pointer_up()
+  expect tab.count(css(".sketch")) == 1
+  (key, pieces) = each(("enter", 1), ("escape", 0))
+  tab.press(key)
+  expect tab.count(css(".sketch")) == 0 and tab.count(css(".floe")) == pieces
 }

@@ -1,4 +1,4 @@
-// What the pointer does with each tool.
+// What a pointer or the crosshair does with each tool.
 import ./play
 import ./rules/polygon { Point, Segment }
 import ./rules/sea { have_as_much_ice }
@@ -12,14 +12,16 @@ pub table Tool | label: Str | hint: Str {
 
 pub type Gesture = idle | drawing(List<Point>) | slicing(Segment) | holding
 
+pub type Hand = pointer(id: Int) | keys
+
 // A drawing records a point each time that the pointer has gone this many meters.
 const pen_step = 0.08
 
 pub var tool = Tool.draw
 pub var gesture = Gesture.idle
 
-// The pointer that began the gesture. Any other finger is ignored until it's over.
-var pointer_id = 0
+// The hand that began the gesture. Any other is ignored until it's over.
+var owner = Hand.keys
 
 // A pointer that's let go in another window is never reported.
 task cancel_on_blur {
@@ -34,13 +36,12 @@ pub fn choose(next: Tool) {
   @tool = next
 }
 
-pub fn press(event: PointerEvent) {
+pub fn press(hand: Hand, spot: Point) {
   claim have_as_much_ice(play.sea, old play.sea)
 
-  if event.button != 0 or (@gesture is not :idle and event.id != @pointer_id) { return }
+  if @gesture is not :idle and hand != @owner { return }
   cancel()
-  @pointer_id = event.id
-  spot = play.camera.to_sea(event.x, event.y)
+  @owner = hand
   match @tool {
     :draw => @gesture = :drawing([spot])
     :slice => @gesture = :slicing(Segment { from: spot, to: spot })
@@ -55,12 +56,11 @@ pub fn press(event: PointerEvent) {
   }
 }
 
-pub fn move(event: PointerEvent) {
+pub fn move(hand: Hand, spot: Point) {
   claim (@gesture is :drawing(_)) == (old @gesture is :drawing(_))
   claim have_as_much_ice(play.sea, old play.sea)
 
-  if event.id != @pointer_id { return }
-  spot = play.camera.to_sea(event.x, event.y)
+  if hand != @owner { return }
   match edit @gesture {
     :idle => return
     :drawing(stroke) => if (spot - stroke[stroke.size - 1]).length() >= pen_step {
@@ -71,11 +71,11 @@ pub fn move(event: PointerEvent) {
   }
 }
 
-pub fn release(event: PointerEvent) {
+pub fn release(hand: Hand, spot: Point) {
   claim old @gesture is :drawing(_) or have_as_much_ice(play.sea, old play.sea)
 
-  if event.id != @pointer_id { return }
-  move(event)
+  if hand != @owner { return }
+  move(hand, spot)
   match @gesture {
     :drawing(stroke) => play.freeze(stroke)
     :slicing(stroke) => play.slice(stroke)
@@ -85,10 +85,10 @@ pub fn release(event: PointerEvent) {
   cancel()
 }
 
-pub fn lose(event: PointerEvent) {
+pub fn lose(hand: Hand) {
   claim have_as_much_ice(play.sea, old play.sea)
 
-  if event.id == @pointer_id { cancel() }
+  if hand == @owner { cancel() }
 }
 
 // Ends the gesture without drawing or slicing anything.

@@ -8,6 +8,9 @@ import ./walruses { Figure }
 
 pub view Dock() {
   <footer class="dock">
+    <p class="hint for-keys">
+      "Arrows move, and faster with Shift. Space presses, and then lets go."
+    </p>
     <p class="hint">{gestures.tool.hint}</p>
     <div class="bar">
       <div class="tools" role="group" aria-label="Tools">

@@ -26,6 +26,9 @@ pub view Help() {
       <li>
         "The buttons and figures are for the piece that you last drew or pushed, or else the heaviest."
       </li>
+      <li>
+        "To use a tool from the keyboard, steer with the arrows. Space presses, and then lets go."
+      </li>
     </ul>
     <div class="wide-only"><shortcuts.Sheet commands={commands.all}/></div>
     <footer>

@@ -1,4 +1,5 @@
 // Shows the gesture that's under way.
+import ../cursor
 import ../gestures
 import ../play
 import ./svg
@@ -20,5 +21,13 @@ view Hold() {
   <g class="hold">
     <polyline points={svg.points([spot, grip.target])}/>
     <circle cx={spot.x} cy={spot.y} r="0.16"/>
+  </g>
+}
+
+// This is drawn in pixels, and only shows while the keys are on the sea.
+pub view Crosshair() {
+  <g class="crosshair" transform={svg.place(play.camera.to_screen(cursor.spot))}>
+    <circle r="9"/>
+    <path d="M-15,0 H-4 M4,0 H15 M0,-15 V-4 M0,4 V15"/>
   </g>
 }

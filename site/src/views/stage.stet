@@ -1,28 +1,35 @@
 // The picture that fills the window.
+import ../cursor
 import ../gestures
 import ../play
+import ../rules/polygon { Point }
 import ./backdrop { Backdrop, Water }
 import ./effects { Cry, Splashes }
 import ./forces { Forces }
 import ./ice { Ice }
-import ./marks { GestureMarks }
+import ./marks { Crosshair, GestureMarks }
 import ./svg
 import ./walruses { Animal, Complaints }
+
+fn spot_of(event: PointerEvent) -> Point { play.camera.to_sea(event.x, event.y) }
 
 pub view Stage() {
   live camera = play.camera
 
   <svg
+    id="sea"
     class="stage"
     data-tool={gestures.tool.name}
     viewBox="0 0 {@camera.width} {@camera.height}"
     preserveAspectRatio="none"
-    role="img"
+    role="application"
+    tabindex="0"
     aria-label="The sea, with {play.sea.floes.size.with_noun("piece", "pieces")} of ice and {play.sea.walruses.size.with_noun("walrus", "walruses")}"
-    on.pointerdown={gestures.press(event)}
-    on.pointermove={gestures.move(event)}
-    on.pointerup={gestures.release(event)}
-    on.pointercancel={gestures.lose(event)}
+    on.pointerdown={if event.button == 0 { gestures.press(:pointer(event.id), spot_of(event)) }}
+    on.pointermove={gestures.move(:pointer(event.id), spot_of(event))}
+    on.pointerup={gestures.release(:pointer(event.id), spot_of(event))}
+    on.pointercancel={gestures.lose(:pointer(event.id))}
+    on.keydown={cursor.click(event)}
   >
     <g transform="{svg.place(@camera.origin())} scale({@camera.scale()})">
       <Backdrop/>
@@ -35,5 +42,6 @@ pub view Stage() {
     </g>
     <Complaints/>
     <Cry/>
+    <Crosshair/>
   </svg>
 }
