@@ -191,6 +191,9 @@ fn dragged(motion: Motion, seconds: F64) -> Motion {
       and motion.velocity.x.abs() <= 1000.0
       and motion.velocity.y.abs() <= 1000.0 {
     min(motion.velocity.y, 0.0) - 1e-9 <= result.velocity.y <= max(motion.velocity.y, 0.0) + 1e-9
+      and min(motion.velocity.x, 0.0) - 1e-9
+        <= result.velocity.x
+        <= max(motion.velocity.x, 0.0) + 1e-9
   }
 
   claim if 0.0 <= seconds <= 10.0 and motion.spin.abs() <= 1000.0 {
