@@ -30,6 +30,10 @@ pub fn step(edit herd: List<Walrus>, edit floes: List<Floe>, half_width: F64, se
     identical(ledges, ledge.survey(old floes)[..]) and floe.lie_alike(ice, old floes)
   }
 
+  // The room is judged with all of the walruses in it.
+  claim before keep_climbing(_, _, others) { are_same_walruses(others, old herd) }
+  claim before start_climbing(_, _, others) { are_same_walruses(others, old herd) }
+
   claim never uses Walrus.haul except [start_climbing, keep_climbing]
 
   if herd.is_empty() { return }
@@ -61,6 +65,13 @@ pub fn step(edit herd: List<Walrus>, edit floes: List<Floe>, half_width: F64, se
     // Measuring every ledge is slow, so swimmers share that until someone takes room or frees it.
     if one.seat()?.floe != herd[at].seat()?.floe { choices.clear() }
     herd[at] = one
+  }
+}
+
+// Whether these are the same walruses, however they've moved.
+spec fn are_same_walruses(now: [Walrus], before: [Walrus]) -> Bool {
+  now.size == before.size and every at in 0..now.size {
+    now[at].id == before[at].id and now[at].kind == before[at].kind
   }
 }
 
@@ -135,7 +146,7 @@ fn start_climbing(
   ledges: [Ledge],
 ) {
   claim before Walrus.haul(who, climb, ice) {
-    may_climb(who, climb, ice, herd, ledges) and floes.any(it => identical(it, ice))
+    may_climb(who, climb.seat, climb.end, ice, herd, ledges) and floes.any(it => identical(it, ice))
   }
 
   ice = floes.first_where(ice => ice.id == choice.ledge.floe) else panic("a ledge is on a floe")
@@ -168,7 +179,7 @@ fn keep_climbing(
 ) {
   proved require one.doing is :climbing(_)
   claim before Walrus.haul(who, next, ice) {
-    may_climb(who, next, ice, herd, ledges) and floes.any(it => identical(it, ice))
+    may_climb(who, next.seat, next.end, ice, herd, ledges) and floes.any(it => identical(it, ice))
   }
 
   if floes.first_where(ice => ice.id == climb.seat.floe) is some(ice)
@@ -181,12 +192,19 @@ fn keep_climbing(
 }
 
 // The rule for climbing, in terms of the ice itself and the other walruses.
-spec fn may_climb(one: Walrus, climb: Climb, ice: Floe, herd: [Walrus], ledges: [Ledge]) -> Bool {
-  lip = polygon.walk(ice.outline(), climb.seat.along + climb.end.outward() * one.length() / 2.0).0
-  under_body = polygon.steepest_near(ice.outline(), climb.seat.along, one.length() / 2.0 - 0.01)
-  ice.id == climb.seat.floe and -lip.y <= 0.9 and under_body <= 12.0 and any place in ledges {
+spec fn may_climb(
+  one: Walrus,
+  seat: Seat,
+  end: End,
+  ice: Floe,
+  herd: [Walrus],
+  ledges: [Ledge],
+) -> Bool {
+  lip = polygon.walk(ice.outline(), seat.along + end.outward() * one.length() / 2.0).0
+  under_body = polygon.steepest_near(ice.outline(), seat.along, one.length() / 2.0 - 0.01)
+  ice.id == seat.floe and -lip.y <= 0.9 and under_body <= 12.0 and any place in ledges {
     place.floe == ice.id
-      and place.offset_of(climb.seat.along) is not none
+      and place.offset_of(seat.along) is not none
       and place.slope <= 12.0
       and place.centimeters() - herd.sum(other => taken_by(other, one, place)) >= one.kind.length
   }
@@ -207,6 +225,10 @@ fn foothold_at(
   herd: [Walrus],
   ledges: [Ledge],
 ) -> Foothold? {
+  claim if result is some(found) and ice.id == seat.floe {
+    found.kind == one.kind and may_climb(one, seat, end, ice, herd, ledges)
+  }
+
   place = try ledges.first_where(
     place => place.floe == seat.floe and place.offset_of(seat.along) is not none
   )
