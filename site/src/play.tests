@@ -86,3 +86,37 @@ test "a bull climbs a flat top, though the drawing began and ended in the middle
   tab.click("Call a walrus")
   expect becomes_true(10s, () => tab.is_visible("1 walrus aboard"))
 }
+
+test "a second bull waits by a hump's top, says there's no room, and climbs once there is" {
+  set_time_limit(240s)
+  tab = open_scene("Open water")
+  use_tool(tab, "Draw", [
+    (-1.3, -0.8), (1.3, -0.8), (6.0, 0.6), (6.0, 3.4), (-6.0, 3.4), (-6.0, 0.6),
+  ])
+  tab.click("Call a walrus")
+  expect becomes_true(15s, () => tab.count(css(".walrus.riding")) == 1)
+  tab.click("Call a walrus")
+  wait(12s)
+  expect tab.texts(css(".complaint")) == ["No room!"]
+  expect center_of(tab, ".walrus.swimming").0.abs().is_near(2.4, 0.5)
+  expect tab.texts(css(".figures dd"))[..2] == ["80,366 kg", "1,500 kg"]
+  tab.click("Push")
+  begin_drag(tab, [center_of(tab, ".walrus.riding"), (0.0, -4.0)])
+  expect tab.count(css(".walrus.riding")) == 0
+  expect becomes_true(10s, () => tab.count(css(".walrus.riding")) == 1)
+}
+
+test "with nobody aboard, a tall block is too high and a gable is too steep" {
+  set_time_limit(120s)
+  tab = open_scene("Open water")
+  complaint = each("Too high!", "Too steep!")
+  if complaint == "Too high!" {
+    draw_block(tab, 12.0, 10.0)
+  } else {
+    use_tool(tab, "Draw", [(-5.0, 1.0), (0.0, -1.5), (5.0, 1.0), (5.0, 3.0), (-5.0, 3.0)])
+  }
+
+  tab.click("Call a walrus")
+  wait(12s)
+  expect tab.texts(css(".complaint")) == [complaint]
+}
