@@ -198,3 +198,16 @@ test "a climber stays with ice that's dragged away" {
 
   expect riders(sea).size == 1
 }
+
+test "a ledge whose only low end is under another walrus has no room, and isn't too high" {
+  floes = [floe_of(outline_of([(-2.0, -0.2), (0.0, -0.8), (6.0, -1.4), (6.0, 3.0), (-2.0, 3.0)]))]
+  var bull = Walrus(1, :bull, point(0.0, 0.0)), cow = Walrus(2, :cow, point(-3.0, 0.5))
+  bull.ride(Seat { floe: 0, along: 2.0 }, floes[0], 0.0)
+  choices = approaches(ledge.survey(floes), [bull, cow], floes)
+  for _ in 0..600 {
+    var queue = List<Turn>()
+    expect swim(edit cow, choices, edit queue, 12.0, 1.0 / 60.0) is none
+  }
+
+  expect cow.complaint == :too_narrow
+}

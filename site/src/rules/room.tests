@@ -40,12 +40,23 @@ fn meters_apart(sea: Sea, a: Walrus, b: Walrus) -> F64? {
   shortest(first.along - second.along, polygon.perimeter(ice.outline())).abs()
 }
 
+// Nobody blames the ice while there's a ledge that it could climb if it were alone.
+fn check_complaints(sea: Sea) {
+  blamers = sea.walruses.filter(one => one.complaint is some(:too_high | :too_steep))
+  if blamers.is_empty() { return }
+  for place in ledge.survey(sea.floes) {
+    if place.slope > 12.0 or min(-place.left.y, -place.right.y) > 0.9 { continue }
+    for one in blamers { expect place.width < one.length() + tape.hair }
+  }
+}
+
 // Checks the rules about climbing and room, at each step of a sea.
 pub type Watch { steps_overlapping: Map<(Int, Int), Int> = Map() }
 
 pub fn Watch.new() -> Watch { Watch {} }
 
 pub fn Watch.check(edit self, sea: Sea) {
+  check_complaints(sea)
   var overlapping = Map<(Int, Int), Int>()
   for at, one in sea.walruses {
     if one.doing is :climbing(climb) {
