@@ -1,7 +1,7 @@
 // What the walruses decide: which ledge to make for, and when to climb.
 import ./crowd
 import ./floe { Floe }
-import ./haul_out { Foothold, Landing }
+import ./haul_out { Foothold, Kind, Landing, Objection }
 import ./ledge { Ledge }
 import ./polygon { Point }
 import ./walrus { Climb, End, Seat, Walrus }
@@ -10,10 +10,20 @@ import ./walrus { Climb, End, Seat, Walrus }
 const calm_spin = 0.12
 
 // One end of a ledge, as a walrus might try it. The ledge leaves out any end that's taken.
-data Approach { ledge: Ledge, end: End, landing: Landing }
+// `vacant` is what the landing would be with nobody on the ledge.
+data Approach { ledge: Ledge, end: End, landing: Landing, vacant: Landing }
 
-fn Approach.corner(self) -> Point {
-  if @end == :left { @ledge.left } else { @ledge.right }
+fn Approach.corner(self) -> Point { corner_of(@ledge, @end) }
+
+fn corner_of(place: Ledge, end: End) -> Point {
+  if end == :left { place.left } else { place.right }
+}
+
+fn Approach.suits_alone(self, kind: Kind) -> Bool { haul_out.objection(@vacant, kind) is none }
+
+fn Approach.objection(self, kind: Kind) -> Objection? {
+  found = try haul_out.objection(@landing, kind)
+  if @suits_alone(kind) { :too_narrow } else { found }
 }
 
 pub fn step(edit herd: List<Walrus>, edit floes: List<Floe>, half_width: F64, seconds: F64) {
@@ -81,21 +91,30 @@ fn approaches(ledges: [Ledge], herd: [Walrus], floes: [Floe]) -> List<Approach> 
     room = crowd.free_room(whole, herd)
     (left, right) = crowd.taken_ends(whole, herd)
     place = whole.trimmed(left, right, floes)
-    End.all.map(end => {
-      height = if end == :left { -place.left.y } else { -place.right.y }
-      Approach { ledge: place, end, landing: Landing { height, slope: place.slope, room } }
+    End.all.map(end => Approach {
+      ledge: place,
+      end,
+      landing: landing_at(place, end, room),
+      vacant: landing_at(whole, end, whole.centimeters()),
     })
   })
 }
 
-// The nearest end that it can climb, on ice that it trusts if there's any. Failing that, it goes
-// to look at the widest ledge.
+fn landing_at(place: Ledge, end: End, room: Int) -> Landing {
+  Landing { height: -corner_of(place, end).y, slope: place.slope, room }
+}
+
+// The nearest end that it can climb, on ice that it trusts if there's any. Failing that, it waits
+// by the widest ledge that only other walruses keep it off, or else goes to look at the widest of
+// all.
 fn best_approach(one: Walrus, choices: [Approach]) -> Approach? {
   choices.min_by(choice => {
-    is_refused = haul_out.objection(choice.landing, one.kind) is not none
+    is_refused = choice.objection(one.kind) is not none
+    is_hopeless = is_refused and not choice.suits_alone(one.kind)
     narrowness = if is_refused { -choice.ledge.centimeters() / 100 } else { 0 }
     distance = (choice.corner().x - one.at.x).abs()
-    (is_refused, narrowness, one.distrusts.has(choice.ledge.floe), distance.ordered_bits())
+    is_distrusted = one.distrusts.has(choice.ledge.floe)
+    (is_refused, is_hopeless, narrowness, is_distrusted, distance.ordered_bits())
   })
 }
 
@@ -118,12 +137,21 @@ fn swim(
   half_width: F64,
   seconds: F64,
 ) -> Approach? {
+  // It never blames the ice while some ledge would be low, level and wide enough with nobody on it.
+  claim if old one.complaint is none and one.complaint is some(:too_high | :too_steep) {
+    every other in choices {
+      not (other.vacant.height <= 0.9
+        and other.vacant.slope <= 12.0
+        and other.vacant.room >= one.kind.length)
+    }
+  }
+
   choice = best_approach(one, choices) else {
     one.swim_toward((0.15 * one.age + 2.4 * F64(one.id)).sin() * (half_width - 1.5), seconds)
     return none
   }
 
-  objection = haul_out.objection(choice.landing, one.kind)
+  objection = choice.objection(one.kind)
   is_ready = objection is none and not one.is_sulking()
   ahead = join_queue(edit queue, Turn { corner: choice.corner(), is_ready })
   x = choice.corner().x + choice.end.outward() * (0.5 * one.length() + 2.1 * F64(ahead))
