@@ -120,3 +120,38 @@ test "with nobody aboard, a tall block is too high and a gable is too steep" {
   wait(12s)
   expect tab.texts(css(".complaint")) == [complaint]
 }
+
+test "after a visit to another window, the sea holds the block and no other ice" {
+  tab = open_scene("Open water")
+  draw_block(tab, 8.0, 3.0)
+  tab.hide()
+  wait(5s)
+  tab.show()
+  wait(1s)
+  expect tab.count(css(".floe")) == 1 and tab.texts(css(".figures dd"))[0] == "44,016 kg"
+}
+
+// What can happen to a tab while nobody is using it.
+type Chance = hide | show | narrow | widen | go_offline | go_online | darken | pause
+
+test "nothing that happens to the window changes the ice" {
+  set_time_limit(120s)
+  tab = open_scene("The raft")
+  for button in ["Shoo", "Split", "Melt"] { tab.click(button) }
+  weight = tab.texts(css(".figures dd"))[0]
+  for chance in [each(Chance.all), each(Chance.all)] {
+    match chance {
+      :hide => tab.hide()
+      :show => tab.show()
+      :narrow => tab.resize(400, 850)
+      :widen => tab.resize(1600, 850)
+      :go_offline => tab.set_network(:offline)
+      :go_online => tab.set_network(:ok)
+      :darken => tab.set_dark_mode(true)
+      :pause => wait(5s)
+    }
+
+    wait(200ms)
+    expect tab.count(css(".floe")) == 1 and tab.texts(css(".figures dd"))[0] == weight
+  }
+}
