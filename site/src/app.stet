@@ -13,13 +13,15 @@ import ./views/dock { Dock }
 import ./views/figures { Figures }
 import ./views/help { Help }
 import ./views/stage { Stage }
+import ./bay
 
 // Only drawing, melting, undo and a new scene change how much ice there is. The Sea's claims say
-// that its other methods don't, and these keep any handler or task from the ones that do.
+// that its other methods don't, and these keep any handler or task from the ones that do. No file
+// but bay.stet can replace the sea.
 claim never uses Sea.add_ice except [play.freeze, Scene.sea]
 claim never uses Sea.melt except [play.melt]
 claim never uses Sea.new except [Scene.sea]
-claim never uses Scene.sea except [play.open, play.first_sea]
+claim never uses Scene.sea except [play.open, bay.first_sea]
 claim never uses undo.History.undo except [play.undo_last]
 claim never uses undo.History.redo
 

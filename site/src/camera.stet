@@ -4,6 +4,11 @@ import ./rules/polygon { Point, point }
 // The window's size, in pixels.
 pub data Camera { width: F64, height: F64 }
 
+pub fn fit_window() -> Camera {
+  (width, height) = Window.size()
+  Camera { width: F64(width), height: F64(height) }
+}
+
 // Pixels to the meter. At least 13 meters show across, and 17 from top to bottom.
 pub fn Camera.scale(self) -> F64 { max(min(@width / 13.0, @height / 17.0), 1.0) }
 

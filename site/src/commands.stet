@@ -1,5 +1,6 @@
 // Everything that a key can do. The buttons along the top run these too.
 import widgets/shortcuts { Command }
+import ./bay
 import ./gestures { Tool }
 import ./play
 import ./rules/sea { have_as_much_ice }
@@ -24,7 +25,7 @@ pub live all: List<Command<Action>> = [
 ]
 
 pub fn run(action: Action) {
-  claim action is :melt | :undo or have_as_much_ice(play.sea, old play.sea)
+  claim action is :melt | :undo or have_as_much_ice(bay.sea, old bay.sea)
 
   match action {
     :use(tool) => gestures.choose(tool)

@@ -1,4 +1,5 @@
 // The crosshair that the keys steer, for someone who has no pointer.
+import ./bay
 import ./gestures
 import ./play
 import ./rules/polygon { Point, point }
@@ -28,7 +29,7 @@ pub fn steer(event: KeyEvent) {
 }
 
 fn move_by(meters: Point) {
-  claim have_as_much_ice(play.sea, old play.sea)
+  claim have_as_much_ice(bay.sea, old bay.sea)
 
   @steered_to = @spot + meters
   gestures.move(:keys, @spot)
@@ -42,7 +43,7 @@ pub fn click(event: KeyEvent) {
 }
 
 fn press_or_release() {
-  claim old gestures.gesture is :drawing(_) or have_as_much_ice(play.sea, old play.sea)
+  claim old gestures.gesture is :drawing(_) or have_as_much_ice(bay.sea, old bay.sea)
 
   if gestures.gesture is :idle {
     gestures.press(:keys, @spot)

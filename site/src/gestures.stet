@@ -1,4 +1,5 @@
 // What a pointer or the crosshair does with each tool.
+import ./bay
 import ./play
 import ./rules/polygon { Point, Segment }
 import ./rules/sea { have_as_much_ice }
@@ -37,7 +38,7 @@ pub fn choose(next: Tool) {
 }
 
 pub fn press(hand: Hand, spot: Point) {
-  claim have_as_much_ice(play.sea, old play.sea)
+  claim have_as_much_ice(bay.sea, old bay.sea)
 
   if @gesture is not :idle and hand != @owner { return }
   cancel()
@@ -50,7 +51,7 @@ pub fn press(hand: Hand, spot: Point) {
       @gesture = :holding
     }
     :push => {
-      play.grab(spot)
+      bay.grab(spot)
       @gesture = :holding
     }
   }
@@ -58,7 +59,7 @@ pub fn press(hand: Hand, spot: Point) {
 
 pub fn move(hand: Hand, spot: Point) {
   claim (@gesture is :drawing(_)) == (old @gesture is :drawing(_))
-  claim have_as_much_ice(play.sea, old play.sea)
+  claim have_as_much_ice(bay.sea, old bay.sea)
 
   if hand != @owner { return }
   match edit @gesture {
@@ -67,12 +68,12 @@ pub fn move(hand: Hand, spot: Point) {
       stroke.push(spot)
     }
     :slicing(stroke) => stroke.to = spot
-    :holding => play.drag(spot)
+    :holding => bay.drag(spot)
   }
 }
 
 pub fn release(hand: Hand, spot: Point) {
-  claim old @gesture is :drawing(_) or have_as_much_ice(play.sea, old play.sea)
+  claim old @gesture is :drawing(_) or have_as_much_ice(bay.sea, old bay.sea)
 
   if hand != @owner { return }
   move(hand, spot)
@@ -86,15 +87,15 @@ pub fn release(hand: Hand, spot: Point) {
 }
 
 pub fn lose(hand: Hand) {
-  claim have_as_much_ice(play.sea, old play.sea)
+  claim have_as_much_ice(bay.sea, old bay.sea)
 
   if hand == @owner { cancel() }
 }
 
 // Ends the gesture without drawing or slicing anything.
 pub fn cancel() {
-  claim have_as_much_ice(play.sea, old play.sea)
+  claim have_as_much_ice(bay.sea, old bay.sea)
 
-  play.let_go()
+  bay.let_go()
   @gesture = :idle
 }

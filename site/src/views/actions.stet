@@ -1,10 +1,11 @@
 // The buttons that act on the chosen floe, and those for the page as a whole.
 import icons { Icon }
+import ../bay
 import ../commands { run }
 import ../play
 
 pub view Actions() {
-  live has_no_ice = play.sea.floes.is_empty()
+  live has_no_ice = bay.sea.floes.is_empty()
 
   <div class="actions">
     <div role="group" aria-label="The ice">
@@ -20,7 +21,7 @@ pub view Actions() {
       <button
         class="small icon"
         aria-label="Undo"
-        disabled={not play.can_undo}
+        disabled={not bay.can_undo}
         on.click={run(:undo)}
       >
         <Icon name={icons.undo_2}/>

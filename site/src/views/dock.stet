@@ -1,5 +1,6 @@
 // The tools along the bottom of the window.
 import icons { Icon }
+import ../bay
 import ../gestures { Tool }
 import ../play
 import ../rules/haul_out { Kind }
@@ -48,6 +49,6 @@ view HerdControls() {
       }
     </div>
     <button class="call" on.click={play.call_walrus()}>"Call a walrus"</button>
-    <button disabled={play.sea.walruses.is_empty()} on.click={play.shoo_walruses()}>"Shoo"</button>
+    <button disabled={bay.sea.walruses.is_empty()} on.click={play.shoo_walruses()}>"Shoo"</button>
   </div>
 }

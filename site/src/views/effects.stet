@@ -1,4 +1,5 @@
 // Splashes, and the cry that goes up when the ice turns over.
+import ../bay
 import ../play
 import ../rules/capsize { Lookout }
 import ./svg
@@ -12,7 +13,7 @@ pub view Cry() {
   var x: F64? = none
 
   task watch {
-    restart on play.chosen?.id, play.swaps
+    restart on play.chosen?.id, bay.swaps
 
     @x = none
     var lookout = Lookout()

@@ -1,4 +1,5 @@
 // Shows the gesture that's under way.
+import ../bay
 import ../cursor
 import ../gestures
 import ../play
@@ -14,8 +15,8 @@ pub view GestureMarks() {
 }
 
 view Hold() {
-  grip = play.sea.grip else return
-  ice = play.sea.floe(grip.floe) else return
+  grip = bay.sea.grip else return
+  ice = bay.sea.floe(grip.floe) else return
   spot = ice.to_world(grip.spot)
 
   <g class="hold">

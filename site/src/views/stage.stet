@@ -1,4 +1,5 @@
 // The picture that fills the window.
+import ../bay
 import ../cursor
 import ../gestures
 import ../play
@@ -24,7 +25,7 @@ pub view Stage() {
     preserveAspectRatio="none"
     role="application"
     tabindex="0"
-    aria-label="The sea, with {play.sea.floes.size.with_noun("piece", "pieces")} of ice and {play.sea.walruses.size.with_noun("walrus", "walruses")}"
+    aria-label="The sea, with {bay.sea.floes.size.with_noun("piece", "pieces")} of ice and {bay.sea.walruses.size.with_noun("walrus", "walruses")}"
     on.pointerdown={if event.button == 0 { gestures.press(:pointer(event.id), spot_of(event)) }}
     on.pointermove={gestures.move(:pointer(event.id), spot_of(event))}
     on.pointerup={gestures.release(:pointer(event.id), spot_of(event))}
@@ -33,8 +34,8 @@ pub view Stage() {
   >
     <g transform="{svg.place(@camera.origin())} scale({@camera.scale()})">
       <Backdrop/>
-      for ice in play.sea.floes key ice.id { <Ice ice={ice}/> }
-      for one in play.sea.walruses key one.id { <Animal one={one}/> }
+      for ice in bay.sea.floes key ice.id { <Ice ice={ice}/> }
+      for one in bay.sea.walruses key one.id { <Animal one={one}/> }
       <Water/>
       <Splashes/>
       if play.shows_physics { <Forces/> }

@@ -1,4 +1,5 @@
 // Draws the walruses, and what they have to say.
+import ../bay
 import ../play
 import ../rules/haul_out { Kind }
 import ../rules/walrus { Walrus }
@@ -65,7 +66,7 @@ pub view Figure(kind: Kind, is_startled: Bool = false) {
 
 // These are drawn in pixels, so that they can be read at any size of window.
 pub view Complaints() {
-  for one in play.sea.walruses key one.id {
+  for one in bay.sea.walruses key one.id {
     objection = one.complaint else continue
     <g class="complaint" transform={svg.place(play.camera.to_screen(one.at))}>
       <path d="M-34,14 H-6 L0,6 L6,14 H34 a12,12 0 0 1 0,24 H-34 a12,12 0 0 1 0,-24 Z"/>

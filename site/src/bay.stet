@@ -1,0 +1,74 @@
+// The sea that's on the screen, and its history. Only this file can put another sea in its place,
+// so nothing public here may take a sea, or a function that could edit one. It has no tasks either.
+import extra/undo
+import ./camera { fit_window }
+import ./rules/haul_out { Kind }
+import ./rules/polygon { Point, Segment }
+import ./rules/scenes { Scene }
+import ./rules/sea { Cut, Refusal, Sea }
+
+pub const first_scene = Scene.late_arrival
+
+pub var sea = first_sea()
+
+var history = undo.History<Sea>.new(max_steps: 50)
+pub live can_undo = @history.can_undo()
+
+// How often an undo or a scene has swapped the sea for another, in which an id may be other ice.
+pub var swaps = 0
+
+fn first_sea() -> Sea { first_scene.sea(fit_window().half_width()) }
+
+// Makes a change that can be undone, unless it's refused.
+fn take_step<R: Owned, E>(change: fn(edit Sea) -> R fails E) -> R fails E {
+  var changed = @sea
+  outcome = change(edit changed)
+  @history.record(replace(edit @sea, changed))
+  outcome
+}
+
+// Returns false if there's nothing to undo.
+pub fn undo_last() -> Bool {
+  half_width = @sea.half_width
+  if not @history.undo(edit @sea) { return false }
+  @sea.resume(half_width)
+  @swaps += 1
+  true
+}
+
+pub fn open(scene: Scene) {
+  take_step((edit changed) => changed = scene.sea(changed.half_width))
+  @swaps += 1
+}
+
+pub fn add_ice(outline: [Point]) { _ = take_step((edit changed) => changed.add_ice(outline)) }
+
+pub fn melt(id: Int) { take_step((edit changed) => changed.melt(id)) }
+
+pub fn slice(stroke: Segment) -> List<Cut> { take_step((edit changed) => changed.slice(stroke)) }
+
+pub fn split(id: Int) -> Cut { take_step((edit changed) => changed.split(id)) }
+
+pub fn call_walrus(kind: Kind) { take_step((edit changed) => changed.call_walrus(kind)) }
+
+pub fn dangle_walrus(kind: Kind, spot: Point) {
+  take_step((edit changed) => changed.dangle_walrus(kind, spot))
+}
+
+pub fn shoo_walruses() { take_step((edit changed) => changed.shoo_walruses()) }
+
+// The rest only move things, and aren't steps to undo.
+
+pub fn step() { @sea.step() }
+
+pub fn resize(half_width: F64) { @sea.half_width = half_width }
+
+pub fn dunk(id: Int) { @sea.dunk(id) }
+
+pub fn roll(id: Int) { @sea.roll(id) }
+
+pub fn grab(spot: Point) { @sea.grab(spot) }
+
+pub fn drag(target: Point) { @sea.drag(target) }
+
+pub fn let_go() { @sea.let_go() }
