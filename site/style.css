@@ -247,7 +247,7 @@ main {
   .masthead nav { margin-bottom: 38px }
   .masthead button { padding-inline: 9px }
   .actions { top: 86px; left: 12px; justify-content: space-between }
-  .actions button:not(.icon) { padding-inline: 9px }
+  .actions button:not(.icon) { padding-inline: 7px }
 
   .dock {
     inset: auto 8px 8px;

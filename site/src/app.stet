@@ -15,15 +15,15 @@ import ./views/help { Help }
 import ./views/stage { Stage }
 import ./bay
 
-// Only drawing, melting, undo and a new scene change how much ice there is. The Sea's claims say
-// that its other methods don't, and these keep any handler or task from the ones that do. No file
-// but bay.stet can replace the sea.
+// Only drawing, melting, Undo, Redo and a new scene change how much ice there is. The Sea's claims
+// say that its other methods don't, and these keep any handler or task from the ones that do. No
+// file but bay.stet can replace the sea.
 claim never uses Sea.add_ice except [play.freeze, Scene.sea]
 claim never uses Sea.melt except [play.melt]
 claim never uses Sea.new except [Scene.sea]
 claim never uses Scene.sea except [play.open, bay.first_sea]
 claim never uses undo.History.undo except [play.undo_last]
-claim never uses undo.History.redo
+claim never uses undo.History.redo except [play.redo_last]
 
 // Nothing moves a climber but the herd, whose claims say what it may climb.
 claim never uses Walrus.haul except [herd.step]

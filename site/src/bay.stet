@@ -13,8 +13,9 @@ pub var sea = first_sea()
 
 var history = undo.History<Sea>.new(max_steps: 50)
 pub live can_undo = @history.can_undo()
+pub live can_redo = @history.can_redo()
 
-// How often an undo or a scene has swapped the sea for another, in which an id may be other ice.
+// How often Undo, Redo or a scene has swapped the sea for another, in which an id may be other ice.
 pub var swaps = 0
 
 fn first_sea() -> Sea { first_scene.sea(fit_window().half_width()) }
@@ -31,9 +32,21 @@ fn take_step<R: Owned, E>(change: fn(edit Sea) -> R fails E) -> R fails E {
 pub fn undo_last() -> Bool {
   half_width = @sea.half_width
   if not @history.undo(edit @sea) { return false }
+  resume(half_width)
+  true
+}
+
+// Returns false if there's nothing to redo.
+pub fn redo_last() -> Bool {
+  half_width = @sea.half_width
+  if not @history.redo(edit @sea) { return false }
+  resume(half_width)
+  true
+}
+
+fn resume(half_width: F64) {
   @sea.resume(half_width)
   @swaps += 1
-  true
 }
 
 pub fn open(scene: Scene) {

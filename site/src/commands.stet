@@ -5,7 +5,18 @@ import ./gestures { Tool }
 import ./play
 import ./rules/sea { have_as_much_ice }
 
-pub type Action = use(Tool) | call | dunk | roll | split | melt | undo | physics | help | cancel
+pub type Action =
+  | use(Tool)
+  | call
+  | dunk
+  | roll
+  | split
+  | melt
+  | undo
+  | redo
+  | physics
+  | help
+  | cancel
 
 pub var shows_help = false
 
@@ -20,12 +31,13 @@ pub live all: List<Command<Action>> = [
   Command { id: :split, label: "Split it", keys: "s" },
   Command { id: :melt, label: "Melt it", keys: "m" },
   Command { id: :undo, label: "Undo", keys: "mod+z" },
+  Command { id: :redo, label: "Redo", keys: "mod+shift+z" },
   Command { id: :physics, label: "Show the physics", keys: "p" },
   Command { id: :cancel, label: "Abandon a stroke", keys: "escape" },
 ]
 
 pub fn run(action: Action) {
-  claim action is :melt | :undo or have_as_much_ice(bay.sea, old bay.sea)
+  claim action is :melt | :undo | :redo or have_as_much_ice(bay.sea, old bay.sea)
 
   match action {
     :use(tool) => gestures.choose(tool)
@@ -35,6 +47,7 @@ pub fn run(action: Action) {
     :split => play.split()
     :melt => play.melt()
     :undo => play.undo_last()
+    :redo => play.redo_last()
     :physics => play.toggle_physics()
     :help => @shows_help = not @shows_help
     :cancel => gestures.cancel()

@@ -1,5 +1,8 @@
 import test_tabs { BrowserTab, css, open_tab, wait }
-import ./hands { begin_drag, center_of, draw_block, news, open_scene, use_tool }
+import ./hands {
+  begin_drag, center_of, draw_block, figures_are_about, make_two_pieces, news, open_scene, picture,
+  use_tool,
+}
 
 with test_tabs
 
@@ -141,8 +144,6 @@ test "after a drawing is undone, Melt still takes the heavier piece of a slice" 
   expect news(tab) == "22,008 kg of ice melted away."
 }
 
-fn figures_are_about(tab: BrowserTab) -> Text { tab.texts(css(".figures dd"))[0] }
-
 test "whatever is undone, the same piece is chosen as if it had never been done" {
   set_time_limit(5m)
   tab = open_scene("Open water")
@@ -160,4 +161,88 @@ test "whatever is undone, the same piece is chosen as if it had never been done"
   // New pieces haven't been drawn or pushed, so that leaves the heaviest.
   tab.click("Split")
   expect figures_are_about(tab) == "29,344 kg"
+}
+
+test "a slice and a melt are redone after a dunk, until a walrus is called" {
+  tab = open_scene("Open water")
+  make_two_pieces(tab)
+  use_tool(tab, "Push", [(-3.0, 1.0)])
+  tab.click("Melt")
+  expect tab.is_disabled("Redo")
+  for _ in 0..2 { tab.click("Undo") }
+  expect tab.count(css(".floe")) == 1 and figures_are_about(tab) == "44,016 kg"
+  tab.click("Dunk")
+  tab.click("Redo")
+  expect news(tab) == "Redone."
+  expect tab.count(css(".floe")) == 2 and figures_are_about(tab) == "11,004 kg"
+  tab.press("ctrl+shift+z")
+  expect tab.count(css(".floe")) == 1 and figures_are_about(tab) == "33,012 kg"
+  expect tab.is_disabled("Redo")
+  tab.click("Undo")
+  expect tab.count(css(".floe")) == 2 and tab.is_enabled("Redo")
+  tab.click("Call a walrus")
+  expect tab.is_disabled("Redo")
+  tab.press("ctrl+shift+z")
+  expect news(tab) == "Here comes a bull, all 1,500 kg of it."
+}
+
+test "each Redo gives back the sea as it was when its Undo was pressed" {
+  set_time_limit(120s)
+  tab = open_scene("The raft")
+  buttons = ["Call a walrus", "Split", "Melt", "Shoo", "The postcard"]
+  for button in buttons {
+    tab.click(button)
+    wait(1s)
+  }
+
+  var undone = List<(List<Text?>, Text)>()
+  for _ in buttons {
+    undone.push((picture(tab), figures_are_about(tab)))
+    tab.click("Undo")
+    wait(1s)
+  }
+
+  for was in undone.reversed() {
+    expect picture(tab) != was.0
+    tab.click("Redo")
+    expect (picture(tab), figures_are_about(tab)) == was
+    wait(1s)
+  }
+}
+
+test "the longest run of undos can all be redone" {
+  set_time_limit(120s)
+  tab = open_tab("/")
+  for _ in 0..55 { tab.click("The postcard") }
+  tab.click("Melt")
+  for _ in 0..50 { tab.click("Undo") }
+  expect tab.is_disabled("Undo")
+  for _ in 0..50 { tab.click("Redo") }
+  expect tab.is_disabled("Redo") and tab.count(css(".floe")) == 0
+}
+
+test "only a step that can be undone ends the chance to redo" {
+  set_time_limit(120s)
+  tab = open_scene("The raft")
+  tab.click("Melt")
+  tab.click("Undo")
+  for button in ["Dunk", "Roll"] { tab.click(button) }
+  use_tool(tab, "Push", [(0.0, 2.0), (1.0, 2.0)])
+  use_tool(tab, "Slice", [(8.0, -2.0), (8.0, 3.0)])
+  use_tool(tab, "Draw", [(8.0, -2.0)])
+  expect tab.is_enabled("Redo")
+  match each("Draw", "Slice", "Drop", "Split", "Melt", "Shoo", "Open water") {
+    "Draw" => use_tool(tab, "Draw", [(7.0, -3.0), (9.0, -3.0), (9.0, -1.0)])
+    "Slice" => use_tool(tab, "Slice", [(3.0, -2.0), (3.0, 6.0)])
+    "Drop" => use_tool(tab, "Drop", [(3.0, -2.0)])
+    button => tab.click(button)
+  }
+
+  expect tab.is_disabled("Redo")
+}
+
+test "the help lists the key for Redo" {
+  tab = open_tab("/")
+  tab.click("How it works")
+  expect tab.texts(css(".shortcuts > *", showing: "Redo")) == ["Redo Ctrl Shift Z"]
 }

@@ -1,5 +1,5 @@
 // Steps for the page tests, in meters. The window is sized for 50 pixels to each.
-import test_tabs { BrowserTab, css, open_blank_tab }
+import test_tabs { BrowserTab, css, open_blank_tab, wait }
 
 pub fn open_scene(title: Str) -> BrowserTab {
   tab = open_blank_tab()
@@ -32,6 +32,28 @@ pub fn use_tool(tab: BrowserTab, tool: Str, spots: [(F64, F64)]) {
 pub fn draw_block(tab: BrowserTab, width: F64, height: F64) {
   (half, top) = (width / 2.0, -height / 10.0)
   use_tool(tab, "Draw", [(-half, top), (half, top), (half, top + height), (-half, top + height)])
+}
+
+// A piece of 11,004 kg on the left, and one of 33,012 kg.
+pub fn make_two_pieces(tab: BrowserTab) {
+  draw_block(tab, 8.0, 3.0)
+  wait(2s)
+  use_tool(tab, "Slice", [(-2.0, -1.0), (-2.0, 4.0)])
+  expect news(tab) == "Sliced: 44,016 kg = 33,012 + 11,004."
+}
+
+pub fn figures_are_about(tab: BrowserTab) -> Text { tab.texts(css(".figures dd"))[0] }
+
+// Each piece's outline, place and tilt, and each walrus's place and size, just as they're drawn.
+pub fn picture(tab: BrowserTab) -> List<Text?> {
+  var found = List<Text?>()
+  for (thing, part, attribute) in [(".floe", ".face", "points"), (".floe", "", "transform"), (".walrus", "", "transform")] {
+    for number in 1..=tab.count(css(thing)) {
+      found.push(tab.attribute(css(":nth-child({number} of {thing}) {part}"), attribute))
+    }
+  }
+
+  found
 }
 
 pub fn news(tab: BrowserTab) -> Text { tab.texts(css(".masthead [role=status]")).join("") }

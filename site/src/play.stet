@@ -71,6 +71,10 @@ pub fn undo_last() {
   if bay.undo_last() { @news = "Undone." }
 }
 
+pub fn redo_last() {
+  if bay.redo_last() { @news = "Redone." }
+}
+
 pub fn open(scene: Scene) {
   bay.open(scene)
   @news = scene.blurb

@@ -26,6 +26,14 @@ pub view Actions() {
       >
         <Icon name={icons.undo_2}/>
       </button>
+      <button
+        class="small icon"
+        aria-label="Redo"
+        disabled={not bay.can_redo}
+        on.click={run(:redo)}
+      >
+        <Icon name={icons.redo_2}/>
+      </button>
       <button class="small icon" aria-label="How it works" on.click={run(:help)}>"?"</button>
     </div>
   </div>
