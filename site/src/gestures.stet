@@ -40,11 +40,16 @@ pub fn choose(next: Tool) {
 pub fn press(hand: Hand, spot: Point) {
   claim have_as_much_ice(bay.sea, old bay.sea)
 
+  // Draw begins a line just when the sea has room for another piece.
+  claim if old @gesture is :idle and @tool == :draw {
+    (@gesture is :drawing(_)) == (bay.sea.floes.size < 14)
+  }
+
   if @gesture is not :idle and hand != @owner { return }
   cancel()
   @owner = hand
   match @tool {
-    :draw => @gesture = :drawing([spot])
+    :draw => if play.ask_to_draw() { @gesture = :drawing([spot]) }
     :slice => @gesture = :slicing(Segment { from: spot, to: spot })
     :drop => {
       play.dangle_walrus(spot)

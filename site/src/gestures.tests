@@ -68,3 +68,28 @@ test "a second finger doesn't disturb the first one's slice" {
   tab.finger_up()
   expect tab.count(css(".floe")) == 2
 }
+
+test "a full sea refuses Draw at the press, by pointer or by keys, until a piece is melted" {
+  set_time_limit(120s)
+  tab = open_scene("The raft")
+  for _ in 0..13 {
+    tab.click("Split")
+    wait(1s)
+  }
+
+  expect tab.count(css(".floe")) == 14
+  stroke = [(0.0, -4.0), (2.0, -4.0), (2.0, -3.0), (0.0, -3.0)]
+  by_keys = each(false, true)
+  if by_keys {
+    for key in ["up", "space", "shift+right", "shift+up"] { tab.press(key) }
+  } else {
+    begin_drag(tab, stroke)
+  }
+
+  expect news(tab) == "The sea only holds 14 pieces of ice. Melt one first."
+  expect tab.count(css(".sketch")) == 0
+  if not by_keys { tab.pointer_up() }
+  tab.click("Melt")
+  use_tool(tab, "Draw", stroke)
+  expect news(tab) == "You drew 3,668 kg of ice." and tab.count(css(".floe")) == 14
+}

@@ -82,6 +82,13 @@ pub fn open(scene: Scene) {
 
 pub fn toggle_physics() { @shows_physics = not @shows_physics }
 
+// A full sea says so before a loop is begun, so that no drawing is wasted.
+pub fn ask_to_draw() -> Bool {
+  if not bay.sea.is_full_of_ice() { return true }
+  @news = words.refusal(:too_much_ice)
+  false
+}
+
 pub fn freeze(stroke: [Point]) {
   spec drawn = if sketch.outline_from(stroke) is some(found) { Int(floe.weigh(found)) } else { 0 }
   claim total_weight(bay.sea.floes)

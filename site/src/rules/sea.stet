@@ -77,6 +77,8 @@ pub fn Sea.chosen(self) -> read Floe? {
   @floes.max_by(ice => (ice.id == @touched_id, ice.weight))
 }
 
+pub fn Sea.is_full_of_ice(self) -> Bool { @floes.size >= most_floes }
+
 // Returns the new floe's id.
 pub fn Sea.add_ice(edit self, outline: [Point]) -> ignorable Int {
   claim fails == (old @floes.size == 14)
@@ -85,7 +87,7 @@ pub fn Sea.add_ice(edit self, outline: [Point]) -> ignorable Int {
     total_weight(@floes) == total_weight(old @floes) + floe.weigh(outline)
   }
 
-  if @floes.size >= most_floes { fail Refusal.too_much_ice }
+  if @is_full_of_ice() { fail Refusal.too_much_ice }
   @floes.push(Floe(@next_id, bump.raise_clear(outline, @floes), floe.weigh(outline)))
   @touched_id = @next_id
   @next_id += 1
