@@ -1,5 +1,5 @@
 // One piece of ice, and how it moves.
-import ./polygon { Point, point, turn }
+import ./polygon { Point, is_possible_length, is_possible_speed, point, turn }
 import ./water { gravity }
 
 // Weights are whole kilograms.
@@ -65,26 +65,50 @@ pub fn is_crumb(outline: [Point]) -> Bool {
   not (area >= 0.12 and area >= 0.06 * polygon.perimeter(outline))
 }
 
+fn kilograms_of(outline: [Point]) -> F64 {
+  polygon.area(outline) * water.slab_thickness * water.ice_density
+}
+
 pub fn weigh(outline: [Point]) -> Weight {
-  kilograms = polygon.area(outline) * water.slab_thickness * water.ice_density
-  Weight(kilograms.round().to_int_clamped(1, 1_000_000_000))
+  Weight(kilograms_of(outline).round().to_int_clamped(1, 1_000_000_000))
 }
 
 pub fn Floe.new(id: Int, outline: [Point], weight: Weight) -> Floe {
   claim result.id == id and result.weight == weight
 
   center = polygon.centroid(outline) else panic("a floe needs an outline with some area")
-  shape = outline.map(corner => corner - center)
+  shaped(id, weight, outline.map(corner => corner - center), Motion { at: center })
+}
+
+fn shaped(id: Int, weight: Weight, take shape: List<Point>, motion: Motion) -> Floe {
   inertia = F64(weight) * polygon.spread(shape)
-  Floe {
-    id,
-    weight,
-    shape,
-    bare_inertia: inertia,
-    mass: F64(weight),
-    inertia,
-    motion: Motion { at: center },
-  }
+  Floe { id, weight, shape, bare_inertia: inertia, mass: F64(weight), inertia, motion }
+}
+
+// What's kept of a floe from one visit to the next.
+pub data KeptFloe { id: Int, weight: Weight, shape: List<Point>, motion: Motion }
+
+pub fn Floe.kept(self) -> KeptFloe {
+  KeptFloe { id: @id, weight: @weight, shape: @shape, motion: @motion }
+}
+
+pub fn KeptFloe.floe(self) -> Floe { shaped(@id, @weight, @shape, @motion) }
+
+// Whether drawing, slicing and floating could have left a floe like this.
+pub fn KeptFloe.is_sound(self) -> Bool {
+  center = polygon.centroid(@shape) else return false
+
+  // Each slice rounds off up to half a kilogram, and moving an outline shifts its area by a hair.
+  weighs_right = F64(@weight).is_near(kilograms_of(@shape), 0.01 * F64(@weight))
+  weighs_right
+    and not is_crumb(@shape.map(corner => corner * 1.001))
+    and center.length() < 0.001
+    and @shape.all(corner => is_possible_length(corner.length()))
+    and not polygon.crosses_itself(@shape)
+    and is_possible_length(@motion.at.length())
+    and is_possible_speed(@motion.velocity.length())
+    and is_possible_speed(@motion.spin)
+    and @motion.angle.abs() <= 1e9
 }
 
 pub fn Floe.to_world(self, spot: Point) -> Point { @motion.at + spot.rotate(turn(@motion.angle)) }

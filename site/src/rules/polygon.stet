@@ -170,6 +170,29 @@ pub fn overlap(a: [Point], b: [Point]) -> Bool {
     or edges(a).any(side => walls.any(wall => side.crossing(wall) is not none))
 }
 
+// Whether any two edges meet, other than neighbors at their corner.
+pub fn crosses_itself(outline: [Point]) -> Bool {
+  // Rounding can make edges that are in line seem to cross, so each meeting is measured.
+  touching = 1e-11
+  sides = edges(outline)
+  for first, side in sides {
+    for second, other in sides {
+      if second == first or second == (first + 1) % sides.size { continue }
+      if side.distance(other.from) < touching { return true }
+      if first == (second + 1) % sides.size { continue }
+      if other.crossing(side) is some(knot) and side.distance(knot) < touching { return true }
+    }
+  }
+
+  false
+}
+
+// No window shows this many meters of sea, and nothing in it moves this fast. Past these, a number
+// that was kept is damage, and could overflow the physics.
+pub fn is_possible_length(meters: F64) -> Bool { meters.abs() <= 10_000.0 }
+
+pub fn is_possible_speed(speed: F64) -> Bool { speed.abs() <= 1000.0 }
+
 pub data Bounds { low: Point, high: Point }
 
 pub fn bounds(outline: [Point]) -> Bounds {

@@ -1,5 +1,6 @@
 // Random sessions, to check what has to hold whatever someone does.
 import ./haul_out { Kind }
+import ./kept
 import ./polygon { Point, Segment, point }
 import ./room { Watch }
 import ./scales
@@ -62,6 +63,8 @@ pub fn run_steps(edit sea: Sea, steps: Int) {
     watch.check(sea)
     expect not sea.walruses.any(one => one.doing is :riding(_) and were_swimming.has(one.id))
   }
+
+  kept.check_it_comes_back(sea)
 }
 
 // How far the deepest corner of one floe is inside another.

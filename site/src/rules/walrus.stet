@@ -1,7 +1,7 @@
 // One walrus, and how its body moves. herd.stet decides where it tries to go.
 import ./floe { Floe, Load }
 import ./haul_out { Foothold, Kind, Objection }
-import ./polygon { Point, Segment, point }
+import ./polygon { Point, Segment, is_possible_length, is_possible_speed, point }
 import ./water { gravity }
 
 // A walrus slides on ice that's steeper than the first of these, and falls off past the second.
@@ -74,6 +74,80 @@ pub type Walrus {
 // A new walrus faces the middle of the sea, and falls until it meets ice or water.
 pub fn Walrus.new(id: Int, kind: Kind, at: Point) -> Walrus {
   Walrus { id, kind, at, facing: if at.x > 0.0 { -1.0 } else { 1.0 } }
+}
+
+// Nobody is held or partway up a climb in a sea that's kept.
+pub type KeptDoing = swimming | riding(Seat) | falling
+
+// What's kept of a walrus from one visit to the next.
+pub data KeptWalrus {
+  id: Int,
+  kind: Kind,
+  doing: KeptDoing,
+  at: Point,
+  velocity: Point,
+  angle: F64,
+  facing: F64,
+  age: F64,
+  distrusts: Set<Int>,
+  sulks_until: F64,
+}
+
+pub fn Walrus.kept(self) -> KeptWalrus {
+  KeptWalrus {
+    id: @id,
+    kind: @kind,
+    doing: match @doing {
+      :swimming | :climbing(_) => :swimming
+      :riding(seat) => :riding(seat)
+      :falling | :held => :falling
+    },
+    at: if @doing is :climbing(climb) { point(@at.x, climb.depth) } else { @at },
+    velocity: @velocity,
+    angle: @angle,
+    facing: @facing,
+    age: @age,
+    distrusts: @distrusts,
+    sulks_until: @sulks_until,
+  }
+}
+
+pub fn KeptWalrus.walrus(self) -> Walrus {
+  Walrus {
+    id: @id,
+    kind: @kind,
+    doing: match @doing {
+      :swimming => :swimming
+      :riding(seat) => :riding(seat)
+      :falling => :falling
+    },
+    at: @at,
+    velocity: @velocity,
+    angle: @angle,
+    facing: @facing,
+    age: @age,
+    distrusts: @distrusts,
+    sulks_until: @sulks_until,
+  }
+}
+
+// Whether this could be in a sea whose ids are all below `next_id`. Its floe may just have gone.
+pub fn KeptWalrus.is_sound(self, next_id: Int) -> Bool {
+  if @doing is :riding(seat) {
+    is_seated = 0 <= seat.floe < next_id
+      and is_possible_length(seat.along)
+      and is_possible_speed(seat.sliding_speed)
+    if not is_seated { return false }
+  }
+
+  0 <= @id < next_id
+    and @distrusts.all(id => 0 <= id < next_id)
+    and is_possible_length(@at.length())
+    and is_possible_speed(@velocity.length())
+    and @angle.to_degrees().abs() <= 180.0
+    and @facing.abs() == 1.0
+    and 0.0 <= @age <= 1e10
+    and @sulks_until <= @age + sulking_seconds
 }
 
 pub fn Walrus.length(self) -> F64 { F64(@kind.length) / 100.0 }
