@@ -4,6 +4,6 @@ stet 56 sha384:658c0ceddce032c2ec93ad0d6c2df790ca35b82e3f3ce2910de0543e517042ed5
 limits site
   may connect to self
   // bay.stet is the one file that could put back a copy of the sea, so it can't listen to the window.
-  only site/src/camera, site/src/cursor, site/src/gestures, site/src/play, site/src/views/ may use Window
+  only site/src/camera, site/src/cursor, site/src/gestures, site/src/keeping, site/src/play, site/src/views/ may use Window
 
 ui site/

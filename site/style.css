@@ -40,6 +40,7 @@ main {
 
   h1 { margin: 0; font-size: 2.1rem; line-height: 1.1; letter-spacing: -0.01em }
   p { margin: 0; max-width: 27rem; font-size: 1rem; line-height: 1.35 }
+  .unkept { font-weight: 600 }
   nav { display: flex; gap: 6px }
 }
 

@@ -5,7 +5,7 @@ import ./cursor
 import ./play
 import ./rules/herd
 import ./rules/scenes { Scene }
-import ./rules/sea { Sea }
+import ./rules/sea { KeptSea, Sea }
 import ./rules/walrus { Walrus }
 import ./views/actions { Actions }
 import ./views/chart { Chart }
@@ -13,6 +13,7 @@ import ./views/dock { Dock }
 import ./views/figures { Figures }
 import ./views/help { Help }
 import ./views/stage { Stage }
+import ./views/warning { Warning }
 import ./bay
 
 // Only drawing, melting, Undo, Redo and a new scene change how much ice there is. The Sea's claims
@@ -22,6 +23,7 @@ claim never uses Sea.add_ice except [play.freeze, Scene.sea]
 claim never uses Sea.melt except [play.melt]
 claim never uses Sea.new except [Scene.sea]
 claim never uses Scene.sea except [play.open, bay.first_sea]
+claim never uses KeptSea.sea except [bay.first_sea, play.first_news]
 claim never uses undo.History.undo except [play.undo_last]
 claim never uses undo.History.redo except [play.redo_last]
 
@@ -50,6 +52,7 @@ view Page() {
         }
       </nav>
       <p role="status">{play.news}</p>
+      <Warning/>
     </header>
     <Actions/>
     if play.shows_physics and play.measures is some(reading) {

@@ -2,6 +2,7 @@
 // so nothing public here may take a sea, or a function that could edit one. It has no tasks either.
 import extra/undo
 import ./camera { fit_window }
+import ./keeping
 import ./rules/haul_out { Kind }
 import ./rules/polygon { Point, Segment }
 import ./rules/scenes { Scene }
@@ -18,13 +19,17 @@ pub live can_redo = @history.can_redo()
 // How often Undo, Redo or a scene has swapped the sea for another, in which an id may be other ice.
 pub var swaps = 0
 
-fn first_sea() -> Sea { first_scene.sea(fit_window().half_width()) }
+fn first_sea() -> Sea {
+  half_width = fit_window().half_width()
+  keeping.last_sea(half_width) else first_scene.sea(half_width)
+}
 
 // Makes a change that can be undone, unless it's refused.
 fn take_step<R: Owned, E>(change: fn(edit Sea) -> R fails E) -> R fails E {
   var changed = @sea
   outcome = change(edit changed)
   @history.record(replace(edit @sea, changed))
+  keeping.keep(@sea)
   outcome
 }
 
@@ -47,6 +52,7 @@ pub fn redo_last() -> Bool {
 fn resume(half_width: F64) {
   @sea.resume(half_width)
   @swaps += 1
+  keeping.keep(@sea)
 }
 
 pub fn open(scene: Scene) {

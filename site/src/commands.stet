@@ -52,4 +52,6 @@ pub fn run(action: Action) {
     :help => @shows_help = not @shows_help
     :cancel => gestures.cancel()
   }
+
+  play.note_use()
 }

@@ -33,6 +33,7 @@ fn move_by(meters: Point) {
 
   @steered_to = @spot + meters
   gestures.move(:keys, @spot)
+  play.note_use()
 }
 
 // Space or Enter takes hold, and the next one lets go.

@@ -35,6 +35,7 @@ task cancel_on_blur {
 pub fn choose(next: Tool) {
   cancel()
   @tool = next
+  play.note_use()
 }
 
 pub fn press(hand: Hand, spot: Point) {
@@ -60,6 +61,8 @@ pub fn press(hand: Hand, spot: Point) {
       @gesture = :holding
     }
   }
+
+  play.note_use()
 }
 
 pub fn move(hand: Hand, spot: Point) {

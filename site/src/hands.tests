@@ -1,11 +1,16 @@
 // Steps for the page tests, in meters. The window is sized for 50 pixels to each.
 import test_tabs { BrowserTab, css, open_blank_tab, wait }
 
-pub fn open_scene(title: Str) -> BrowserTab {
+pub fn open_page() -> BrowserTab {
   tab = open_blank_tab()
   tab.resize(1200, 850)
   tab.visit("/")
   tab.set_frame_rate(10)
+  tab
+}
+
+pub fn open_scene(title: Str) -> BrowserTab {
+  tab = open_page()
   tab.click(title)
   tab
 }

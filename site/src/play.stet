@@ -1,6 +1,7 @@
 // What the page does to the sea and says about it, and the clock that runs it.
 import ./bay
 import ./camera { fit_window }
+import ./keeping
 import ./rules/floe { Floe, total_weight }
 import ./rules/haul_out { Kind }
 import ./rules/polygon { Point, Segment }
@@ -13,7 +14,7 @@ import ./words
 
 pub var camera = fit_window()
 pub var spray = Spray()
-pub var news: Text = bay.first_scene.blurb
+pub var news = first_news()
 
 // The kind of walrus that will be called or dropped next.
 pub var kind = Kind.bull
@@ -23,6 +24,25 @@ pub var shows_physics = fit_window().width >= 900.0
 
 pub live chosen: Floe? = bay.sea.chosen()
 pub live measures = @chosen.map(ice => reading.of(ice, bay.sea.loads_on(ice)))
+
+fn first_news() -> Text {
+  if not keeping.has_any() { return bay.first_scene.blurb }
+  if keeping.last_sea(@camera.half_width()) is none { return "Your last sea couldn't be brought back." }
+  "Here's your sea, as you left it."
+}
+
+// The sea that's kept is that of the tab last used, even if that use was no step to undo.
+pub fn note_use() { keeping.keep(bay.sea) }
+
+task keep_movement {
+  loop {
+    await sleep(1s)
+
+    // A hidden tab gets no frames, and so writes nothing.
+    _ = await Window.next_frame()
+    keeping.keep_up(bay.sea)
+  }
+}
 
 task follow_window {
   loop {
@@ -144,6 +164,7 @@ pub fn choose_kind(next: Kind) {
   claim have_as_much_ice(bay.sea, old bay.sea)
 
   @kind = next
+  note_use()
 }
 
 pub fn call_walrus() {

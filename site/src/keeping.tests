@@ -1,0 +1,167 @@
+import test_tabs { BrowserTab, becomes_true, css, open_blank_tab, wait }
+import ./hands {
+  begin_drag, center_of, draw_block, figures_are_about, make_two_pieces, news, open_page,
+  open_scene, picture, use_tool,
+}
+
+with test_tabs
+
+fn reload(tab: BrowserTab) {
+  tab.reload()
+  tab.set_frame_rate(10)
+}
+
+// The smaller of the two pieces topples late, and then rocks for a long while.
+fn let_settle(tab: BrowserTab) {
+  for _ in 0..20 {
+    before = picture(tab)
+    wait(10s)
+    if picture(tab) == before { return }
+  }
+
+  panic("the sea never settled")
+}
+
+test "two pieces, a cow and the choice of piece outlast a reload, and so does an empty sea" {
+  set_time_limit(5m)
+  tab = open_scene("Open water")
+  make_two_pieces(tab)
+  tab.click("A cow")
+  use_tool(tab, "Drop", [(1.0, -2.0)])
+  use_tool(tab, "Push", [(-3.0, 1.0)])
+  let_settle(tab)
+  before = picture(tab)
+  reload(tab)
+  expect picture(tab) == before and tab.count(css(".walrus.riding")) == 1
+  expect figures_are_about(tab) == "11,004 kg" and news(tab) == "Here's your sea, as you left it."
+  expect tab.is_disabled("Undo") and tab.is_disabled("Redo")
+  use_tool(tab, "Push", [(center_of(tab, ".walrus").0, 1.5)])
+  expect tab.texts(css(".figures dd")) == ["33,012 kg", "900 kg", "33,912 kg", "33,912 kg"]
+  for button in ["Melt", "Melt", "Shoo"] { tab.click(button) }
+  reload(tab)
+  expect tab.count(css(".floe, .walrus")) == 0 and news(tab) == "Here's your sea, as you left it."
+}
+
+test "a first visit opens the first scene, and a scene's button gives a fresh one" {
+  tab = open_page()
+  expect news(tab) == "This berg is happy with two walruses aboard. Call one more."
+  tab.click("Split")
+  reload(tab)
+  expect tab.count(css(".floe")) == 2
+  tab.click("The late arrival")
+  expect tab.count(css(".floe")) == 1 and figures_are_about(tab) == "85,372 kg"
+}
+
+test "each step, Undo and Redo is kept at once" {
+  set_time_limit(120s)
+  buttons = ["Call a walrus", "Split", "Melt", "Shoo", "The postcard", "Undo", "Redo"]
+  tab = open_scene("The raft")
+  for button in buttons[..each(1..=buttons.size)] { tab.click(button) }
+  before = picture(tab)
+  reload(tab)
+  expect picture(tab) == before
+}
+
+test "movement is kept within two seconds, even by a tab that's only been reloaded" {
+  tab = open_scene("The postcard")
+  for _ in 0..2 {
+    wait(3s)
+    var lately = List<List<Text?>>()
+    for _ in 0..20 {
+      wait(100ms)
+      lately.push(picture(tab))
+    }
+
+    reload(tab)
+    expect lately.has(picture(tab)) and lately[0] != lately[19]
+  }
+}
+
+test "a reload lets go of what was held, and drops an unfinished stroke" {
+  set_time_limit(120s)
+  tab = open_scene("Open water")
+  draw_block(tab, 8.0, 3.0)
+  tool = each("Draw", "Push", "Drop")
+  tab.click(tool)
+  begin_drag(tab, [(0.0, 1.2), (3.0, -3.0), (0.0, -3.0)])
+  wait(3s)
+  reload(tab)
+  expect tab.count(css(".sketch, .hold")) == 0 and tab.count(css(".floe")) == 1
+  wait(5s)
+  expect center_of(tab, ".face").1 > 0.0
+  expect tab.count(css(".walrus.riding")) == if tool == "Drop" { 1 } else { 0 }
+}
+
+test "a sea that's brought back to a narrower window drifts into sight" {
+  set_time_limit(120s)
+  wide = open_scene("Open water")
+  use_tool(wide, "Draw", [(8.0, -0.1), (11.0, -0.1), (11.0, 0.9), (8.0, 0.9)])
+  wide.close()
+  tab = open_blank_tab()
+  tab.resize(650, 850)
+  tab.visit("/")
+  tab.set_frame_rate(10)
+  wait(15s)
+  box = tab.bounding_box(css(".face"))
+  expect box.x >= 0.0 and box.x + box.width <= 655.0 and box.width < 160.0
+}
+
+test "none of a damaged sea is used, and the news says so" {
+  set_time_limit(120s)
+  tab = open_scene("Open water")
+  draw_block(tab, 8.0, 3.0)
+  text = tab.stored(:local, key) else panic("the block is kept")
+  tab.store(
+    :local,
+    key,
+    each(text.first_bytes(text.size / 2), text.replace(`"weight":44016`, `"weight":1`), "", "null"),
+  )
+  reload(tab)
+  expect news(tab) == "Your last sea couldn't be brought back."
+  expect tab.count(css(".floe")) == 1 and figures_are_about(tab) == "85,372 kg"
+}
+
+test "if the browser won't keep anything, the page works and says so once" {
+  tab = open_page()
+  tab.set_storage_full(true)
+  tab.click("The postcard")
+  tab.click("Split")
+  expect tab.texts(css("[role=alert]"))
+    == ["This browser won't keep your sea, so it will be lost when you leave."]
+  expect news(tab).starts_with("Sliced: ") and tab.count(css(".floe")) == 2
+  expect becomes_true(15s, () => tab.count(css(".unkept")) == 0)
+  tab.click("Undo")
+  wait(3s)
+  expect tab.count(css(".unkept")) == 0 and tab.count(css(".floe")) == 1
+}
+
+test "an idle tab keeps its own sea, and doesn't overwrite the one that was last used" {
+  set_time_limit(240s)
+  first = open_scene("The raft")
+  raft = figures_are_about(first)
+  wait(2s)
+  second = open_scene("Open water")
+  draw_block(second, 8.0, 3.0)
+  second.close()
+  first.hide()
+  first.show()
+  first.resize(1100, 850)
+  wait(1m)
+  expect figures_are_about(first) == raft and first.count(css(".walrus")) == 6
+  third = open_page()
+  expect third.count(css(".floe, .walrus")) == 1 and figures_are_about(third) == "44,016 kg"
+}
+
+test "of two tabs that are both running, any use of one makes its sea the one that's kept" {
+  set_time_limit(120s)
+  (first, second) = (open_scene("The raft"), open_scene("The postcard"))
+  wait(2s)
+  match each("Dunk", "Physics", "Slice", "A calf", "left", "space") {
+    "left" => first.press("left")
+    "space" => first.press_in(css(".stage"), "space")
+    button => first.click(button)
+  }
+
+  wait(3s)
+  expect second.count(css(".walrus")) == 0 and open_page().count(css(".walrus")) == 6
+}
