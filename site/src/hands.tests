@@ -52,7 +52,9 @@ pub fn figures_are_about(tab: BrowserTab) -> Text { tab.texts(css(".figures dd")
 // Each piece's outline, place and tilt, and each walrus's place and size, just as they're drawn.
 pub fn picture(tab: BrowserTab) -> List<Text?> {
   var found = List<Text?>()
-  for (thing, part, attribute) in [(".floe", ".face", "points"), (".floe", "", "transform"), (".walrus", "", "transform")] {
+  for (thing, part, attribute) in [
+    (".floe", ".face", "points"), (".floe", "", "transform"), (".walrus", "", "transform"),
+  ] {
     for number in 1..=tab.count(css(thing)) {
       found.push(tab.attribute(css(":nth-child({number} of {thing}) {part}"), attribute))
     }

@@ -27,7 +27,10 @@ pub live measures = @chosen.map(ice => reading.of(ice, bay.sea.loads_on(ice)))
 
 fn first_news() -> Text {
   if not keeping.has_any() { return bay.first_scene.blurb }
-  if keeping.last_sea(@camera.half_width()) is none { return "Your last sea couldn't be brought back." }
+  if keeping.last_sea(@camera.half_width()) is none {
+    return "Your last sea couldn't be brought back."
+  }
+
   "Here's your sea, as you left it."
 }
 

@@ -91,7 +91,10 @@ pub fn KeptSea.sea(self, half_width: F64) -> Sea? {
   if @touched_id is some(id) and id >= @next_id { return none }
   if not @floes.all(ice => 0 <= ice.id < @next_id and ice.is_sound()) { return none }
   if not @walruses.all(one => one.is_sound(@next_id)) { return none }
-  if has_repeat(@floes.map(ice => ice.id)) or has_repeat(@walruses.map(one => one.id)) { return none }
+  if has_repeat(@floes.map(ice => ice.id)) or has_repeat(@walruses.map(one => one.id)) {
+    return none
+  }
+
   Sea {
     floes: @floes.map(ice => ice.floe()),
     walruses: @walruses.map(one => one.walrus()),
@@ -102,7 +105,9 @@ pub fn KeptSea.sea(self, half_width: F64) -> Sea? {
 }
 
 fn has_repeat(ids: [Int]) -> Bool {
-  claim result == any later in 0..ids.size { any earlier in 0..later { ids[earlier] == ids[later] } }
+  claim result == any later in 0..ids.size {
+    any earlier in 0..later { ids[earlier] == ids[later] }
+  }
 
   for at, id in ids {
     if ids[..at].has(id) { return true }
@@ -119,11 +124,13 @@ pub proof fn comes_back_alike(left: Sea, half_width: F64) {
       and found.walruses.size == left.walruses.size
       and every at in 0..left.walruses.size {
         (now, was) = (found.walruses[at], left.walruses[at])
-        now.id == was.id and now.kind == was.kind and if was.doing is :climbing(_) {
-          now.doing is :swimming
-        } else {
-          identical(now.at, was.at) and identical(now.seat(), was.seat())
-        }
+        now.id == was.id
+          and now.kind == was.kind
+          and if was.doing is :climbing(_) {
+            now.doing is :swimming
+          } else {
+            identical(now.at, was.at) and identical(now.seat(), was.seat())
+          }
       }
   }
 }

@@ -13,6 +13,8 @@ pub view Warning() {
   }
 
   if @is_showing {
-    <p class="unkept" role="alert">"This browser won't keep your sea, so it will be lost when you leave."</p>
+    <p class="unkept" role="alert">
+      "This browser won't keep your sea, so it will be lost when you leave."
+    </p>
   }
 }
