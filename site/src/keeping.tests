@@ -62,18 +62,25 @@ test "each step, Undo and Redo is kept at once" {
   expect picture(tab) == before
 }
 
+// Watches a moving sea for two seconds, and returns all that it showed.
+fn watch(tab: BrowserTab) -> List<List<Text?>> {
+  var pictures = List<List<Text?>>()
+  for _ in 0..20 {
+    wait(100ms)
+    pictures.push(picture(tab))
+  }
+
+  expect pictures[0] != pictures[19]
+  pictures
+}
+
 test "movement is kept within two seconds, even by a tab that's only been reloaded" {
   tab = open_scene("The postcard")
   for _ in 0..2 {
     wait(3s)
-    var lately = List<List<Text?>>()
-    for _ in 0..20 {
-      wait(100ms)
-      lately.push(picture(tab))
-    }
-
+    lately = watch(tab)
     reload(tab)
-    expect lately.has(picture(tab)) and lately[0] != lately[19]
+    expect lately.has(picture(tab))
   }
 }
 
@@ -164,4 +171,17 @@ test "of two tabs that are both running, any use of one makes its sea the one th
 
   wait(3s)
   expect second.count(css(".walrus")) == 0 and open_page().count(css(".walrus")) == 6
+}
+
+test "a tab's movement is still kept after a look at another tab, which wasn't used" {
+  used = open_scene("The postcard")
+  used.hide()
+  idle = open_page()
+  wait(2s)
+  idle.close()
+  used.show()
+  wait(3s)
+  lately = watch(used)
+  reload(used)
+  expect lately.has(picture(used))
 }
