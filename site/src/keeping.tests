@@ -185,3 +185,46 @@ test "a tab's movement is still kept after a look at another tab, which wasn't u
   reload(used)
   expect lately.has(picture(used))
 }
+
+// Of these, only `use` is a use of a tab. The number picks one of those that are open.
+type Move = open | use(u8) | hide(u8) | show(u8) | close(u8)
+
+test "whatever happens to the tabs, what's kept follows the one last used" (
+  is_reloaded: Bool,
+  moves: List<Move>,
+) {
+  set_time_limit(5m)
+  var tabs: List<BrowserTab> = [open_scene("The postcard")], last_used = 0
+
+  // A tab that's been reloaded since is still the one that was last used.
+  if is_reloaded { reload(tabs[0]) }
+  wait(1500ms)
+  for move in moves[..min(moves.size, 6)] {
+    match move {
+      :open => {
+        tabs[last_used].hide()
+        tabs.push(open_page())
+      }
+      :use(which) => {
+        last_used = Int(which) % tabs.size
+        tabs[last_used].show()
+        tabs[last_used].click("Dunk")
+      }
+      :hide(which) => tabs[Int(which) % tabs.size].hide()
+      :show(which) => tabs[Int(which) % tabs.size].show()
+      :close(which) => {
+        at = Int(which) % tabs.size
+        if at == last_used { continue }
+        tabs.remove(at).close()
+        if at < last_used { last_used -= 1 }
+      }
+    }
+
+    wait(1500ms)
+  }
+
+  tabs[last_used].show()
+  wait(2s)
+  lately = watch(tabs[last_used])
+  expect lately.has(picture(open_page()))
+}
