@@ -1,3 +1,4 @@
+import clock { FakeRandom }
 import test_tabs { BrowserTab, becomes_true, css, open_blank_tab, wait }
 import ./hands {
   begin_drag, center_of, draw_block, figures_are_about, make_two_pieces, news, open_page,
@@ -189,10 +190,11 @@ test "a tab's movement is still kept after a look at another tab, which wasn't u
 // Of these, only `use` is a use of a tab. The number picks one of those that are open.
 type Move = open | use(u8) | hide(u8) | show(u8) | close(u8)
 
+// Generated seeds often repeat, which would give two tabs the same UUID, so Random is a fake.
 test "whatever happens to the tabs, what's kept follows the one last used" (
   is_reloaded: Bool,
   moves: List<Move>,
-) {
+) with Random = FakeRandom() {
   set_time_limit(5m)
   var tabs: List<BrowserTab> = [open_scene("The postcard")], last_used = 0
 
