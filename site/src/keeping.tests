@@ -4,6 +4,7 @@ import ./hands {
   begin_drag, center_of, draw_block, figures_are_about, make_two_pieces, news, open_page,
   open_scene, picture, use_tool,
 }
+import ./rules/polygon { point, turn }
 
 with test_tabs
 
@@ -112,6 +113,33 @@ test "a sea that's brought back to a narrower window drifts into sight" {
   wait(15s)
   box = tab.bounding_box(css(".face"))
   expect box.x >= 0.0 and box.x + box.width <= 655.0 and box.width < 160.0
+}
+
+// Fourteen stars, each with as many corners as a drawing can have, and twelve walruses.
+fn fullest_sea() -> Sea {
+  var full = Sea(12.0)
+  for number in 0..14 {
+    center = point(F64(number % 7) * 3.2 - 9.6, F64(number / 7) * 3.2)
+    full.add_ice(List.filled_by(48, at => {
+      center + turn((7.5 * F64(at)).to_radians()) * (if at % 2 == 0 { 1.5 } else { 1.2 })
+    }))
+  }
+
+  for number in 0..12 { full.add_walrus(:calf, point(F64(number) * 1.6 - 9.6, -3.0)) }
+  for _ in 0..60 { full.step() }
+  full
+}
+
+test "the fullest sea goes through the browser and back, without the least change" {
+  set_time_limit(120s)
+  full = fullest_sea().kept()
+  tab = open_page()
+  tab.store(:local, key, json.encode(Kept { tab: "another", sea: full }))
+  reload(tab)
+  expect tab.count(css(".floe")) == 14 and tab.count(css(".walrus")) == 12
+  tab.click("Physics")
+  kept = decode(tab.stored(:local, key)) else panic("the sea is kept")
+  expect kept.tab != "another" and kept.sea == full
 }
 
 test "none of a damaged sea is used, and the news says so" {
