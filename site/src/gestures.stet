@@ -42,7 +42,7 @@ pub fn press(hand: Hand, spot: Point) {
   claim have_as_much_ice(bay.sea, old bay.sea)
 
   // Draw begins a line just when the sea has room for another piece.
-  claim if old @gesture is :idle and @tool == :draw {
+  claim if old @gesture is :idle and old @tool == :draw {
     (@gesture is :drawing(_)) == (bay.sea.floes.size < 14)
   }
 
@@ -50,7 +50,10 @@ pub fn press(hand: Hand, spot: Point) {
   cancel()
   @owner = hand
   match @tool {
-    :draw => if play.ask_to_draw() { @gesture = :drawing([spot]) }
+    :draw => {
+      if play.ask_to_draw() { @gesture = :drawing([spot]) }
+      prove (@gesture is :drawing(_)) == (bay.sea.floes.size < 14)
+    }
     :slice => @gesture = :slicing(Segment { from: spot, to: spot })
     :drop => {
       play.dangle_walrus(spot)

@@ -35,7 +35,11 @@ fn first_news() -> Text {
 }
 
 // The sea that's kept is that of the tab last used, even if that use was no step to undo.
-pub fn note_use() { keeping.keep(bay.sea) }
+pub fn note_use() {
+  claim identical(bay.sea, old bay.sea)
+
+  keeping.keep(bay.sea)
+}
 
 task keep_movement {
   loop {
@@ -107,6 +111,8 @@ pub fn toggle_physics() { @shows_physics = not @shows_physics }
 
 // A full sea says so before a loop is begun, so that no drawing is wasted.
 pub fn ask_to_draw() -> Bool {
+  claim result == (bay.sea.floes.size < 14) and identical(bay.sea, old bay.sea)
+
   if not bay.sea.is_full_of_ice() { return true }
   @news = words.refusal(:too_much_ice)
   false
@@ -137,6 +143,7 @@ pub fn slice(stroke: Segment) {
 pub fn split() {
   // It's the piece that the figures are about.
   claim before Sea.split(_, id) { (old @chosen)?.id == id }
+  claim have_as_much_ice(bay.sea, old bay.sea)
 
   ice = @chosen else return
   attempt(() => words.cuts([bay.split(ice.id)]))
@@ -154,11 +161,15 @@ pub fn melt() {
 }
 
 pub fn dunk() {
+  claim have_as_much_ice(bay.sea, old bay.sea)
+
   ice = @chosen else return
   bay.dunk(ice.id)
 }
 
 pub fn roll() {
+  claim have_as_much_ice(bay.sea, old bay.sea)
+
   ice = @chosen else return
   bay.roll(ice.id)
 }
@@ -171,6 +182,8 @@ pub fn choose_kind(next: Kind) {
 }
 
 pub fn call_walrus() {
+  claim have_as_much_ice(bay.sea, old bay.sea)
+
   attempt(() => {
     bay.call_walrus(@kind)
     "Here comes a {@kind.name}, all {words.kilograms(@kind.kilograms)} of it."
@@ -178,6 +191,8 @@ pub fn call_walrus() {
 }
 
 pub fn dangle_walrus(spot: Point) {
+  claim have_as_much_ice(bay.sea, old bay.sea)
+
   attempt(() => {
     bay.dangle_walrus(@kind, spot)
     "Look out below for a {words.kilograms(@kind.kilograms)} {@kind.name}."
