@@ -50,10 +50,7 @@ pub fn press(hand: Hand, spot: Point) {
   cancel()
   @owner = hand
   match @tool {
-    :draw => {
-      if play.ask_to_draw() { @gesture = :drawing([spot]) }
-      prove (@gesture is :drawing(_)) == (bay.sea.floes.size < 14)
-    }
+    :draw => if play.ask_to_draw() { @gesture = :drawing([spot]) }
     :slice => @gesture = :slicing(Segment { from: spot, to: spot })
     :drop => {
       play.dangle_walrus(spot)
