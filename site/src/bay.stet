@@ -7,17 +7,16 @@ import ./rules/haul_out { Kind }
 import ./rules/polygon { Point, Segment }
 import ./rules/scenes { Scene }
 import ./rules/sea { Cut, Refusal, Sea }
+import ./rules/snapshot { Snapshot }
 
 pub const first_scene = Scene.late_arrival
 
-pub var sea = first_sea()
+pub var shown = Snapshot { sea: first_sea() }
+pub live sea = @shown.sea
 
 var history = undo.History<Sea>.new(max_steps: 50)
 pub live can_undo = @history.can_undo()
 pub live can_redo = @history.can_redo()
-
-// How often Undo, Redo or a scene has swapped the sea for another, in which an id may be other ice.
-pub var swaps = 0
 
 fn first_sea() -> Sea {
   half_width = fit_window().half_width()
@@ -28,7 +27,7 @@ fn first_sea() -> Sea {
 fn take_step<R: Owned, E>(change: fn(edit Sea) -> R fails E) -> R fails E {
   var changed = @sea
   outcome = change(edit changed)
-  @history.record(replace(edit @sea, changed))
+  @history.record(replace(edit @shown.sea, changed))
   keeping.keep(@sea)
   outcome
 }
@@ -36,7 +35,7 @@ fn take_step<R: Owned, E>(change: fn(edit Sea) -> R fails E) -> R fails E {
 // Returns false if there's nothing to undo.
 pub fn undo_last() -> Bool {
   half_width = @sea.half_width
-  if not @history.undo(edit @sea) { return false }
+  if not @history.undo(edit @shown.sea) { return false }
   resume(half_width)
   true
 }
@@ -44,20 +43,20 @@ pub fn undo_last() -> Bool {
 // Returns false if there's nothing to redo.
 pub fn redo_last() -> Bool {
   half_width = @sea.half_width
-  if not @history.redo(edit @sea) { return false }
+  if not @history.redo(edit @shown.sea) { return false }
   resume(half_width)
   true
 }
 
 fn resume(half_width: F64) {
-  @sea.resume(half_width)
-  @swaps += 1
+  @shown.sea.resume(half_width)
+  @shown = Snapshot { sea: @sea }
   keeping.keep(@sea)
 }
 
 pub fn open(scene: Scene) {
   take_step((edit changed) => changed = scene.sea(changed.half_width))
-  @swaps += 1
+  @shown = Snapshot { sea: @sea }
 }
 
 pub fn add_ice(outline: [Point]) { _ = take_step((edit changed) => changed.add_ice(outline)) }
@@ -78,16 +77,16 @@ pub fn shoo_walruses() { take_step((edit changed) => changed.shoo_walruses()) }
 
 // The rest only move things, and aren't steps to undo.
 
-pub fn step() { @sea.step() }
+pub fn step() { @shown.step() }
 
-pub fn resize(half_width: F64) { @sea.half_width = half_width }
+pub fn resize(half_width: F64) { @shown.sea.half_width = half_width }
 
-pub fn dunk(id: Int) { @sea.dunk(id) }
+pub fn dunk(id: Int) { @shown.sea.dunk(id) }
 
-pub fn roll(id: Int) { @sea.roll(id) }
+pub fn roll(id: Int) { @shown.sea.roll(id) }
 
-pub fn grab(spot: Point) { @sea.grab(spot) }
+pub fn grab(spot: Point) { @shown.sea.grab(spot) }
 
-pub fn drag(target: Point) { @sea.drag(target) }
+pub fn drag(target: Point) { @shown.sea.drag(target) }
 
-pub fn let_go() { @sea.let_go() }
+pub fn let_go() { @shown.sea.let_go() }

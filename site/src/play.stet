@@ -9,11 +9,9 @@ import ./rules/reading
 import ./rules/scenes { Scene }
 import ./rules/sea { Refusal, Sea, have_as_much_ice, tick }
 import ./rules/sketch
-import ./rules/spray { Spray }
 import ./words
 
 pub var camera = fit_window()
-pub var spray = Spray()
 pub var news = first_news()
 
 // The kind of walrus that will be called or dropped next.
@@ -86,7 +84,6 @@ fn step() {
   claim have_as_much_ice(bay.sea, old bay.sea)
 
   bay.step()
-  @spray.step(bay.sea)
 }
 
 // Makes a change, and reports either its news or why it was refused.
