@@ -94,7 +94,7 @@ main {
 
   .hint { margin: 0; padding: 2px 12px; border-radius: 99px; background: rgb(5 24 45 / 0.55); text-align: center }
 
-  .bar {
+  .bar, .clock {
     display: flex;
     align-items: center;
     gap: 10px;
@@ -133,6 +133,20 @@ main {
   }
 
   .kinds [aria-pressed="true"] { background: rgb(255 255 255 / 0.2); box-shadow: inset 0 0 0 1px #ffc46b }
+}
+
+/* The clock is part of the dock on a phone. Elsewhere there's more room for it in the sky. */
+.dock .clock {
+  position: fixed;
+  top: 68px;
+  right: 24px;
+  gap: 2px;
+  padding: 3px;
+  border-radius: 14px;
+
+  button { flex: none; height: 36px; min-height: 0 }
+  .pause { width: 5.6rem; padding: 0 }
+  .speed { width: 36px; padding: 0; font-weight: 600 }
 }
 
 .complaint {
@@ -240,6 +254,7 @@ main {
   .masthead p { font-size: 0.95rem }
   .actions { top: 12px; right: 12px; gap: 10px }
   .actions > div { gap: 4px }
+  .dock .clock { top: 52px; right: 12px }
   .panels { inset-inline: 12px }
 }
 
@@ -254,6 +269,7 @@ main {
     inset: auto 8px 8px;
 
     .hint { font-size: 13px }
+    .clock { position: static }
     .bar { flex-direction: column; align-items: stretch; gap: 6px; width: 100% }
     .tools button, button.call { flex: 1; padding-inline: 6px }
     .herd { padding: 0; border: 0 }
@@ -281,4 +297,8 @@ main {
   .panels { bottom: 70px }
   .panel { width: 200px; padding: 8px 12px }
   .panel p { display: none }
+}
+
+@media (max-height: 560px) and (min-width: 721px) {
+  .masthead p { max-width: calc(100vw - 20rem) }
 }

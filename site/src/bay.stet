@@ -85,6 +85,10 @@ pub fn dunk(id: Int) { @shown.sea.dunk(id) }
 
 pub fn roll(id: Int) { @shown.sea.roll(id) }
 
+pub fn choose(spot: Point) {
+  if @sea.floes.first_where(ice => ice.contains(spot))?.id is some(id) { @shown.sea.choose(id) }
+}
+
 pub fn grab(spot: Point) { @shown.sea.grab(spot) }
 
 pub fn drag(target: Point) { @shown.sea.drag(target) }

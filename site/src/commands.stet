@@ -2,6 +2,7 @@
 import widgets/shortcuts { Command }
 import ./bay
 import ./gestures { Tool }
+import ./pace
 import ./play
 import ./rules/sea { have_as_much_ice }
 
@@ -14,6 +15,9 @@ pub type Action =
   | melt
   | undo
   | redo
+  | pause
+  | speed
+  | forward
   | physics
   | help
   | cancel
@@ -32,6 +36,9 @@ pub live all: List<Command<Action>> = [
   Command { id: :melt, label: "Melt it", keys: "m" },
   Command { id: :undo, label: "Undo", keys: "mod+z" },
   Command { id: :redo, label: "Redo", keys: "mod+shift+z" },
+  Command { id: :pause, label: "Pause or play", keys: "k" },
+  Command { id: :speed, label: "Change the speed", keys: "f" },
+  Command { id: :forward, label: "Forward a tenth", keys: "." },
   Command { id: :physics, label: "Show the physics", keys: "p" },
   Command { id: :cancel, label: "Abandon a stroke", keys: "escape" },
 ]
@@ -48,6 +55,9 @@ pub fn run(action: Action) {
     :melt => play.melt()
     :undo => play.undo_last()
     :redo => play.redo_last()
+    :pause => pace.toggle_pause()
+    :speed => pace.change_speed()
+    :forward => pace.forward()
     :physics => play.toggle_physics()
     :help => @shows_help = not @shows_help
     :cancel => gestures.cancel()

@@ -1,5 +1,6 @@
 // What a pointer or the crosshair does with each tool.
 import ./bay
+import ./pace
 import ./play
 import ./rules/polygon { Point, Segment }
 import ./rules/sea { have_as_much_ice }
@@ -57,7 +58,7 @@ pub fn press(hand: Hand, spot: Point) {
       @gesture = :holding
     }
     :push => {
-      bay.grab(spot)
+      if pace.is_paused { bay.choose(spot) } else { bay.grab(spot) }
       @gesture = :holding
     }
   }

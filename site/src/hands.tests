@@ -15,6 +15,18 @@ pub fn open_scene(title: Str) -> BrowserTab {
   tab
 }
 
+// The scene is opened after the pause, so it hasn't moved at all.
+pub fn open_paused(title: Str) -> BrowserTab {
+  tab = open_page()
+  tab.click("Pause")
+  tab.click(title)
+  tab
+}
+
+pub fn press_times(tab: BrowserTab, key: Str, times: Int) {
+  for _ in 0..times { tab.press(key) }
+}
+
 pub fn point_to(tab: BrowserTab, x: F64, y: F64) {
   tab.point_at(css(".stage"), 600.0 + 50.0 * x, 357.0 + 50.0 * y)
 }
@@ -46,6 +58,8 @@ pub fn make_two_pieces(tab: BrowserTab) {
   use_tool(tab, "Slice", [(-2.0, -1.0), (-2.0, 4.0)])
   expect news(tab) == "Sliced: 44,016 kg = 33,012 + 11,004."
 }
+
+pub fn figures(tab: BrowserTab) -> List<Text> { tab.texts(css(".figures dd, .figures strong")) }
 
 pub fn figures_are_about(tab: BrowserTab) -> Text { tab.texts(css(".figures dd"))[0] }
 

@@ -2,6 +2,7 @@
 import ./bay
 import ./camera { fit_window }
 import ./keeping
+import ./pace
 import ./rules/floe { Floe, total_weight }
 import ./rules/haul_out { Kind }
 import ./rules/polygon { Point, Segment }
@@ -68,8 +69,9 @@ task run_sea {
   loop {
     now = await Window.next_frame()
 
-    // A hidden tab gets no frames, and shouldn't race to catch up afterward.
-    owed += min(now - last_frame, 100.0) / 1000.0
+    // A hidden tab gets no frames, and shouldn't race to catch up afterward. Nor should a slow
+    // device, which just runs slower.
+    owed += pace.rate * min(now - last_frame, 100.0) / 1000.0
     last_frame = now
 
     // Rounding to the nearest tick keeps a frame that comes a hair early from standing still.

@@ -28,7 +28,7 @@ pub type Sea {
   pub readonly grip: Grip? = none,
   // The meters from the middle to either side of what can be seen.
   pub half_width: F64,
-  // The floe that was last drawn or taken hold of, which may since have gone.
+  // The floe that was last drawn, taken hold of or chosen, which may since have gone.
   touched_id: Int? = none,
   next_id: Int = 0,
 }
@@ -39,7 +39,7 @@ pub type Sea {
   claim have_own_ids(@floes)
   // A new piece is never mistaken for one that was touched before it was made.
   claim if @touched_id is some(id) { id < @next_id }
-  claim every method except [add_ice, grab] { @touched_id == old @touched_id }
+  claim every method except [add_ice, grab, choose] { @touched_id == old @touched_id }
   // Only drawing and melting change how much ice there is.
   claim every method except [add_ice, melt] { total_weight(@floes) == total_weight(old @floes) }
   // Apart from those and cutting, nothing adds a piece, removes one or changes one's size.
@@ -151,6 +151,11 @@ pub fn Sea.chosen(self) -> read Floe? {
   }
 
   @floes.max_by(ice => (ice.id == @touched_id, ice.weight))
+}
+
+// Chooses a floe without taking hold of it. This does nothing if it isn't in the sea.
+pub fn Sea.choose(edit self, id: Int) {
+  if @floe(id) is not none { @touched_id = id }
 }
 
 pub fn Sea.is_full_of_ice(self) -> Bool { @floes.size >= most_floes }

@@ -5,6 +5,7 @@ import ../gestures { Tool }
 import ../play
 import ../rules/haul_out { Kind }
 import ../words
+import ./clock { ClockControls }
 import ./walruses { Figure }
 
 pub view Dock() {
@@ -13,6 +14,7 @@ pub view Dock() {
       "Arrows move, and faster with Shift. Space presses, and then lets go."
     </p>
     <p class="hint">{gestures.tool.hint}</p>
+    <ClockControls/>
     <div class="bar">
       <div class="tools" role="group" aria-label="Tools">
         for tool in Tool.all {

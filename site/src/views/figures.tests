@@ -1,9 +1,7 @@
-import test_tabs { BrowserTab, css, wait }
-import ../hands { begin_drag, center_of, draw_block, open_scene, point_to, use_tool }
+import test_tabs { css, wait }
+import ../hands { begin_drag, center_of, draw_block, figures, open_scene, point_to, use_tool }
 
 with test_tabs
-
-fn figures(tab: BrowserTab) -> List<Text> { tab.texts(css(".figures dd, .figures strong")) }
 
 test "at rest, the lift is the weight of the ice and whoever is aboard" {
   set_time_limit(120s)
