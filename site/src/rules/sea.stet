@@ -150,13 +150,19 @@ pub fn Sea.chosen(self) -> read Floe? {
       }
   }
 
-  @floes.max_by(ice => (ice.id == @touched_id, ice.weight))
+  @floe_or_heaviest(@touched_id)
+}
+
+pub fn Sea.floe_or_heaviest(self, id: Int?) -> read Floe? {
+  @floes.max_by(ice => (ice.id == id, ice.weight))
 }
 
 // Chooses a floe without taking hold of it. This does nothing if it isn't in the sea.
 pub fn Sea.choose(edit self, id: Int) {
   if @floe(id) is not none { @touched_id = id }
 }
+
+pub fn Sea.ice_weight(self) -> Int { @floes.sum(ice => Int(ice.weight)) }
 
 pub fn Sea.is_full_of_ice(self) -> Bool { @floes.size >= most_floes }
 

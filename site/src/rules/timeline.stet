@@ -1,0 +1,103 @@
+// The sea's present, the record of its last minute, and which of those moments is being shown.
+import ./floe { Floe }
+import ./polygon { Point }
+import ./sea { Sea }
+import ./snapshot { Snapshot }
+
+pub const ticks_in_a_tenth = 6
+const most_ticks = 600 * ticks_in_a_tenth
+
+pub type Timeline {
+  pub readonly present: Snapshot,
+  // Each moment as it was when the clock moved on from it, oldest first. Nothing is worked out
+  // again for a replay, so it can't come out differently.
+  pub readonly past: List<Snapshot> = [],
+  pub readonly ticks_ago: Int = 0,
+  // A floe that was chosen in the past. The present doesn't hear of it until it's shown again.
+  picked_id: Int? = none,
+}
+
+pub fn Timeline.new(take sea: Sea) -> Timeline { Timeline { present: Snapshot { sea } } }
+
+pub fn Timeline.is_in_the_past(self) -> Bool { @ticks_ago > 0 }
+
+pub fn Timeline.is_at_start(self) -> Bool { @ticks_ago == @past.size }
+
+// These round up, so that only the present is no time ago.
+pub fn Timeline.tenths_ago(self) -> Int { @ticks_ago.ceil_div(ticks_in_a_tenth) }
+
+pub fn Timeline.tenths_recorded(self) -> Int { @past.size.ceil_div(ticks_in_a_tenth) }
+
+pub fn Timeline.shown(self) -> read Snapshot {
+  if @is_in_the_past() { @past[@past.size - @ticks_ago] } else { @present }
+}
+
+// The floe that the buttons and the figures are about, in the moment that's shown.
+pub fn Timeline.chosen(self) -> read Floe? {
+  @shown().sea.floe_or_heaviest(@picked_id else @present.sea.chosen()?.id)
+}
+
+// Chooses the floe that's shown at `spot`, if there is one.
+pub fn Timeline.choose(edit self, spot: Point) {
+  id = @shown().sea.floes.first_where(ice => ice.contains(spot))?.id else return
+  if @is_in_the_past() { @picked_id = id } else { @present.sea.choose(id) }
+}
+
+// Shows another moment, or the nearest that there is.
+pub fn Timeline.wind_to(edit self, ticks_ago: Int) {
+  @ticks_ago = ticks_ago.clamp(0, @past.size)
+  if @ticks_ago == 0 and @picked_id.take() is some(id) { @present.sea.choose(id) }
+}
+
+// One tick of the clock, which repeats the past or else moves the present on.
+pub fn Timeline.step(edit self) {
+  if @is_in_the_past() {
+    @wind_to(@ticks_ago - 1)
+    return
+  }
+
+  if @past.size == most_ticks { @past.remove(0) }
+  @past.push(@present)
+  @present.step()
+}
+
+// Moves a tenth of a second on. From the past, that goes no further than the present.
+pub fn Timeline.forward(edit self) {
+  if not @is_in_the_past() {
+    for _ in 0..ticks_in_a_tenth { @step() }
+  } else if @is_at_start() {
+    // The step back to the start may have been a short one, and this retraces it.
+    @wind_to((@tenths_ago() - 1) * ticks_in_a_tenth)
+  } else {
+    @wind_to(@ticks_ago - ticks_in_a_tenth)
+  }
+}
+
+// A copy of the sea that's shown, to change and then pass to `carry_on`.
+pub fn Timeline.sea_to_act_on(self) -> Sea {
+  var sea = @shown().sea
+  if @is_in_the_past() {
+    sea.resume(@present.sea.half_width)
+    if @chosen() is some(ice) { sea.choose(ice.id) }
+  }
+
+  sea
+}
+
+// Makes the moment shown the present, with this as its sea, and drops the later ones. If ice has
+// been drawn or melted, it drops the earlier ones too.
+pub fn Timeline.carry_on(edit self, take sea: Sea) {
+  kept = if sea.ice_weight() == @present.sea.ice_weight() { @past.size - @ticks_ago } else { 0 }
+  @present = Snapshot { ..@shown(), sea }
+  @past.truncate(kept)
+  @ticks_ago = 0
+  @picked_id = none
+}
+
+// The hand and the window are always in the present.
+
+pub fn Timeline.drag(edit self, target: Point) { @present.sea.drag(target) }
+
+pub fn Timeline.let_go(edit self) { @present.sea.let_go() }
+
+pub fn Timeline.resize(edit self, half_width: F64) { @present.sea.half_width = half_width }
