@@ -1,5 +1,5 @@
-// The sea that's on the screen, and its history. Only this file can put another sea in its place,
-// so nothing public here may take a sea, or a function that could edit one. It has no tasks either.
+// The sea, its record and its history. Only this file can put another sea in its place, so nothing
+// public here may take a sea, or a function that could edit one. It has no tasks either.
 import extra/undo
 import ./camera { fit_window }
 import ./keeping
@@ -7,12 +7,15 @@ import ./rules/haul_out { Kind }
 import ./rules/polygon { Point, Segment }
 import ./rules/scenes { Scene }
 import ./rules/sea { Cut, Refusal, Sea }
-import ./rules/snapshot { Snapshot }
+import ./rules/timeline { Timeline }
 
 pub const first_scene = Scene.late_arrival
 
-pub var shown = Snapshot { sea: first_sea() }
-pub live sea = @shown.sea
+pub var timeline = Timeline(first_sea())
+
+// The sea that's on the screen, which may be a past one.
+pub live sea = @timeline.shown().sea
+pub live present = @timeline.present.sea
 
 var history = undo.History<Sea>.new(max_steps: 50)
 pub live can_undo = @history.can_undo()
@@ -23,40 +26,41 @@ fn first_sea() -> Sea {
   keeping.last_sea(half_width) else first_scene.sea(half_width)
 }
 
-// Makes a change that can be undone, unless it's refused.
+// Makes a change to the moment shown, which can be undone, unless it's refused.
 fn take_step<R: Owned, E>(change: fn(edit Sea) -> R fails E) -> R fails E {
-  var changed = @sea
+  var changed = @timeline.sea_to_act_on()
   outcome = change(edit changed)
-  @history.record(replace(edit @shown.sea, changed))
-  keeping.keep(@sea)
+  @history.record(@present)
+  @timeline.carry_on(changed)
+  keeping.keep(@present)
   outcome
 }
 
 // Returns false if there's nothing to undo.
 pub fn undo_last() -> Bool {
-  half_width = @sea.half_width
-  if not @history.undo(edit @shown.sea) { return false }
-  resume(half_width)
+  var swapped = @present
+  if not @history.undo(edit swapped) { return false }
+  begin_afresh(swapped)
   true
 }
 
 // Returns false if there's nothing to redo.
 pub fn redo_last() -> Bool {
-  half_width = @sea.half_width
-  if not @history.redo(edit @shown.sea) { return false }
-  resume(half_width)
+  var swapped = @present
+  if not @history.redo(edit swapped) { return false }
+  begin_afresh(swapped)
   true
 }
 
-fn resume(half_width: F64) {
-  @shown.sea.resume(half_width)
-  @shown = Snapshot { sea: @sea }
-  keeping.keep(@sea)
+pub fn open(scene: Scene) {
+  @history.record(@present)
+  begin_afresh(scene.sea(@present.half_width))
 }
 
-pub fn open(scene: Scene) {
-  take_step((edit changed) => changed = scene.sea(changed.half_width))
-  @shown = Snapshot { sea: @sea }
+fn begin_afresh(take next: Sea) {
+  next.resume(@present.half_width)
+  @timeline = Timeline(next)
+  keeping.keep(@present)
 }
 
 pub fn add_ice(outline: [Point]) { _ = take_step((edit changed) => changed.add_ice(outline)) }
@@ -75,22 +79,31 @@ pub fn dangle_walrus(kind: Kind, spot: Point) {
 
 pub fn shoo_walruses() { take_step((edit changed) => changed.shoo_walruses()) }
 
-// The rest only move things, and aren't steps to undo.
-
-pub fn step() { @shown.step() }
-
-pub fn resize(half_width: F64) { @shown.sea.half_width = half_width }
-
-pub fn dunk(id: Int) { @shown.sea.dunk(id) }
-
-pub fn roll(id: Int) { @shown.sea.roll(id) }
-
-pub fn choose(spot: Point) {
-  if @sea.floes.first_where(ice => ice.contains(spot))?.id is some(id) { @shown.sea.choose(id) }
+// Sets something moving, unless `change` returns false. That's only a step to undo if it's done in
+// the past, since it then drops the present.
+fn nudge(change: fn(edit Sea) -> Bool) {
+  var changed = @timeline.sea_to_act_on()
+  if not change(edit changed) { return }
+  if @timeline.is_in_the_past() { @history.record(@present) }
+  @timeline.carry_on(changed)
 }
 
-pub fn grab(spot: Point) { @shown.sea.grab(spot) }
+pub fn dunk(id: Int) { nudge((edit changed) => changed.dunk(id)) }
 
-pub fn drag(target: Point) { @shown.sea.drag(target) }
+pub fn roll(id: Int) { nudge((edit changed) => changed.roll(id)) }
 
-pub fn let_go() { @shown.sea.let_go() }
+pub fn grab(spot: Point) { nudge((edit changed) => changed.grab(spot)) }
+
+// The rest drop no moments, and aren't steps to undo.
+
+pub fn step() { @timeline.step() }
+
+pub fn forward() { @timeline.forward() }
+
+pub fn resize(half_width: F64) { @timeline.resize(half_width) }
+
+pub fn choose(spot: Point) { @timeline.choose(spot) }
+
+pub fn drag(target: Point) { @timeline.drag(target) }
+
+pub fn let_go() { @timeline.let_go() }

@@ -19,5 +19,5 @@ pub fn change_speed() { @speed = Speed.all[(Int(@speed) + 1) % Speed.all.size] }
 
 pub fn forward() {
   @is_paused = true
-  for _ in 0..6 { bay.step() }
+  bay.forward()
 }

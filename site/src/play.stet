@@ -21,7 +21,7 @@ pub var kind = Kind.bull
 // A phone has no room to spare for the cards, so there they start hidden.
 pub var shows_physics = fit_window().width >= 900.0
 
-pub live chosen: Floe? = bay.sea.chosen()
+pub live chosen: Floe? = bay.timeline.chosen()
 pub live measures = @chosen.map(ice => reading.of(ice, bay.sea.loads_on(ice)))
 
 fn first_news() -> Text {
@@ -37,7 +37,7 @@ fn first_news() -> Text {
 pub fn note_use() {
   claim identical(bay.sea, old bay.sea)
 
-  keeping.keep(bay.sea)
+  keeping.keep(bay.present)
 }
 
 task keep_movement {
@@ -46,7 +46,7 @@ task keep_movement {
 
     // A hidden tab gets no frames, and so writes nothing.
     _ = await Window.next_frame()
-    keeping.keep_up(bay.sea)
+    keeping.keep_up(bay.present)
   }
 }
 

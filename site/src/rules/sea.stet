@@ -193,18 +193,20 @@ pub fn Sea.melt(edit self, id: Int) {
 }
 
 // Ice that's deep already is left to come up, or dunk after dunk would send it out of sight.
-pub fn Sea.dunk(edit self, id: Int) {
-  for edit ice in @floes {
-    if ice.id != id { continue }
-    if polygon.bounds(ice.outline()).low.y < deepest_dunk { ice.motion.velocity = point(0.0, 5.0) }
-  }
+// Returns false if nothing was dunked.
+pub fn Sea.dunk(edit self, id: Int) -> ignorable Bool {
+  at = @floes.find_where(ice => ice.id == id) else return false
+  if polygon.bounds(@floes[at].outline()).low.y >= deepest_dunk { return false }
+  @floes[at].motion.velocity = point(0.0, 5.0)
+  true
 }
 
 // Rolling it again doesn't add up, so no number of rolls can set it whirling.
-pub fn Sea.roll(edit self, id: Int) {
-  for edit ice in @floes {
-    if ice.id == id { ice.motion.spin = 1.5 }
-  }
+// Returns false if there's no such floe.
+pub fn Sea.roll(edit self, id: Int) -> ignorable Bool {
+  at = @floes.find_where(ice => ice.id == id) else return false
+  @floes[at].motion.spin = 1.5
+  true
 }
 
 pub fn Sea.add_walrus(edit self, kind: Kind, at: Point) {
@@ -349,17 +351,18 @@ fn plumb_line(ice: Floe) -> Segment {
   Segment { from: point(x, bounds.low.y - 0.01), to: point(x, bounds.high.y + 0.01) }
 }
 
-// Takes hold of the walrus or the ice at `spot`.
-pub fn Sea.grab(edit self, spot: Point) {
+// Takes hold of the walrus or the ice at `spot`. Returns false if there's nothing there.
+pub fn Sea.grab(edit self, spot: Point) -> ignorable Bool {
   if @walruses.find_last_where(one => (one.center() - spot).length() < 0.42 * one.length())
       is some(at) {
     @walruses[at].pick_up()
-    return
+    return true
   }
 
-  ice = @floes.first_where(ice => ice.contains(spot)) else return
+  ice = @floes.first_where(ice => ice.contains(spot)) else return false
   @grip = Grip { floe: ice.id, spot: ice.to_local(spot), target: spot }
   @touched_id = ice.id
+  true
 }
 
 pub fn Sea.drag(edit self, target: Point) {
