@@ -140,13 +140,21 @@ main {
   position: fixed;
   top: 68px;
   right: 24px;
-  gap: 2px;
+  flex-wrap: wrap;
+  justify-content: space-around;
+  gap: 0 2px;
+  width: clamp(16rem, 100vw - 38rem, 30rem);
   padding: 3px;
   border-radius: 14px;
 
   button { flex: none; height: 36px; min-height: 0 }
   .pause { width: 5.6rem; padding: 0 }
+  button:disabled { opacity: 0.4 }
   .speed { width: 36px; padding: 0; font-weight: 600 }
+  .time { display: flex; flex: 1 1 11rem; align-items: center; gap: 6px; padding-inline: 6px }
+  input { flex: 1; width: 0; height: 36px; margin: 0; accent-color: #ffc46b }
+  input:focus-visible { outline-color: white }
+  input + span { width: 4.4rem; font-size: 13px; font-variant-numeric: tabular-nums; text-align: end; white-space: nowrap }
 }
 
 .complaint {
@@ -269,7 +277,9 @@ main {
     inset: auto 8px 8px;
 
     .hint { font-size: 13px }
-    .clock { position: static }
+    .clock { position: static; flex-wrap: nowrap; width: 100% }
+    .clock .pause { width: 36px }
+    .clock .pause span { display: none }
     .bar { flex-direction: column; align-items: stretch; gap: 6px; width: 100% }
     .tools button, button.call { flex: 1; padding-inline: 6px }
     .herd { padding: 0; border: 0 }

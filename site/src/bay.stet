@@ -100,6 +100,8 @@ pub fn step() { @timeline.step() }
 
 pub fn forward() { @timeline.forward() }
 
+pub fn wind_to(ticks_ago: Int) { @timeline.wind_to(ticks_ago) }
+
 pub fn resize(half_width: F64) { @timeline.resize(half_width) }
 
 pub fn choose(spot: Point) { @timeline.choose(spot) }

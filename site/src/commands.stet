@@ -17,6 +17,7 @@ pub type Action =
   | redo
   | pause
   | speed
+  | back
   | forward
   | physics
   | help
@@ -38,6 +39,7 @@ pub live all: List<Command<Action>> = [
   Command { id: :redo, label: "Redo", keys: "mod+shift+z" },
   Command { id: :pause, label: "Pause or play", keys: "k" },
   Command { id: :speed, label: "Change the speed", keys: "f" },
+  Command { id: :back, label: "Back a tenth", keys: "," },
   Command { id: :forward, label: "Forward a tenth", keys: "." },
   Command { id: :physics, label: "Show the physics", keys: "p" },
   Command { id: :cancel, label: "Abandon a stroke", keys: "escape" },
@@ -57,6 +59,7 @@ pub fn run(action: Action) {
     :redo => play.redo_last()
     :pause => pace.toggle_pause()
     :speed => pace.change_speed()
+    :back => pace.back()
     :forward => pace.forward()
     :physics => play.toggle_physics()
     :help => @shows_help = not @shows_help

@@ -12,7 +12,8 @@ const stride = 1.0
 var steered_to = point(0.0, -3.0)
 pub live spot = play.camera.in_sight(@steered_to)
 
-// The arrows work wherever the focus is. They bring it to the sea, so that Space goes there too.
+// The arrows work wherever the focus is, apart from the slider. They bring it to the sea, so that
+// Space goes there too.
 pub fn steer(event: KeyEvent) {
   if event.ctrl or event.alt or event.meta { return }
   direction = match event.key {

@@ -27,6 +27,16 @@ pub fn press_times(tab: BrowserTab, key: Str, times: Int) {
   for _ in 0..times { tab.press(key) }
 }
 
+pub fn time_shown(tab: BrowserTab) -> Text { tab.texts(css(".time span")).join("") }
+
+pub fn go_back(tab: BrowserTab, tenths: Int) { tab.type("Time", "{-tenths}") }
+
+// Moves the slider to its far end, and returns what it reads there.
+pub fn go_to_start(tab: BrowserTab) -> Text {
+  tab.press_in("Time", "home")
+  time_shown(tab)
+}
+
 pub fn point_to(tab: BrowserTab, x: F64, y: F64) {
   tab.point_at(css(".stage"), 600.0 + 50.0 * x, 357.0 + 50.0 * y)
 }

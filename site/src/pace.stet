@@ -1,5 +1,8 @@
-// Whether the sea's clock is running, and how fast.
+// Whether the sea's clock is running and how fast, and the ways to wind it by hand.
 import ./bay
+import ./gestures
+import ./play
+import ./rules/timeline { ticks_in_a_tenth }
 
 pub table Speed | label: Str | rate: F64 {
   normal        | "1×"       | 1.0
@@ -20,4 +23,17 @@ pub fn change_speed() { @speed = Speed.all[(Int(@speed) + 1) % Speed.all.size] }
 pub fn forward() {
   @is_paused = true
   bay.forward()
+}
+
+pub fn back() { wind_to(bay.timeline.ticks_ago + ticks_in_a_tenth) }
+
+pub fn slide_to(tenths_ago: Int) {
+  wind_to(tenths_ago * ticks_in_a_tenth)
+  play.note_use()
+}
+
+fn wind_to(ticks_ago: Int) {
+  @is_paused = true
+  if ticks_ago > bay.timeline.ticks_ago and not bay.timeline.is_at_start() { gestures.cancel() }
+  bay.wind_to(ticks_ago)
 }

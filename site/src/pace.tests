@@ -1,7 +1,7 @@
 import test_tabs { BrowserTab, css, wait }
 import ./hands {
-  begin_drag, center_of, draw_block, figures, open_paused, open_scene, picture, press_times,
-  use_tool,
+  begin_drag, center_of, draw_block, figures, figures_are_about, go_back, go_to_start,
+  make_two_pieces, time_shown, open_paused, open_scene, picture, press_times, use_tool,
 }
 
 with test_tabs
@@ -54,14 +54,19 @@ fn draw_slab_in_the_sky(tab: BrowserTab) {
 
 fn fall_of_slab(tab: BrowserTab) -> F64 { center_of(tab, ".face").1 + 3.5 }
 
-test "Forward moves a falling slab by tenths of a second" {
+test "Forward and Back move a falling slab by tenths of a second" {
   tab = open_paused("Open water")
   draw_slab_in_the_sky(tab)
+  expect tab.is_disabled("Back")
   for _ in 0..5 { tab.click("Forward") }
+  halfway = (picture(tab), figures(tab))
   expect fall_of_slab(tab).is_near(1.27, 0.005)
   expect figures(tab) == ["7,336 kg", "0 kg", "7,336 kg", "0 kg", "0.0%"]
   press_times(tab, ".", 5)
   expect figures(tab) == ["7,336 kg", "0 kg", "7,336 kg", "8,200 kg", "100.0%"]
+  for _ in 0..5 { tab.click("Back") }
+  expect time_shown(tab) == "0.5 s ago" and (picture(tab), figures(tab)) == halfway
+  expect tab.attribute(css(".spray"), "d") == ""
 }
 
 test "two seconds at a quarter speed are half a second of the sea's" {
@@ -96,4 +101,103 @@ test "a scene that's opened while paused has none of the last sea's splashes" {
   expect tab.attribute(css(".spray"), "d") != ""
   tab.click("The raft")
   expect tab.attribute(css(".spray"), "d") == ""
+}
+
+test "the raft comes to the same sea, whether or not it's wound back on the way" {
+  set_time_limit(120s)
+  (straight, winding) = (open_paused("The raft"), open_paused("The raft"))
+  press_times(straight, ".", 100)
+  for (key, times) in [(".", 60), (",", 30), (".", 70)] { press_times(winding, key, times) }
+  expect time_shown(straight) == "Now" and time_shown(winding) == "Now"
+  expect picture(straight) == picture(winding) and figures(straight) == figures(winding)
+}
+
+test "at any speed and frame rate, the sea goes through the same moments" {
+  set_time_limit(120s)
+  played = open_paused("The raft")
+  (presses, frames_a_second, time) = each((0, 60, 3s), (1, 25, 1s), (1, 2, 4s), (2, 10, 9s))
+  press_times(played, "f", presses)
+  played.set_frame_rate(frames_a_second)
+  played.click("Play")
+  wait(time)
+  _ = go_to_start(played)
+  first = picture(played)
+
+  // A replay at 1× gets to the moment that was recorded two seconds in.
+  played.set_frame_rate(10)
+  press_times(played, "f", (3 - presses) % 3)
+  played.click("Play")
+  wait(2s)
+  played.click("Pause")
+  stepped = open_paused("The raft")
+  expect picture(stepped) == first
+  press_times(stepped, ".", 20)
+  expect picture(stepped) == picture(played)
+}
+
+test "twenty seconds at 4× fill the record" {
+  set_time_limit(120s)
+  tab = open_scene("The raft")
+  tab.click("Speed")
+  wait(20s)
+  expect go_to_start(tab) == "60.0 s ago" and tab.is_disabled("Back") and tab.is_visible("Play")
+}
+
+test "with the focus on the slider, the arrows move it by tenths and leave the crosshair alone" {
+  tab = open_scene("The postcard")
+  wait(2s)
+  tab.press_in("Time", "left")
+  for key in ["left", "down", "left", "right"] { tab.press(key) }
+  expect time_shown(tab) == "0.3 s ago" and tab.is_focused("Time") and tab.is_visible("Play")
+  expect tab.attribute("Time", "aria-valuetext") == "0.3 s ago"
+  tab.press("k")
+  wait(1s)
+  expect time_shown(tab) == "Now" and tab.value("Time") == "0"
+}
+
+test "going back drops an unfinished stroke, and lets go of what's held" {
+  set_time_limit(120s)
+  tab = open_scene("Open water")
+  draw_block(tab, 8.0, 3.0)
+  tool = each("Draw", "Slice", "Push", "Drop")
+  tab.click(tool)
+  begin_drag(tab, [(0.0, 1.2), (3.0, -3.0), (0.0, -3.0)])
+  wait(2s)
+  expect tab.count(css(".sketch, .blade, .hold, .walrus")) == 1
+  tab.press(",")
+  expect tab.count(css(".sketch, .blade, .hold")) == 0
+  tab.press("k")
+  wait(5s)
+  expect center_of(tab, ".face").1 > 0.0
+  expect tab.count(css(".walrus.riding")) == if tool == "Drop" { 1 } else { 0 }
+  tab.pointer_up()
+  expect tab.count(css(".floe")) == 1
+}
+
+test "the record begins afresh at a Melt, and again at its Undo" {
+  set_time_limit(120s)
+  tab = open_scene("Open water")
+  make_two_pieces(tab)
+  wait(10s)
+  tab.click("Melt")
+  wait(2s)
+  tab.click("Pause")
+  expect go_to_start(tab) == "2.0 s ago"
+  for _ in 0..20 {
+    expect tab.count(css(".floe")) == 1 and figures_are_about(tab) == "11,004 kg"
+    tab.click("Forward")
+  }
+
+  tab.click("Undo")
+  expect tab.count(css(".floe")) == 2 and tab.is_visible("Play") and tab.is_disabled("Back")
+}
+
+test "a drawing, Redo and a scene begin the record afresh, and nothing else does" {
+  set_time_limit(120s)
+  tab = open_paused("The raft")
+  for button in ["Call a walrus", "Undo"] { tab.click(button) }
+  press_times(tab, ".", 3)
+  act = each("Draw", "Redo", "The raft", "Split", "Dunk", "Shoo", "Call a walrus")
+  if act == "Draw" { draw_slab_in_the_sky(tab) } else { tab.click(act) }
+  expect go_to_start(tab) == if act is "Draw" | "Redo" | "The raft" { "Now" } else { "0.3 s ago" }
 }

@@ -4,6 +4,10 @@ import ./rules/sea { Cut, Refusal, most_floes, most_walruses }
 
 pub fn kilograms(weight: Int) -> Text { "{weight.with_commas()} kg" }
 
+pub fn time_ago(tenths: Int) -> Text {
+  if tenths == 0 { "Now" } else { "{tenths / 10}.{tenths % 10} s ago" }
+}
+
 pub fn refusal(why: Refusal) -> Text {
   match why {
     :too_much_ice => "The sea only holds {most_floes} pieces of ice. Melt one first."
