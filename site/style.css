@@ -72,10 +72,11 @@ main {
 .stage[data-tool="push"]:active { cursor: grabbing }
 
 /* Lengths inside the stage are in meters. */
-.sketch, .blade, .hold { stroke-width: 0.06; stroke-linecap: round; stroke-linejoin: round }
+.sketch, .blade, .hold, .past-hold { stroke-width: 0.06; stroke-linecap: round; stroke-linejoin: round }
 .sketch { fill: rgb(255 255 255 / 0.4); stroke: white; filter: drop-shadow(0 0 0.03px var(--ink)) }
 .blade { stroke: #ff5d47; stroke-dasharray: 0.25 0.15 }
-.hold { fill: white; stroke: var(--ink); stroke-width: 0.05 }
+.hold, .past-hold { fill: white; stroke: var(--ink); stroke-width: 0.05 }
+.past-hold { opacity: 0.5 }
 
 /* The crosshair stands in for the sea's focus ring. */
 .stage:focus { outline: none }

@@ -1,7 +1,7 @@
 import clock { FakeRandom }
 import test_tabs { BrowserTab, becomes_true, css, open_blank_tab, wait }
 import ./hands {
-  begin_drag, center_of, draw_block, figures_are_about, make_two_pieces, news, open_page,
+  begin_drag, center_of, draw_block, figures_are_about, go_back, make_two_pieces, news, open_page,
   open_scene, picture, use_tool,
 }
 import ./rules/polygon { point, turn }
@@ -192,7 +192,8 @@ test "of two tabs that are both running, any use of one makes its sea the one th
   set_time_limit(120s)
   (first, second) = (open_scene("The raft"), open_scene("The postcard"))
   wait(2s)
-  match each("Dunk", "Physics", "Slice", "A calf", "left", "space") {
+  match each("Dunk", "Physics", "Slice", "A calf", "Pause", "Speed", "Back", "Time", "left", "space") {
+    "Time" => go_back(first, 5)
     "left" => first.press("left")
     "space" => first.press_in(css(".stage"), "space")
     button => first.click(button)

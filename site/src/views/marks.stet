@@ -9,17 +9,19 @@ pub view GestureMarks() {
   match gestures.gesture {
     :drawing(stroke) => <polyline class="sketch" points={svg.points(stroke)}/>
     :slicing(stroke) => <polyline class="blade" points={svg.points([stroke.from, stroke.to])}/>
-    :holding => <Hold/>
-    :idle => {}
+    :idle | :holding => {}
   }
+
+  <Hold/>
 }
 
+// In the past, this shows why the ice moved, though the hand has let go since.
 view Hold() {
   grip = bay.sea.grip else return
   ice = bay.sea.floe(grip.floe) else return
   spot = ice.to_world(grip.spot)
 
-  <g class="hold">
+  <g class={if bay.timeline.is_in_the_past() { "past-hold" } else { "hold" }}>
     <polyline points={svg.points([spot, grip.target])}/>
     <circle cx={spot.x} cy={spot.y} r="0.16"/>
   </g>
