@@ -149,13 +149,34 @@ main {
   border-radius: 14px;
 
   button { flex: none; height: 36px; min-height: 0 }
-  .pause { width: 5.6rem; padding: 0 }
+  .pause, .speed { width: 5.2rem; padding: 0 }
+  .pause svg { fill: currentColor }
   button:disabled { opacity: 0.4 }
-  .speed { width: 36px; padding: 0; font-weight: 600 }
   .time { display: flex; flex: 1 1 11rem; align-items: center; gap: 6px; padding-inline: 6px }
-  input { flex: 1; width: 0; height: 36px; margin: 0; accent-color: #ffc46b }
-  input:focus-visible { outline-color: white }
+  input { flex: 1; width: 0; height: 36px; margin: 0 }
   input + span { width: 4.4rem; font-size: 13px; font-variant-numeric: tabular-nums; text-align: end; white-space: nowrap }
+}
+
+.time-frame {
+  --edge: white;
+
+  position: absolute;
+  inset: 0;
+  border: 4px solid var(--edge);
+  pointer-events: none;
+
+  &.past { --edge: #ffc46b; background: rgb(255 170 60 / 0.1) }
+
+  /* It hangs just under the waterline. */
+  strong {
+    position: absolute;
+    top: 44%;
+    left: 0;
+    padding: 3px 10px 3px 5px;
+    border-radius: 0 99px 99px 0;
+    background: var(--edge);
+    font-size: clamp(13px, 1.6vw, 18px);
+  }
 }
 
 .complaint {
@@ -170,6 +191,8 @@ main {
   .walrus.swimming .tail { animation-duration: 0.5s }
   .walrus.swimming .flipper { transform-origin: 16px -18px; animation: flap 0.7s ease-in-out infinite alternate }
 }
+
+.stage.paused .walrus :is(.tail, .flipper) { animation-play-state: paused }
 
 @keyframes flap { to { rotate: 22deg } }
 
@@ -236,12 +259,15 @@ main {
 }
 
 .help {
-  width: min(36rem, 100vw - 2rem);
+  width: min(50rem, 100vw - 2rem);
 
   h2 { margin-top: 0 }
   ul { display: grid; gap: 6px; padding-left: 1.2em }
-  dl.shortcuts { display: block; columns: 2; column-gap: 32px; margin-block: 16px }
+  dl.shortcuts { display: block; columns: 13rem; column-gap: 32px; margin-block: 16px }
   dl.shortcuts > * { break-inside: avoid }
+
+  /* The button takes the focus, which would otherwise scroll the heading out of sight. */
+  footer { position: sticky; bottom: 0 }
 }
 
 .spray { stroke: white; stroke-width: 0.09; stroke-linecap: round; opacity: 0.9 }
@@ -279,8 +305,8 @@ main {
 
     .hint { font-size: 13px }
     .clock { position: static; flex-wrap: nowrap; width: 100% }
-    .clock .pause { width: 36px }
-    .clock .pause span { display: none }
+    .clock :is(.pause, .speed) { width: 36px }
+    .clock .word { display: none }
     .bar { flex-direction: column; align-items: stretch; gap: 6px; width: 100% }
     .tools button, button.call { flex: 1; padding-inline: 6px }
     .herd { padding: 0; border: 0 }
@@ -289,7 +315,7 @@ main {
   }
 
   .panels {
-    inset: auto 0 164px;
+    inset: auto 0 216px;
     align-items: stretch;
     gap: 8px;
     padding-inline: 8px;
@@ -299,6 +325,22 @@ main {
 
   .panel { flex: none; width: 250px; padding: 10px 14px; background: var(--glass) }
   .chart p, .figures p span { display: none }
+  .time-frame strong { top: 12px; right: 0; left: auto; padding-inline: 10px 5px; border-radius: 99px 0 0 99px }
+}
+
+/* A short phone's dock is packed tighter, to stay clear of the first scene's berg. */
+@media (max-width: 720px) and (max-height: 760px) {
+  .dock {
+    bottom: 4px;
+    gap: 2px;
+
+    .hint { padding-block: 0; font-size: 12px }
+    .bar { gap: 2px; padding: 3px }
+    .clock { padding-block: 0 }
+    .tools button, .clock :is(button, input) { height: 32px; min-height: 0 }
+  }
+
+  .panels { bottom: 172px }
 }
 
 @media (max-height: 560px) {

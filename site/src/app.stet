@@ -9,6 +9,7 @@ import ./rules/sea { KeptSea, Sea }
 import ./rules/walrus { Walrus }
 import ./views/actions { Actions }
 import ./views/chart { Chart }
+import ./views/clock { TimeFrame }
 import ./views/dock { Dock }
 import ./views/figures { Figures }
 import ./views/help { Help }
@@ -44,6 +45,7 @@ view Page() {
     }
   >
     <Stage/>
+    <TimeFrame/>
     <header class="masthead">
       <h1>"Walruses on the Ice"</h1>
       <nav aria-label="Scenes">

@@ -1,4 +1,4 @@
-import test_tabs { css, open_tab }
+import test_tabs { css, open_blank_tab, open_tab, wait }
 
 with test_tabs
 
@@ -11,15 +11,32 @@ test "a scene replaces what was in the sea" {
 }
 
 test "the controls fit the window, and don't cover each other" {
-  (width, height) = each((360, 700), (721, 900), (844, 390), (1001, 700))
+  set_time_limit(120s)
+  (width, height) = each((360, 700), (390, 664), (390, 844), (721, 900), (844, 390), (1001, 700))
   tab = open_tab("/")
   tab.resize(width, height)
   boxes = tab.bounding_boxes(
-    css(".actions button, .dock button, .masthead p, .masthead nav button:first-child")
+    css(".actions button, .dock button, .time, .masthead p, .masthead nav button:first-child")
   )
   for at, box in boxes {
     expect box.x >= 0.0 and box.x + box.width <= F64(width) and box.y + box.height <= F64(height)
     expect not boxes[..at].any(other => other.overlaps(box))
+  }
+}
+
+test "on a phone, the clock covers neither the first scene's berg nor any button" {
+  set_time_limit(120s)
+  tab = open_blank_tab()
+  if each(false, true) { tab.add_touch_screen() }
+  tab.resize(390, each(664, 761, 844))
+  tab.visit("/")
+  tab.set_frame_rate(10)
+  wait(8s)
+  tab.click("Back")
+  for box in tab.bounding_boxes(css(".clock, .time-frame strong")) {
+    expect box.x >= 0.0 and box.x + box.width <= 390.0
+    others = tab.bounding_boxes(css(".face, .walrus, .masthead button, .actions button, .bar"))
+    expect not others.any(other => other.overlaps(box))
   }
 }
 

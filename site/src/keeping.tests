@@ -192,7 +192,18 @@ test "of two tabs that are both running, any use of one makes its sea the one th
   set_time_limit(120s)
   (first, second) = (open_scene("The raft"), open_scene("The postcard"))
   wait(2s)
-  match each("Dunk", "Physics", "Slice", "A calf", "Pause", "Speed", "Back", "Time", "left", "space") {
+  match each(
+    "Dunk",
+    "Physics",
+    "Slice",
+    "A calf",
+    "Pause",
+    "Speed",
+    "Back",
+    "Time",
+    "left",
+    "space",
+  ) {
     "Time" => go_back(first, 5)
     "left" => first.press("left")
     "space" => first.press_in(css(".stage"), "space")

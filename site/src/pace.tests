@@ -201,3 +201,28 @@ test "a drawing, Redo and a scene begin the record afresh, and nothing else does
   if act == "Draw" { draw_slab_in_the_sky(tab) } else { tab.click(act) }
   expect go_to_start(tab) == if act is "Draw" | "Redo" | "The raft" { "Now" } else { "0.3 s ago" }
 }
+
+test "a frame round the window says when the sea is paused or in the past" {
+  tab = open_scene("The postcard")
+  wait(1s)
+  expect tab.count(css(".time-frame")) == 0
+  for (key, label) in [("k", "Paused"), (",", "In the past"), ("k", "Replaying")] {
+    tab.press(key)
+    expect tab.texts(css(".time-frame")) == [label]
+  }
+
+  wait(200ms)
+  expect tab.count(css(".time-frame")) == 0
+}
+
+test "the help explains the clock, and lists its keys" {
+  tab = open_scene("Open water")
+  tab.click("How it works")
+  for control in ["Pause", "Play", "Speed", "Back and Forward", "Time"] {
+    expect tab.has_text(css(".help li"), control)
+  }
+
+  for line in ["Pause or play K", "Change the speed F", "Back a tenth ,", "Forward a tenth ."] {
+    expect tab.texts(css(".shortcuts > *")).has(line)
+  }
+}

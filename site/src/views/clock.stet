@@ -8,7 +8,7 @@ import ../words
 pub view ClockControls() {
   live label = if pace.is_paused { "Play" } else { "Pause" }
 
-  <div class="clock" role="group" aria-label="The clock">
+  <div class="clock dark" role="group" aria-label="The clock">
     <button
       class="icon"
       aria-label="Back"
@@ -19,13 +19,14 @@ pub view ClockControls() {
     </button>
     <button class="pause" aria-label={@label} on.click={run(:pause)}>
       <Icon name={if pace.is_paused { icons.play } else { icons.pause }}/>
-      <span>{@label}</span>
+      <span class="word">{@label}</span>
     </button>
     <button class="icon" aria-label="Forward" on.click={run(:forward)}>
       <Icon name={icons.step_forward}/>
     </button>
     <button class="speed" aria-label="Speed" aria-describedby="speed" on.click={run(:speed)}>
-      <span id="speed">{pace.speed.label}</span>
+      <span class="word">"Speed"</span>
+      <strong id="speed">{pace.speed.label}</strong>
     </button>
     <Slider/>
   </div>
@@ -51,4 +52,19 @@ view Slider() {
     />
     <span aria-hidden="true">{words.time_ago(@tenths_ago)}</span>
   </div>
+}
+
+// Frames the window whenever the sea isn't running live.
+pub view TimeFrame() {
+  live is_past = bay.timeline.is_in_the_past()
+  label = state_label(pace.is_paused, @is_past) else return
+
+  <div class="time-frame" class.past={@is_past}><strong>{label}</strong></div>
+}
+
+table state_label(is_paused: Bool, is_past: Bool) -> Str? {
+  false | false => none
+  true  | false => "Paused"
+  true  | true  => "In the past"
+  false | true  => "Replaying"
 }

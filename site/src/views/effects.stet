@@ -5,7 +5,10 @@ import ../rules/polygon { point }
 import ./svg
 
 pub view Splashes() {
-  <path class="spray" d={bay.timeline.shown().spray.drops.map(drop => "M{svg.pair(drop.at)}h0").join("")}/>
+  <path
+    class="spray"
+    d={bay.timeline.shown().spray.drops.map(drop => "M{svg.pair(drop.at)}h0").join("")}
+  />
 }
 
 // This is drawn in pixels.

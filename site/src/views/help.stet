@@ -29,6 +29,15 @@ pub view Help() {
       <li>
         "To use a tool from the keyboard, steer with the arrows. Space presses, and then lets go."
       </li>
+      <li>
+        "Pause (K) stops the sea, and Speed (F) goes round 1×, 4× and ¼×. Back and Forward (comma "
+        "and full stop) move a tenth of a second. While it's paused, Push only chooses a piece."
+      </li>
+      <li>
+        "The slider, Time, goes back up to a minute, and Play repeats what happened. Act in the past "
+        "and the sea carries on from there, until you undo it. Drawing, Melt, Undo, Redo and the "
+        "scenes begin the record afresh."
+      </li>
     </ul>
     <div class="wide-only"><shortcuts.Sheet commands={commands.all}/></div>
     <footer>

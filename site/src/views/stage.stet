@@ -2,6 +2,7 @@
 import ../bay
 import ../cursor
 import ../gestures
+import ../pace
 import ../play
 import ../rules/polygon { Point }
 import ./backdrop { Backdrop, Water }
@@ -20,6 +21,7 @@ pub view Stage() {
   <svg
     id="sea"
     class="stage"
+    class.paused={pace.is_paused}
     data-tool={gestures.tool.name}
     viewBox="0 0 {@camera.width} {@camera.height}"
     preserveAspectRatio="none"
