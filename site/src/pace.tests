@@ -226,3 +226,27 @@ test "the help explains the clock, and lists its keys" {
     expect tab.texts(css(".shortcuts > *")).has(line)
   }
 }
+
+test "the slider follows a drag" {
+  tab = open_scene("The postcard")
+  wait(4s)
+  width = tab.bounding_box("Time").width
+  tab.point_at("Time", width - 8.0, 18.0)
+  tab.pointer_down()
+  for (x, time) in [(width / 2.0, "2.0 s ago"), (-20.0, "4.0 s ago"), (width + 20.0, "Now")] {
+    tab.point_at("Time", x, 18.0)
+    wait(200ms)
+    expect time_shown(tab) == time
+  }
+}
+
+test "memory stops growing once the record is full" {
+  set_time_limit(5m)
+  tab = open_scene("The raft")
+  tab.click("Speed")
+  empty = tab.memory()
+  wait(20s)
+  full = tab.memory()
+  wait(15s)
+  expect tab.memory() - full < (full - empty) / 10
+}

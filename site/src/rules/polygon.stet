@@ -154,8 +154,12 @@ pub fn spread(outline: [Point]) -> F64 {
 pub fn contains(outline: [Point], spot: Point) -> Bool {
   var is_inside = false
   for corner in 0..outline.size {
+    // Few edges are level with the spot, and making a Segment of each was much of a step's time.
+    if (outline[corner].y > spot.y) == (outline[(corner + 1) % outline.size].y > spot.y) {
+      continue
+    }
+
     side = edge(outline, corner)
-    if (side.from.y > spot.y) == (side.to.y > spot.y) { continue }
     x = side.at((spot.y - side.from.y) / (side.to.y - side.from.y)).x
     if x > spot.x { is_inside = not is_inside }
   }
