@@ -50,13 +50,17 @@ test "the late arrival goes over again just as before, and then the sea carries 
   set_time_limit(5m)
   tab = open_scene("The late arrival")
   wait(15s)
+  with_two_cows = tab.attribute(css(".laden"), "points")
   tab.click("Call a walrus")
   wait(8s)
   first_time = watch(tab, 22)
   expect tilt(tab) > 60.0 and first_time.any(seen => seen.1.has("Over it goes!"))
+  expect tab.attribute(css(".laden"), "points") != with_two_cows
   go_back(tab, 320)
   expect time_shown(tab) == "32.0 s ago" and tilt(tab) < 10.0
   expect aboard(tab) == "1,800 kg" and herd(tab) == ["cow", "cow"]
+  wait(400ms)
+  expect tab.attribute(css(".laden"), "points") == with_two_cows
   go_back(tab, 220)
   expect time_shown(tab) == "22.0 s ago" and aboard(tab) == "3,300 kg"
   tab.click("Play")
