@@ -2,10 +2,12 @@ import extra/undo
 import widgets/shortcuts
 import ./commands
 import ./cursor
+import ./keeping
 import ./play
 import ./rules/herd
 import ./rules/scenes { Scene }
 import ./rules/sea { KeptSea, Sea }
+import ./rules/timeline { Timeline }
 import ./rules/walrus { Walrus }
 import ./views/actions { Actions }
 import ./views/chart { Chart }
@@ -27,6 +29,13 @@ claim never uses Scene.sea except [play.open, bay.first_sea]
 claim never uses KeptSea.sea except [bay.first_sea, play.first_news]
 claim never uses undo.History.undo except [play.undo_last]
 claim never uses undo.History.redo except [play.redo_last]
+
+// The sea only moves on by way of the timeline, which records each moment as it's left.
+claim never uses Sea.step except [Timeline.step]
+
+// The browser keeps the present, and never a moment that's only being looked at.
+claim before keeping.keep(kept) { identical(kept, bay.present) }
+claim before keeping.keep_up(kept) { identical(kept, bay.present) }
 
 // Nothing moves a climber but the herd, whose claims say what it may climb.
 claim never uses Walrus.haul except [herd.step]

@@ -3,11 +3,12 @@
 import extra/undo
 import ./camera { fit_window }
 import ./keeping
+import ./rules/floe
 import ./rules/haul_out { Kind }
 import ./rules/polygon { Point, Segment }
 import ./rules/scenes { Scene }
 import ./rules/sea { Cut, Refusal, Sea }
-import ./rules/timeline { Timeline }
+import ./rules/timeline { Timeline, hold_as_much_ice }
 
 pub const first_scene = Scene.late_arrival
 
@@ -27,7 +28,12 @@ fn first_sea() -> Sea {
 }
 
 // Makes a change to the moment shown, which can be undone, unless it's refused.
-fn take_step<R: Owned, E>(change: fn(edit Sea) -> R fails E) -> R fails E {
+fn take_step<R: Copy + Owned, E: Copy>(change: fn(edit Sea) -> R fails E) -> R fails E {
+  // A refusal drops no moments and adds no step. Otherwise there's one, to the present that's left.
+  claim if fails { identical(@timeline, old @timeline) }
+  claim undo.History.record.calls.size == if fails { 0 } else { 1 }
+  claim before undo.History<Sea>.record(_, left) { identical(left, old @present) }
+
   var changed = @timeline.sea_to_act_on()
   outcome = change(edit changed)
   @history.record(@present)
@@ -63,7 +69,12 @@ fn begin_afresh(take next: Sea) {
   keeping.keep(@present)
 }
 
-pub fn add_ice(outline: [Point]) { _ = take_step((edit changed) => changed.add_ice(outline)) }
+pub fn add_ice(outline: [Point]) {
+  claim fails == ((old @timeline).shown().sea.floes.size == 14)
+  claim @timeline.ice() == (old @timeline).ice() + (if fails { 0 } else { floe.weigh(outline) })
+
+  _ = take_step((edit changed) => changed.add_ice(outline))
+}
 
 pub fn melt(id: Int) { take_step((edit changed) => changed.melt(id)) }
 
@@ -82,6 +93,10 @@ pub fn shoo_walruses() { take_step((edit changed) => changed.shoo_walruses()) }
 // Sets something moving, unless `change` returns false. That's only a step to undo if it's done in
 // the past, since it then drops the present.
 fn nudge(change: fn(edit Sea) -> Bool) {
+  claim undo.History.record.calls.size
+    == if @timeline.ticks_ago < old @timeline.ticks_ago { 1 } else { 0 }
+  claim before undo.History<Sea>.record(_, left) { identical(left, old @present) }
+
   var changed = @timeline.sea_to_act_on()
   if not change(edit changed) { return }
   if @timeline.is_in_the_past() { @history.record(@present) }
@@ -92,7 +107,11 @@ pub fn dunk(id: Int) { nudge((edit changed) => changed.dunk(id)) }
 
 pub fn roll(id: Int) { nudge((edit changed) => changed.roll(id)) }
 
-pub fn grab(spot: Point) { nudge((edit changed) => changed.grab(spot)) }
+pub fn grab(spot: Point) {
+  claim hold_as_much_ice(@timeline, old @timeline)
+
+  nudge((edit changed) => changed.grab(spot))
+}
 
 // The rest drop no moments, and aren't steps to undo.
 

@@ -4,7 +4,7 @@ import ./bay
 import ./gestures { Tool }
 import ./pace
 import ./play
-import ./rules/sea { have_as_much_ice }
+import ./rules/timeline { hold_as_much_ice }
 
 pub type Action =
   | use(Tool)
@@ -46,7 +46,7 @@ pub live all: List<Command<Action>> = [
 ]
 
 pub fn run(action: Action) {
-  claim action is :melt | :undo | :redo or have_as_much_ice(bay.sea, old bay.sea)
+  claim action is :melt | :undo | :redo or hold_as_much_ice(bay.timeline, old bay.timeline)
 
   match action {
     :use(tool) => gestures.choose(tool)

@@ -3,7 +3,7 @@ import ./bay
 import ./pace
 import ./play
 import ./rules/polygon { Point, Segment }
-import ./rules/sea { have_as_much_ice }
+import ./rules/timeline { hold_as_much_ice }
 
 pub table Tool | label: Str | hint: Str {
   draw         | "Draw"     | "Drag a loop anywhere, and let go to drop it in."
@@ -40,11 +40,11 @@ pub fn choose(next: Tool) {
 }
 
 pub fn press(hand: Hand, spot: Point) {
-  claim have_as_much_ice(bay.sea, old bay.sea)
+  claim hold_as_much_ice(bay.timeline, old bay.timeline)
 
   // Draw begins a line just when the sea has room for another piece.
   claim if old @gesture is :idle and old @tool == :draw {
-    (@gesture is :drawing(_)) == (bay.sea.floes.size < 14)
+    (@gesture is :drawing(_)) == (bay.timeline.shown().sea.floes.size < 14)
   }
 
   if @gesture is not :idle and hand != @owner { return }
@@ -68,7 +68,7 @@ pub fn press(hand: Hand, spot: Point) {
 
 pub fn move(hand: Hand, spot: Point) {
   claim (@gesture is :drawing(_)) == (old @gesture is :drawing(_))
-  claim have_as_much_ice(bay.sea, old bay.sea)
+  claim hold_as_much_ice(bay.timeline, old bay.timeline)
 
   if hand != @owner { return }
   match edit @gesture {
@@ -82,7 +82,7 @@ pub fn move(hand: Hand, spot: Point) {
 }
 
 pub fn release(hand: Hand, spot: Point) {
-  claim old @gesture is :drawing(_) or have_as_much_ice(bay.sea, old bay.sea)
+  claim old @gesture is :drawing(_) or hold_as_much_ice(bay.timeline, old bay.timeline)
 
   if hand != @owner { return }
   move(hand, spot)
@@ -96,14 +96,14 @@ pub fn release(hand: Hand, spot: Point) {
 }
 
 pub fn lose(hand: Hand) {
-  claim have_as_much_ice(bay.sea, old bay.sea)
+  claim hold_as_much_ice(bay.timeline, old bay.timeline)
 
   if hand == @owner { cancel() }
 }
 
 // Ends the gesture without drawing or slicing anything.
 pub fn cancel() {
-  claim have_as_much_ice(bay.sea, old bay.sea)
+  claim hold_as_much_ice(bay.timeline, old bay.timeline)
 
   bay.let_go()
   @gesture = :idle

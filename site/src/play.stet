@@ -1,15 +1,17 @@
 // What the page does to the sea and says about it, and the clock that runs it.
+import extra/undo
 import ./bay
 import ./camera { fit_window }
 import ./keeping
 import ./pace
-import ./rules/floe { Floe, total_weight }
+import ./rules/floe { Floe }
 import ./rules/haul_out { Kind }
 import ./rules/polygon { Point, Segment }
 import ./rules/reading
 import ./rules/scenes { Scene }
-import ./rules/sea { Refusal, Sea, have_as_much_ice, tick }
+import ./rules/sea { Refusal, Sea, tick }
 import ./rules/sketch
+import ./rules/timeline { hold_as_much_ice }
 import ./words
 
 pub var camera = fit_window()
@@ -35,7 +37,7 @@ fn first_news() -> Text {
 
 // The sea that's kept is that of the tab last used, even if that use was no step to undo.
 pub fn note_use() {
-  claim identical(bay.sea, old bay.sea)
+  claim identical(bay.timeline, old bay.timeline)
 
   keeping.keep(bay.present)
 }
@@ -58,7 +60,7 @@ task follow_window {
 }
 
 fn resize() {
-  claim have_as_much_ice(bay.sea, old bay.sea)
+  claim hold_as_much_ice(bay.timeline, old bay.timeline)
 
   @camera = fit_window()
   bay.resize(@camera.half_width())
@@ -83,7 +85,8 @@ task run_sea {
 }
 
 fn step() {
-  claim have_as_much_ice(bay.sea, old bay.sea)
+  claim hold_as_much_ice(bay.timeline, old bay.timeline)
+  claim never uses undo.History.record
 
   bay.step()
 }
@@ -110,7 +113,8 @@ pub fn toggle_physics() { @shows_physics = not @shows_physics }
 
 // A full sea says so before a loop is begun, so that no drawing is wasted.
 pub fn ask_to_draw() -> Bool {
-  claim result == (bay.sea.floes.size < 14) and identical(bay.sea, old bay.sea)
+  claim result == (bay.timeline.shown().sea.floes.size < 14)
+    and identical(bay.timeline, old bay.timeline)
 
   if not bay.sea.is_full_of_ice() { return true }
   @news = words.refusal(:too_much_ice)
@@ -119,8 +123,9 @@ pub fn ask_to_draw() -> Bool {
 
 pub fn freeze(stroke: [Point]) {
   spec drawn = if sketch.outline_from(stroke) is some(found) { Int(floe.weigh(found)) } else { 0 }
-  claim total_weight(bay.sea.floes)
-    == total_weight(old bay.sea.floes) + (if old bay.sea.floes.size < 14 { drawn } else { 0 })
+  claim bay.timeline.ice()
+    == (old bay.timeline).ice()
+      + (if (old bay.timeline).shown().sea.floes.size < 14 { drawn } else { 0 })
 
   outline = sketch.outline_from(stroke) else {
     @news = "That's too small or thin to float. Hold and drag to draw a bigger loop."
@@ -134,7 +139,7 @@ pub fn freeze(stroke: [Point]) {
 }
 
 pub fn slice(stroke: Segment) {
-  claim have_as_much_ice(bay.sea, old bay.sea)
+  claim hold_as_much_ice(bay.timeline, old bay.timeline)
 
   attempt(() => words.cuts(bay.slice(stroke)))
 }
@@ -142,15 +147,14 @@ pub fn slice(stroke: Segment) {
 pub fn split() {
   // It's the piece that the figures are about.
   claim before Sea.split(_, id) { (old @chosen)?.id == id }
-  claim have_as_much_ice(bay.sea, old bay.sea)
+  claim hold_as_much_ice(bay.timeline, old bay.timeline)
 
   ice = @chosen else return
   attempt(() => words.cuts([bay.split(ice.id)]))
 }
 
 pub fn melt() {
-  claim total_weight(bay.sea.floes)
-    == total_weight(old bay.sea.floes) - ((old @chosen)?.weight else 0)
+  claim bay.timeline.ice() == (old bay.timeline).ice() - ((old @chosen)?.weight else 0)
 
   ice = @chosen else return
   attempt(() => {
@@ -160,28 +164,28 @@ pub fn melt() {
 }
 
 pub fn dunk() {
-  claim have_as_much_ice(bay.sea, old bay.sea)
+  claim hold_as_much_ice(bay.timeline, old bay.timeline)
 
   ice = @chosen else return
   bay.dunk(ice.id)
 }
 
 pub fn roll() {
-  claim have_as_much_ice(bay.sea, old bay.sea)
+  claim hold_as_much_ice(bay.timeline, old bay.timeline)
 
   ice = @chosen else return
   bay.roll(ice.id)
 }
 
 pub fn choose_kind(next: Kind) {
-  claim have_as_much_ice(bay.sea, old bay.sea)
+  claim hold_as_much_ice(bay.timeline, old bay.timeline)
 
   @kind = next
   note_use()
 }
 
 pub fn call_walrus() {
-  claim have_as_much_ice(bay.sea, old bay.sea)
+  claim hold_as_much_ice(bay.timeline, old bay.timeline)
 
   attempt(() => {
     bay.call_walrus(@kind)
@@ -190,7 +194,7 @@ pub fn call_walrus() {
 }
 
 pub fn dangle_walrus(spot: Point) {
-  claim have_as_much_ice(bay.sea, old bay.sea)
+  claim hold_as_much_ice(bay.timeline, old bay.timeline)
 
   attempt(() => {
     bay.dangle_walrus(@kind, spot)
@@ -199,7 +203,7 @@ pub fn dangle_walrus(spot: Point) {
 }
 
 pub fn shoo_walruses() {
-  claim have_as_much_ice(bay.sea, old bay.sea)
+  claim hold_as_much_ice(bay.timeline, old bay.timeline)
 
   attempt(() => {
     bay.shoo_walruses()

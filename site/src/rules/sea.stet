@@ -57,6 +57,19 @@ pub spec fn have_as_much_ice(now: Sea, before: Sea) -> Bool {
   total_weight(now.floes) == total_weight(before.floes)
 }
 
+// Whether these are the same sea, whichever piece is chosen.
+pub spec fn are_same_but_for_choice(now: Sea, before: Sea) -> Bool {
+  identical(now.floes, before.floes)
+    and identical(now.walruses, before.walruses)
+    and identical(now.grip, before.grip)
+    and identical(now.half_width, before.half_width)
+    and now.next_id == before.next_id
+}
+
+pub spec fn Sea.has_nothing_held(self) -> Bool {
+  @grip is none and every one in @walruses { one.doing is not :held }
+}
+
 pub fn Sea.new(half_width: F64) -> Sea { Sea { half_width } }
 
 // What's kept of a sea from one visit to the next. It may have been damaged in between.
@@ -373,6 +386,9 @@ pub fn Sea.drag(edit self, target: Point) {
 }
 
 pub fn Sea.let_go(edit self) {
+  claim @has_nothing_held()
+  claim if old @has_nothing_held() { identical(self, old self) }
+
   @grip = none
   for edit one in @walruses {
     if one.doing is :held { one.drop() }
