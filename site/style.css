@@ -300,6 +300,10 @@ main {
   .actions { top: 86px; left: 12px; justify-content: space-between }
   .actions button:not(.icon) { padding-inline: 7px }
 
+  /* That row is full, so Units hangs below its end, beside the news. */
+  .actions .units { position: absolute; top: calc(100% + 6px); right: 0 }
+  .masthead p { margin-right: 42px }
+
   .dock {
     inset: auto 8px 8px;
 

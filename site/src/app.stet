@@ -62,13 +62,13 @@ view Page() {
           <button class="small" on.click={play.open(scene)}>{scene.title}</button>
         }
       </nav>
-      <p role="status">{play.news}</p>
+      <p role="status">{play.news.line(play.units)}</p>
       <Warning/>
     </header>
     <Actions/>
     if play.shows_physics and play.measures is some(reading) {
       <aside class="panels">
-        <Figures reading={reading}/>
+        <Figures reading={reading} units={play.units}/>
         <Chart/>
       </aside>
     }

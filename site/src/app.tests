@@ -1,4 +1,4 @@
-import test_tabs { css, open_blank_tab, open_tab, wait }
+import test_tabs { BoundingBox, css, open_blank_tab, open_tab, wait }
 
 with test_tabs
 
@@ -15,6 +15,7 @@ test "the controls fit the window, and don't cover each other" {
   (width, height) = each((360, 700), (390, 664), (390, 844), (721, 900), (844, 390), (1001, 700))
   tab = open_tab("/")
   tab.resize(width, height)
+  if each(false, true) { tab.click("Units") }
   boxes = tab.bounding_boxes(
     css(".actions button, .dock button, .time, .masthead p, .masthead nav button:first-child")
   )
@@ -37,6 +38,30 @@ test "on a phone, the clock covers neither the first scene's berg nor any button
     expect box.x >= 0.0 and box.x + box.width <= 390.0
     others = tab.bounding_boxes(css(".face, .walrus, .masthead button, .actions button, .bar"))
     expect not others.any(other => other.overlaps(box))
+  }
+}
+
+test "on a phone, Units stands clear of every other button and of the news" {
+  set_time_limit(120s)
+  tab = open_blank_tab()
+  if each(false, true) { tab.add_touch_screen() }
+  tab.resize(390, each(664, 844))
+  tab.visit("/")
+  tab.click("Pause")
+  for symbol in ["kg", "lb"] {
+    expect tab.texts(css("#units")) == [symbol]
+    box = tab.bounding_box("Units")
+    around = BoundingBox {
+      x: box.x - 3.0,
+      y: box.y - 3.0,
+      width: box.width + 6.0,
+      height: box.height + 6.0,
+    }
+
+    expect around.x >= 0.0 and around.x + around.width <= 390.0
+    others = tab.bounding_boxes(css("button:not(.units), .masthead p, .time-frame strong"))
+    expect not others.any(other => other.overlaps(around))
+    tab.click("Units")
   }
 }
 

@@ -20,6 +20,7 @@ pub type Action =
   | back
   | forward
   | physics
+  | units
   | help
   | cancel
 
@@ -42,6 +43,7 @@ pub live all: List<Command<Action>> = [
   Command { id: :back, label: "Back a tenth", keys: "," },
   Command { id: :forward, label: "Forward a tenth", keys: "." },
   Command { id: :physics, label: "Show the physics", keys: "p" },
+  Command { id: :units, label: "Switch the units", keys: "u" },
   Command { id: :cancel, label: "Abandon a stroke", keys: "escape" },
 ]
 
@@ -62,6 +64,7 @@ pub fn run(action: Action) {
     :back => pace.back()
     :forward => pace.forward()
     :physics => play.toggle_physics()
+    :units => play.switch_units()
     :help => @shows_help = not @shows_help
     :cancel => gestures.cancel()
   }

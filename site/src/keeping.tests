@@ -171,6 +171,50 @@ test "if the browser won't keep anything, the page works and says so once" {
   expect tab.count(css(".unkept")) == 0 and tab.count(css(".floe")) == 1
 }
 
+test "the units outlast a reload, and so does the sea" {
+  tab = open_scene("Open water")
+  draw_block(tab, 8.0, 3.0)
+  for weight in ["97,039 lb", "44,016 kg"] {
+    tab.press("u")
+    reload(tab)
+    expect tab.count(css(".floe")) == 1 and figures_are_about(tab) == weight
+  }
+}
+
+test "units that are missing or can't be read are kilograms, and cost nothing of the sea" {
+  tab = open_scene("Open water")
+  draw_block(tab, 8.0, 3.0)
+  tab.press("u")
+  damaged: Str? = each(none, some(""), some(`"stones"`), some(`"poun`), some("null"))
+  tab.store(:local, "units", damaged, is_heard: false)
+  reload(tab)
+  expect figures_are_about(tab) == "44,016 kg" and news(tab) == "Here's your sea, as you left it."
+  tab.press("u")
+  reload(tab)
+  expect figures_are_about(tab) == "97,039 lb"
+}
+
+test "the units still switch if the browser won't keep anything" {
+  tab = open_page()
+  tab.set_storage_full(true)
+  for weight in ["188,213 lb", "85,372 kg", "188,213 lb"] {
+    tab.press("u")
+    wait(2s)
+    expect figures_are_about(tab) == weight and tab.count(css("[role=alert]")) == 1
+  }
+}
+
+test "open tabs switch units together, and each keeps its own sea" {
+  (first, second) = (open_scene("Open water"), open_scene("The late arrival"))
+  draw_block(first, 8.0, 3.0)
+  second.press("u")
+  wait(2s)
+  expect figures_are_about(first) == "97,039 lb" and figures_are_about(second) == "188,213 lb"
+  first.press("u")
+  wait(2s)
+  expect figures_are_about(first) == "44,016 kg" and figures_are_about(second) == "85,372 kg"
+}
+
 test "an idle tab keeps its own sea, and doesn't overwrite the one that was last used" {
   set_time_limit(240s)
   first = open_scene("The raft")
@@ -195,6 +239,7 @@ test "of two tabs that are both running, any use of one makes its sea the one th
   match each(
     "Dunk",
     "Physics",
+    "Units",
     "Slice",
     "A calf",
     "Pause",

@@ -1,4 +1,5 @@
 // What the page does to the sea and says about it, and the clock that runs it.
+import storage
 import extra/undo
 import ./bay
 import ./camera { fit_window }
@@ -12,10 +13,15 @@ import ./rules/scenes { Scene }
 import ./rules/sea { Refusal, Sea, tick }
 import ./rules/sketch
 import ./rules/timeline { hold_as_much_ice }
-import ./words
+import ./rules/units { Units }
+import ./words { News }
 
 pub var camera = fit_window()
-pub var news = first_news()
+pub var news = News.plain(first_news())
+
+// If the browser won't keep things, the warning about the sea says so.
+live kept_units = storage.slot("units", Units.kilograms, shows_notice: false)
+pub live units = @kept_units.value
 
 // The kind of walrus that will be called or dropped next.
 pub var kind = Kind.bull
@@ -92,24 +98,28 @@ fn step() {
 }
 
 // Makes a change, and reports either its news or why it was refused.
-fn attempt(change: fn() -> Text fails Refusal) {
-  @news = change() catch why { words.refusal(why) }
+fn attempt(change: fn() -> News fails Refusal) {
+  @news = change() catch why { :plain(words.refusal(why)) }
 }
 
 pub fn undo_last() {
-  if bay.undo_last() { @news = "Undone." }
+  if bay.undo_last() { @news = :plain("Undone.") }
 }
 
 pub fn redo_last() {
-  if bay.redo_last() { @news = "Redone." }
+  if bay.redo_last() { @news = :plain("Redone.") }
 }
 
 pub fn open(scene: Scene) {
   bay.open(scene)
-  @news = scene.blurb
+  @news = :plain(scene.blurb)
 }
 
 pub fn toggle_physics() { @shows_physics = not @shows_physics }
+
+pub fn switch_units() {
+  @kept_units.set(if @units == :kilograms { :pounds } else { :kilograms })
+}
 
 // A full sea says so before a loop is begun, so that no drawing is wasted.
 pub fn ask_to_draw() -> Bool {
@@ -117,7 +127,7 @@ pub fn ask_to_draw() -> Bool {
     and identical(bay.timeline, old bay.timeline)
 
   if not bay.sea.is_full_of_ice() { return true }
-  @news = words.refusal(:too_much_ice)
+  @news = :plain(words.refusal(:too_much_ice))
   false
 }
 
@@ -128,20 +138,20 @@ pub fn freeze(stroke: [Point]) {
       + (if (old bay.timeline).shown().sea.floes.size < 14 { drawn } else { 0 })
 
   outline = sketch.outline_from(stroke) else {
-    @news = "That's too small or thin to float. Hold and drag to draw a bigger loop."
+    @news = :plain("That's too small or thin to float. Hold and drag to draw a bigger loop.")
     return
   }
 
   attempt(() => {
     bay.add_ice(outline)
-    "You drew {words.kilograms(floe.weigh(outline))} of ice."
+    :drew(floe.weigh(outline))
   })
 }
 
 pub fn slice(stroke: Segment) {
   claim hold_as_much_ice(bay.timeline, old bay.timeline)
 
-  attempt(() => words.cuts(bay.slice(stroke)))
+  attempt(() => :sliced(bay.slice(stroke)))
 }
 
 pub fn split() {
@@ -150,7 +160,7 @@ pub fn split() {
   claim hold_as_much_ice(bay.timeline, old bay.timeline)
 
   ice = @chosen else return
-  attempt(() => words.cuts([bay.split(ice.id)]))
+  attempt(() => :sliced([bay.split(ice.id)]))
 }
 
 pub fn melt() {
@@ -159,7 +169,7 @@ pub fn melt() {
   ice = @chosen else return
   attempt(() => {
     bay.melt(ice.id)
-    "{words.kilograms(ice.weight)} of ice melted away."
+    :melted(ice.weight)
   })
 }
 
@@ -189,7 +199,7 @@ pub fn call_walrus() {
 
   attempt(() => {
     bay.call_walrus(@kind)
-    "Here comes a {@kind.name}, all {words.kilograms(@kind.kilograms)} of it."
+    :called(@kind)
   })
 }
 
@@ -198,7 +208,7 @@ pub fn dangle_walrus(spot: Point) {
 
   attempt(() => {
     bay.dangle_walrus(@kind, spot)
-    "Look out below for a {words.kilograms(@kind.kilograms)} {@kind.name}."
+    :dropped(@kind)
   })
 }
 
@@ -207,6 +217,6 @@ pub fn shoo_walruses() {
 
   attempt(() => {
     bay.shoo_walruses()
-    "The walruses have gone to look for clams."
+    :plain("The walruses have gone to look for clams.")
   })
 }

@@ -107,7 +107,7 @@ fn hump_with_bull() -> Sea {
 
 fn aboard(sea: Sea) -> (Int, Int) {
   figures = reading.of(sea.floes[0], sea.loads_on(sea.floes[0]))
-  (figures.walrus_count, figures.walrus_kilograms)
+  (figures.walrus_count, figures.tally(:kilograms).aboard)
 }
 
 test "a bull stays in the water when another lies across the end of the ledge" {

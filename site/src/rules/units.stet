@@ -1,10 +1,13 @@
 // Weights as the page shows them. The sea itself only knows kilograms.
+import json { Json }
 
 // A size is in specks, of which a kilogram has a hundred million, so that a pound is exact.
 pub table Units | symbol: Str | size: Int {
   kilograms     | "kg"        | 100_000_000
   pounds        | "lb"        | 45_359_237
 }
+
+Units is Json
 
 const specks_in_a_kilogram = 100_000_000
 
@@ -16,6 +19,18 @@ pub fn Units.of(self, kilograms: Int) -> Int {
   }
 
   @nearest(kilograms * specks_in_a_kilogram)
+}
+
+// The same, for a weight that may not be whole kilograms. Rounding it to those first could put it
+// more than a pound out.
+pub fn Units.of_measured(self, kilograms: F64) -> Int { @nearest(specks_in(kilograms)) }
+
+pub fn Units.is_within_a_pound(self, figure: Int, kilograms: F64) -> Bool {
+  (figure * @size - specks_in(kilograms)).abs() < Units.pounds.size
+}
+
+fn specks_in(kilograms: F64) -> Int {
+  (kilograms * F64(specks_in_a_kilogram)).round().to_int_clamped()
 }
 
 fn Units.nearest(self, specks: Int) -> Int { (specks + @size / 2).floor_div(@size) }

@@ -19,6 +19,14 @@ pub view Actions() {
         "Physics"
       </button>
       <button
+        class="small icon units"
+        aria-label="Units"
+        aria-describedby="units"
+        on.click={run(:units)}
+      >
+        <span id="units">{play.units.symbol}</span>
+      </button>
+      <button
         class="small icon"
         aria-label="Undo"
         disabled={not bay.can_undo}

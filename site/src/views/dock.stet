@@ -46,7 +46,7 @@ view HerdControls() {
           <svg viewBox="-58 -62 114 66" width={kind.length / 5} aria-hidden="true">
             <Figure kind={kind}/>
           </svg>
-          <small>{words.kilograms(kind.kilograms)}</small>
+          <small>{words.weight(kind.kilograms, play.units)}</small>
         </button>
       }
     </div>

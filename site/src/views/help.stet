@@ -1,8 +1,10 @@
 import widgets/dialog
 import widgets/shortcuts
 import ../commands
+import ../play
 import ../rules/haul_out { Kind, reach, steepest }
 import ../rules/water { ice_density, sea_density, slab_thickness }
+import ../words { density }
 
 pub view Help() {
   lengths = Kind.all.map(kind => "{(F64(kind.length) / 100.0).to_fixed(1)} m for a {kind.name}")
@@ -12,8 +14,8 @@ pub view Help() {
     <ul>
       <li>
         "Each outline is a slab {slab_thickness.to_fixed(0)} m thick. A cubic meter of ice weighs "
-        "{ice_density.to_fixed(0)} kg and one of sea weighs {sea_density.to_fixed(0)} kg, so "
-        "about nine tenths of it ends up under."
+        "{density(ice_density, play.units)} and one of sea weighs "
+        "{density(sea_density, play.units)}, so about nine tenths of it ends up under."
       </li>
       <li>
         "The sea pushes up at the middle of the part that's underwater. Whenever that isn't in "
@@ -38,6 +40,7 @@ pub view Help() {
         "and the sea carries on from there, until you undo it. Drawing, Melt, Undo, Redo and the "
         "scenes begin the record afresh."
       </li>
+      <li>"Units (U) switches the weights between kilograms and pounds."</li>
     </ul>
     <div class="wide-only"><shortcuts.Sheet commands={commands.all}/></div>
     <footer>
