@@ -23,6 +23,27 @@ test "while it's paused, ice is drawn, sliced and chosen, and none of it moves" 
   expect figures(tab) == ["11,004 kg", "0 kg", "11,004 kg", "6,150 kg", "50.0%"]
 }
 
+test "a cow whose ice is sliced or split while it's paused counts at once on her own piece" {
+  set_time_limit(120s)
+  tab = open_scene("Open water")
+  draw_block(tab, 8.0, 3.0)
+  wait(2s)
+  tab.click("A cow")
+  use_tool(tab, "Drop", [(0.0, -2.0)])
+  wait(20s)
+  tab.click("Pause")
+  use_tool(tab, "Slice", [(-2.0, -1.0), (-2.0, 4.0)])
+  expect tab.is_visible("1 walrus aboard") and figures(tab)[..2] == ["33,012 kg", "900 kg"]
+  use_tool(tab, "Push", [(-3.0, 1.0)])
+  expect tab.is_visible("0 walruses aboard") and figures(tab)[..2] == ["11,004 kg", "0 kg"]
+  use_tool(tab, "Push", [(2.0, 1.0)])
+  tab.click("Split")
+  for (x, aboard) in [(0.0, "900 kg"), (2.0, "0 kg")] {
+    use_tool(tab, "Push", [(x, 1.0)])
+    expect figures(tab)[..2] == ["16,506 kg", aboard]
+  }
+}
+
 test "a paused Push doesn't pick up a walrus, and a dropped one hangs until Play" {
   tab = open_paused("Open water")
   draw_block(tab, 8.0, 3.0)

@@ -274,7 +274,7 @@ fn foothold_at(
 fn keep_riding(edit one: Walrus, seat: Seat, floes: [Floe], seconds: F64) {
   proved require one.doing is :riding(_)
 
-  // If its floe has been sliced, it lands on the piece that's beneath it.
+  // If its floe has melted, it falls on whatever is beneath it.
   ice = floes.first_where(ice => ice.id == seat.floe) else {
     one.drop()
     return

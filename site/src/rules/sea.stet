@@ -281,6 +281,7 @@ pub fn Sea.slice(edit self, stroke: Segment) -> List<Cut> {
   claim never fails :too_many_walruses
 
   var floes = List<Floe>(), cuts = List<Cut>(), next_id = @next_id
+  var walruses = @walruses
   for at, ice in @floes {
     invariant next_id >= @next_id
     invariant every made in floes { made.id < next_id }
@@ -305,6 +306,7 @@ pub fn Sea.slice(edit self, stroke: Segment) -> List<Cut> {
     }
 
     cuts.push(Cut { whole: ice.weight, pieces: pieces.map(piece => Int(piece.weight)) })
+    for edit one in walruses { one.reseat(ice, pieces) }
     next_id += pieces.size
     floes.append(pieces)
   }
@@ -312,6 +314,7 @@ pub fn Sea.slice(edit self, stroke: Segment) -> List<Cut> {
   if cuts.is_empty() { fail Refusal.nothing_cut }
   if floes.size > most_floes { fail Refusal.too_much_ice }
   @floes = floes
+  @walruses = walruses
   @next_id = next_id
   cuts
 }
@@ -353,6 +356,7 @@ pub fn Sea.split(edit self, id: Int) -> Cut {
   if pieces.size == 1 { fail Refusal.nothing_cut }
   if @floes.size - 1 + pieces.size > most_floes { fail Refusal.too_much_ice }
   cut = Cut { whole: ice.weight, pieces: pieces.map(piece => Int(piece.weight)) }
+  for edit one in @walruses { one.reseat(ice, pieces) }
   @floes = @floes[..at] + pieces + @floes[at + 1..]
   @next_id += pieces.size
   cut

@@ -58,8 +58,8 @@ pub type Walrus {
 }
   // A climbing walrus has a foothold that suits a walrus of its own size.
   claim if @doing is :climbing(climb) { climb.foothold.kind == @kind }
-  // Hauling is the only way to begin a climb or get on with it.
-  claim every method except [haul] {
+  // Hauling is the only way to begin a climb or get on with it. A cut only changes its seat.
+  claim every method except [haul, reseat] {
     if @doing is :climbing(_) { identical(@doing, old @doing) }
   }
   // A swimmer has no other way out of the water, unless a hand picks it up.
@@ -246,6 +246,45 @@ pub fn Walrus.ride(edit self, take seat: Seat, ice: Floe, seconds: F64) {
   seat.along += seat.sliding_speed * seconds
   @lean(dip.to_radians(), seconds)
   @doing = :riding(seat)
+}
+
+// If it's on ice that has been cut into these pieces, it stays just where it is, on one of them.
+pub fn Walrus.reseat(edit self, whole: Floe, pieces: [Floe]) {
+  claim identical(self, Walrus { ..old self, doing: @doing })
+  claim if @doing is :climbing(climb) {
+    old @doing is :climbing(was) and identical(climb, Climb { ..was, seat: climb.seat })
+  }
+
+  seat = @seat() else return
+  if seat.floe != whole.id { return }
+  next = same_place_on(pieces, whole, seat)
+  match edit @doing {
+    :riding(place) => place = next
+    :climbing(climb) => climb.seat = next
+    :swimming | :falling | :held => {}
+  }
+}
+
+fn same_place_on(pieces: [Floe], whole: Floe, seat: Seat) -> Seat {
+  (spot, was) = surface(whole, seat.along)
+  var best: Seat? = none, least_miss = F64.infinity()
+  for piece in pieces {
+    var along = 0.0
+    for side in polygon.edges(piece.outline()) {
+      // A cut can go right through the spot, and its walrus belongs on the top and not on the cut
+      // face. So the edge has to face the same way, and the seat keeps a hair from its corners.
+      miss = side.distance(spot) + (side.outward() - was.outward()).length()
+      if miss < least_miss {
+        fraction = side.fraction_at(spot).clamp(1e-6, 1.0 - 1e-6)
+        best = Seat { ..seat, floe: piece.id, along: along + fraction * side.length() }
+        least_miss = miss
+      }
+
+      along += side.length()
+    }
+  }
+
+  best else panic("cut ice leaves pieces")
 }
 
 pub fn Walrus.shuffle(edit self, meters: F64) {
