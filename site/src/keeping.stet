@@ -1,9 +1,12 @@
-// Keeps the sea in the browser. A slot would share it between tabs, so this uses Storage itself.
+// Keeps the sea and the units in the browser. A slot would share them between tabs, so this uses
+// Storage itself.
 import json { Json }
 import page
 import ./rules/sea { KeptSea, Sea }
+import ./rules/units { Units }
 
 const key = "sea"
+const units_key = "units"
 
 // With the tab's name in it, no two tabs write the same text, even if their seas are alike.
 data Kept { tab: Text, stands_in_for: List<Text> = [], sea: KeptSea }
@@ -47,3 +50,11 @@ fn write(sea: Sea) {
   text = json.encode(Kept { tab: @this_tab, stands_in_for: @stands_in_for, sea: sea.kept() })
   if Storage.set(:local, key, text) { @known = text } else { @has_failed = true }
 }
+
+pub fn last_units() -> Units {
+  name = Storage.get(:local, units_key) else return :kilograms
+  Units.from_name(name) else :kilograms
+}
+
+// If the browser won't keep anything, the warning about the sea says so.
+pub fn keep_units(units: Units) { _ = Storage.set(:local, units_key, units.name) }

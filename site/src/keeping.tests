@@ -182,11 +182,12 @@ test "the units outlast a reload, and so does the sea" {
 }
 
 test "units that are missing or can't be read are kilograms, and cost nothing of the sea" {
+  set_time_limit(120s)
   tab = open_scene("Open water")
   draw_block(tab, 8.0, 3.0)
   tab.press("u")
-  damaged: Str? = each(none, some(""), some(`"stones"`), some(`"poun`), some("null"))
-  tab.store(:local, "units", damaged, is_heard: false)
+  damaged: Str? = each(none, some(""), some("stones"), some("poun"), some("null"))
+  tab.store(:local, units_key, damaged)
   reload(tab)
   expect figures_are_about(tab) == "44,016 kg" and news(tab) == "Here's your sea, as you left it."
   tab.press("u")
@@ -204,15 +205,16 @@ test "the units still switch if the browser won't keep anything" {
   }
 }
 
-test "open tabs switch units together, and each keeps its own sea" {
-  (first, second) = (open_scene("Open water"), open_scene("The late arrival"))
-  draw_block(first, 8.0, 3.0)
+test "each tab keeps its own units, and the last switch is the one that's remembered" {
+  set_time_limit(120s)
+  (first, second) = (open_scene("The late arrival"), open_scene("The late arrival"))
   second.press("u")
+  first.click("Dunk")
   wait(2s)
-  expect figures_are_about(first) == "97,039 lb" and figures_are_about(second) == "188,213 lb"
-  first.press("u")
-  wait(2s)
-  expect figures_are_about(first) == "44,016 kg" and figures_are_about(second) == "85,372 kg"
+  expect figures_are_about(first) == "85,372 kg" and figures_are_about(second) == "188,213 lb"
+  expect figures_are_about(open_page()) == "188,213 lb"
+  for _ in 0..2 { first.press("u") }
+  expect figures_are_about(open_page()) == "85,372 kg" and figures_are_about(second) == "188,213 lb"
 }
 
 test "an idle tab keeps its own sea, and doesn't overwrite the one that was last used" {

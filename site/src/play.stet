@@ -1,5 +1,4 @@
 // What the page does to the sea and says about it, and the clock that runs it.
-import storage
 import extra/undo
 import ./bay
 import ./camera { fit_window }
@@ -13,15 +12,11 @@ import ./rules/scenes { Scene }
 import ./rules/sea { Refusal, Sea, tick }
 import ./rules/sketch
 import ./rules/timeline { hold_as_much_ice }
-import ./rules/units { Units }
 import ./words { News }
 
 pub var camera = fit_window()
 pub var news = News.plain(first_news())
-
-// If the browser won't keep things, the warning about the sea says so.
-live kept_units = storage.slot("units", Units.kilograms, shows_notice: false)
-pub live units = @kept_units.value
+pub var units = keeping.last_units()
 
 // The kind of walrus that will be called or dropped next.
 pub var kind = Kind.bull
@@ -118,7 +113,8 @@ pub fn open(scene: Scene) {
 pub fn toggle_physics() { @shows_physics = not @shows_physics }
 
 pub fn switch_units() {
-  @kept_units.set(if @units == :kilograms { :pounds } else { :kilograms })
+  @units = if @units == :kilograms { :pounds } else { :kilograms }
+  keeping.keep_units(@units)
 }
 
 // A full sea says so before a loop is begun, so that no drawing is wasted.

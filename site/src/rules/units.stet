@@ -1,13 +1,10 @@
 // Weights as the page shows them. The sea itself only knows kilograms.
-import json { Json }
 
 // A size is in specks, of which a kilogram has a hundred million, so that a pound is exact.
 pub table Units | symbol: Str | size: Int {
   kilograms     | "kg"        | 100_000_000
   pounds        | "lb"        | 45_359_237
 }
-
-Units is Json
 
 const specks_in_a_kilogram = 100_000_000
 
