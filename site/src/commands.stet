@@ -1,4 +1,5 @@
 // Everything that a key can do. The buttons along the top run these too.
+import extra/undo
 import widgets/shortcuts { Command }
 import ./bay
 import ./gestures { Tool }
@@ -49,6 +50,15 @@ pub live all: List<Command<Action>> = [
 
 pub fn run(action: Action) {
   claim action is :melt | :undo | :redo or hold_as_much_ice(bay.timeline, old bay.timeline)
+
+  // Switching the units changes nothing in the sea, its past, or what Undo and Redo bring back.
+  claim if action is :units {
+    play.units != old play.units
+      and identical(bay.timeline, old bay.timeline)
+      and undo.History.record never called
+      and undo.History.undo never called
+      and undo.History.redo never called
+  }
 
   match action {
     :use(tool) => gestures.choose(tool)

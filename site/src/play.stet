@@ -38,7 +38,7 @@ fn first_news() -> Text {
 
 // The sea that's kept is that of the tab last used, even if that use was no step to undo.
 pub fn note_use() {
-  claim identical(bay.timeline, old bay.timeline)
+  claim identical(bay.timeline, old bay.timeline) and @units == old @units
 
   keeping.keep(bay.present)
 }
@@ -113,6 +113,8 @@ pub fn open(scene: Scene) {
 pub fn toggle_physics() { @shows_physics = not @shows_physics }
 
 pub fn switch_units() {
+  claim @units != old @units and identical(bay.timeline, old bay.timeline)
+
   @units = if @units == :kilograms { :pounds } else { :kilograms }
   keeping.keep_units(@units)
 }

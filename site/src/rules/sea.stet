@@ -249,6 +249,18 @@ fn loads_on(ice: Floe, walruses: [Walrus]) -> List<Load> {
   walruses.filter_map(one => one.load_on(ice))
 }
 
+spec fn is_aboard(one: Walrus, floes: [Floe]) -> Bool {
+  floes.any(ice => ice.id == one.seat()?.floe)
+}
+
+// Whether each walrus is where it was, and still counts on a floe if it did before.
+spec fn are_still_aboard(now: [Walrus], floes: [Floe], before: [Walrus], wholes: [Floe]) -> Bool {
+  now.size == before.size and every at in 0..now.size {
+    identical(now[at].at, before[at].at)
+      and if is_aboard(before[at], wholes) { is_aboard(now[at], floes) }
+  }
+}
+
 // What a stroke of the knife did to one floe.
 pub data Cut { whole: Int, pieces: List<Int> }
 
@@ -280,6 +292,8 @@ pub fn Sea.slice(edit self, stroke: Segment) -> List<Cut> {
   claim (fails :too_much_ice) == ((old @floes).sum(ice => knife.piece_count(ice, stroke)) > 14)
   claim never fails :too_many_walruses
 
+  claim are_still_aboard(@walruses, @floes, old @walruses, old @floes)
+
   var floes = List<Floe>(), cuts = List<Cut>(), next_id = @next_id
   var walruses = @walruses
   for at, ice in @floes {
@@ -297,6 +311,7 @@ pub fn Sea.slice(edit self, stroke: Segment) -> List<Cut> {
       floes.filter(made => made.id < @next_id),
       @floes[..at].filter(done => not knife.divides(done, stroke)),
     )
+    invariant are_still_aboard(walruses, floes + @floes[at..], @walruses, @floes)
     invariant floes.size == @floes[..at].sum(done => knife.piece_count(done, stroke))
 
     pieces = knife.slice(ice, stroke, next_id)
@@ -348,6 +363,8 @@ pub fn Sea.split(edit self, id: Int) -> Cut {
       succeeds == (count > 1 and old @floes.size - 1 + count <= 14)
     }
   }
+
+  claim are_still_aboard(@walruses, @floes, old @walruses, old @floes)
 
   at = @floes.find_where(ice => ice.id == id) else fail Refusal.nothing_cut
   ice = @floes[at]

@@ -44,7 +44,18 @@ pub fn Units.of_parts(self, parts: [Int]) -> List<Int> {
   }
 
   var figures = List<Int>(), missing = @of(parts.sum()) - parts.sum(part => @of(part))
-  for part in parts {
+  for at, part in parts {
+    invariant figures.sum() + missing + parts[at..].sum(rest => @of(rest)) == @of(parts.sum())
+    invariant if missing != 0 {
+      spec lost =
+        parts[at..].sum() * specks_in_a_kilogram - parts[at..].sum(rest => @of(rest)) * @size
+      if missing > 0 {
+        2 * lost > (2 * missing - 1) * @size
+      } else {
+        2 * lost < (2 * missing + 1) * @size
+      }
+    }
+
     nearest = @of(part)
     lost = part * specks_in_a_kilogram - nearest * @size
     nudge = if missing > 0 and lost > 0 { 1 } else if missing < 0 and lost < 0 { -1 } else { 0 }

@@ -250,6 +250,13 @@ pub fn Walrus.ride(edit self, take seat: Seat, ice: Floe, seconds: F64) {
 
 // If it's on ice that has been cut into these pieces, it stays just where it is, on one of them.
 pub fn Walrus.reseat(edit self, whole: Floe, pieces: [Floe]) {
+  claim if old @seat()?.floe == whole.id {
+    pieces.any(piece => piece.id == @seat()?.floe)
+  } else {
+    identical(self, old self)
+  }
+
+  // It doesn't move, and gets no further with a climb.
   claim identical(self, Walrus { ..old self, doing: @doing })
   claim if @doing is :climbing(climb) {
     old @doing is :climbing(was) and identical(climb, Climb { ..was, seat: climb.seat })
@@ -266,6 +273,8 @@ pub fn Walrus.reseat(edit self, whole: Floe, pieces: [Floe]) {
 }
 
 fn same_place_on(pieces: [Floe], whole: Floe, seat: Seat) -> Seat {
+  claim pieces.any(piece => piece.id == result.floe)
+
   (spot, was) = surface(whole, seat.along)
   var best: Seat? = none, least_miss = F64.infinity()
   for piece in pieces {
