@@ -78,7 +78,11 @@ pub fn add_ice(outline: [Point]) {
 
 pub fn melt(id: Int) { take_step((edit changed) => changed.melt(id)) }
 
-pub fn slice(stroke: Segment) -> List<Cut> { take_step((edit changed) => changed.slice(stroke)) }
+pub fn slice(stroke: Segment) -> List<Cut> {
+  claim hold_as_much_ice(@timeline, old @timeline)
+
+  take_step((edit changed) => changed.slice(stroke))
+}
 
 pub fn split(id: Int) -> Cut { take_step((edit changed) => changed.split(id)) }
 
