@@ -4,7 +4,7 @@ import ./hands {
   begin_drag, center_of, draw_block, figures_are_about, go_back, make_two_pieces, news, open_page,
   open_scene, picture, use_tool,
 }
-import ./rules/polygon { point, turn }
+import ./rules/polygon { point, rectangle, turn }
 
 with test_tabs
 
@@ -140,6 +140,31 @@ test "the fullest sea goes through the browser and back, without the least chang
   tab.click("Physics")
   kept = decode(tab.stored(:local, key)) else panic("the sea is kept")
   expect kept.tab != "another" and kept.sea == full
+}
+
+test "one stroke that fills the sea adds up in pounds, and leaves all twelve walruses aboard" {
+  set_time_limit(120s)
+  var row = Sea(12.0)
+  for number in 0..7 {
+    row.add_ice(rectangle(F64(number) * 3.2 - 11.0, -0.3, 3.0, 2.9))
+  }
+
+  for number in 0..12 { row.add_walrus(:calf, point(F64(number) * 1.6 - 10.3, -0.4)) }
+  for _ in 0..20 { row.step() }
+  tab = open_page()
+  tab.store(:local, key, json.encode(Kept { tab: "another", sea: row.kept() }))
+  reload(tab)
+  for button in ["Pause", "Units"] { tab.click(button) }
+  use_tool(tab, "Slice", [(-11.8, 1.0), (11.8, 1.0)])
+  sums = news(tab).replace(",", "").replace(".", "").split_text(" and ").list()
+  expect sums.size == 7
+  for sum in sums {
+    numbers = sum.words().list().filter_map(word => word.to_int())
+    expect numbers.size == 3 and numbers[0] == 35_177 and numbers[1] + numbers[2] == 35_177
+  }
+
+  kept = decode(tab.stored(:local, key))?.sea.sea(12.0) else panic("the sea is kept")
+  expect kept.floes.size == 14 and kept.floes.sum(ice => kept.loads_on(ice).size) == 12
 }
 
 test "none of a damaged sea is used, and the news says so" {
