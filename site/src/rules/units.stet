@@ -46,13 +46,15 @@ pub fn Units.of_parts(self, parts: [Int]) -> List<Int> {
   var figures = List<Int>(), missing = @of(parts.sum()) - parts.sum(part => @of(part))
   for at, part in parts {
     invariant figures.sum() + missing + parts[at..].sum(rest => @of(rest)) == @of(parts.sum())
+
+    // The parts that are left have been rounded far enough to make up what's missing.
     invariant if missing != 0 {
-      spec lost =
+      spec slack =
         parts[at..].sum() * specks_in_a_kilogram - parts[at..].sum(rest => @of(rest)) * @size
       if missing > 0 {
-        2 * lost > (2 * missing - 1) * @size
+        2 * slack > (2 * missing - 1) * @size
       } else {
-        2 * lost < (2 * missing + 1) * @size
+        2 * slack < (2 * missing + 1) * @size
       }
     }
 
