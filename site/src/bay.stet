@@ -84,7 +84,11 @@ pub fn slice(stroke: Segment) -> List<Cut> {
   take_step((edit changed) => changed.slice(stroke))
 }
 
-pub fn split(id: Int) -> Cut { take_step((edit changed) => changed.split(id)) }
+pub fn split(id: Int) -> Cut {
+  claim hold_as_much_ice(@timeline, old @timeline)
+
+  take_step((edit changed) => changed.split(id))
+}
 
 pub fn call_walrus(kind: Kind) { take_step((edit changed) => changed.call_walrus(kind)) }
 
