@@ -104,7 +104,19 @@ pub fn check_it_settles(edit sea: Sea) {
   expect deepest_overlap(sea) < 0.15
   expect sea.walruses.all(one => one.at.x.abs() < sea.half_width + 7.0 and one.at.y.abs() < 8.0)
 
-  // Ice that's still bobbing has too much lift and too little by turns, so this takes the mean.
+  // Ice that was pinned under other ice can slip out late, and drag holds it back as it comes up.
+  for tries_left in reverse 0..3 {
+    depths = sea.floes.map(ice => ice.motion.at.y)
+    (weight, lift) = total_forces(edit sea)
+    has_come_up = any at in 0..depths.size { depths[at] - sea.floes[at].motion.at.y > 2.0 }
+    if has_come_up and tries_left > 0 { continue }
+    expect lift.is_near(weight, 0.02 * weight)
+    return
+  }
+}
+
+// Ice that's still bobbing has too much lift and too little by turns, so this adds up 15 seconds.
+fn total_forces(edit sea: Sea) -> (F64, F64) {
   var weight = 0.0, lift = 0.0
   for _ in 0..900 {
     sea.step()
@@ -114,7 +126,7 @@ pub fn check_it_settles(edit sea: Sea) {
     }
   }
 
-  expect lift.is_near(weight, 0.02 * weight)
+  (weight, lift)
 }
 
 test "a climb ends when the ice rolls its place out of reach" {

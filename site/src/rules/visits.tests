@@ -163,3 +163,7 @@ test "a stroke that doubles back along its top leaves no nick for a climber to t
     (:scribble([(-1, 2), (1, 2), (0, 0), (0, 2), (16, 2), (0, 5)]), 0),
   ])
 }
+
+test "a berg that's pinned under a slab slips out late, and then the sea holds both up" {
+  play(:late_arrival, [(:scribble([(0, 6), (49, 0), (0, 42), (-41, 0), (0, 0)]), 0)])
+}
