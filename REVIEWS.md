@@ -65,3 +65,59 @@ These look deliberate, but could hurt a visitor.
   second, and they and 14 blocks as wide as the window came back after a reload.
 - On the rules alone: 20,000 scribbles on a grid, sliced through their corners and then kept; 300
   pile-ups of thin and thick ice; 600 random bergs with one walrus; and 250 crowds on one block.
+
+## 2027-01-09, a second look, at 97cfd38
+
+The code hasn't changed since the review above, so its bugs are still open, and these are numbered
+on from them. Points, times and the window are as they are there.
+
+### Bugs
+
+**4. On a small phone, Physics hides its own figures, and may be impossible to turn off.**
+
+- Input: open the page with a touch screen of 667 by 331, which is about a small phone held sideways
+  with its browser's bar showing. Tap Physics, and then tap it again.
+- Right: the weight and the lift can be read, every button still works, and the second tap puts the
+  cards away. That's how it goes at 844 by 340.
+- Seen: the cards cover the news, and block Dunk, Roll, Split, Melt, Units, Undo, Redo, "?" and
+  Physics itself. Taps on Physics and Melt do nothing, and the cards stay until a reload or a change
+  of size. The same happens at 568 by 320. At 667 by 375 and 640 by 360, Units is blocked.
+- At all of those sizes, the Weight and Lift rows lie under the clock and the tools, and can't be
+  read. They're under them at 720 by 560 too, and on an upright phone at 375 by 553.
+
+**5. Pushing the ice just under a walrus takes the walrus, and a click drops it through the ice.**
+
+- Input: in Open water, draw (-4, -0.3), (4, -0.3), (4, 2.7), (-4, 2.7). Drop a bull from (0, -2),
+  and wait 15 seconds. With Push, click at (0, -0.1) without moving. That's on the ice, above the
+  water and below the bull's belly.
+- Right: the press takes hold of the ice, since that's what is under the pointer. Even if it were
+  meant for the bull, a click that moves nothing should leave him aboard, as it does at (0, -0.2).
+- Seen: the bull drops through the level block into the sea, and the figures go from "1 walrus
+  aboard" to "0 walruses aboard". Dragging from there to (0, 3) pulls him under, and not the ice.
+- It's easily met. In "The raft" with all six aboard, 44 spots on the ice above the water were
+  clicked. Of those, 25 took a walrus, and 9 put one in the sea.
+
+### For the owner to decide
+
+- **A drawing with over 48 corners is reshaped, with no word of it.** Draw a comb from (-6, -2),
+  with 12 square teeth that are 0.5 m wide, 3 m tall and 0.5 m apart, on a bar 1 m thick. Its 50
+  corners become 26, so the teeth are lost to a zigzag. With 11 teeth it's kept as drawn. The limit
+  is deliberate, but README.md only says that a wobble of under 12 cm is smoothed away.
+- **A walrus never gives up on ice that tips her off just after she's aboard.** Draw (-9, -0.2),
+  (-4.8, -0.2), (-4.8, 1.1), (-9, 1.1), and then (0, -0.3), (10, -0.3), (10, 2.7), (0, 2.7). Wait 15
+  seconds, and call a cow. For five minutes she climbs the small piece and comes off it, about every
+  8 seconds, and never tries the large one. With only that one in the sea, she's aboard within 15.
+
+### Tried, with nothing found
+
+- On the page: keys and scrolling while "?" is open, closing it three ways, capital letters, Ctrl
+  and Alt with Melt's key, the slider with an empty record, a second finger during a stroke, a
+  canceled touch, and leaving the page and coming Back after another tab has drawn. The fullest sea
+  ran at 60 frames a second at 4×, and was acted on 60 seconds back and then undone.
+- On the rules alone: 3,000 wobbly loops that overshoot or stop short; 700 tries at dropping or
+  dragging one piece into another; 800 crowds on uneven bergs, for walruses who stay lying in each
+  other, and half of them for silent swimmers; 500 drops from up to 12 m; 60 runs of Split, left to
+  settle; and "The late arrival" at three widths, with the bull called at eight different times.
+- The chart was compared with how 150 shapes float. Six weren't at one of its ways up after 90
+  seconds. Three were followed up. One was still turning, one lay in a dip that the chart counts
+  together with its neighbors, and one, left for longer, came to rest where the chart says.
