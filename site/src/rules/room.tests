@@ -76,7 +76,7 @@ pub fn Watch.check(edit self, sea: Sea) {
   @steps_overlapping = overlapping
 }
 
-fn run(edit sea: Sea, seconds: Int) {
+pub fn run(edit sea: Sea, seconds: Int) {
   var watch = Watch()
   for _ in 0..seconds * 60 {
     sea.step()
