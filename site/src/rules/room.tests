@@ -11,16 +11,18 @@ import ./walrus { Seat, Walrus }
 // This is time enough to shuffle from one end of the drawn ledges to the other.
 const seconds_to_part = 12
 
-// The meters of a climber's ledge that no part of another walrus is on.
-fn free_meters(sea: Sea, climber: Walrus, seat: Seat) -> F64 {
-  place = ledge.survey(sea.floes).first_where(place => {
+fn ledge_under(sea: Sea, seat: Seat) -> Ledge {
+  ledge.survey(sea.floes).first_where(place => {
     place.floe == seat.floe and (seat.along - place.start).floor_mod(place.lap) <= place.width
   }) else panic("a climber has a ledge")
+}
 
+// The meters of a ledge that no part of another walrus is on.
+pub fn free_meters(sea: Sea, climber: Walrus, place: Ledge) -> F64 {
   var free = place.width
   for other in sea.walruses {
     berth = other.seat() else continue
-    if other.id == climber.id or berth.floe != seat.floe { continue }
+    if other.id == climber.id or berth.floe != place.floe { continue }
     middle = shortest(berth.along - (place.start + place.width / 2.0), place.lap)
     (tail, head) = (middle - other.length() / 2.0, middle + other.length() / 2.0)
     free -= max(min(head, place.width / 2.0) - max(tail, -place.width / 2.0), 0.0)
@@ -60,7 +62,7 @@ pub fn Watch.check(edit self, sea: Sea) {
   var overlapping = Map<(Int, Int), Int>()
   for at, one in sea.walruses {
     if one.doing is :climbing(climb) {
-      expect free_meters(sea, one, climb.seat) >= one.length() - 1e-9
+      expect free_meters(sea, one, ledge_under(sea, climb.seat)) >= one.length() - 1e-9
       tape.check_climb(sea, one, climb)
     }
 

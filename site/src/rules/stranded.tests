@@ -1,8 +1,13 @@
 // Whether a swimmer gets out of the water, or says why it can't, wherever it is.
 import ./haul_out { Kind }
+import ./ledge { Ledge }
 import ./polygon { point, rectangle }
 import ./room
-import ./sea { Sea }
+import ./scenes { Scene }
+import ./sea { Refusal, Sea }
+import ./sessions { Move }
+import ./shapes { Offset, outline_of }
+import ./walrus { Walrus }
 
 // Two level blocks, with a gap between them in the middle of the sea.
 fn pair_of_blocks(gap: F64, width: F64, top: F64, height: F64) -> Sea {
@@ -38,4 +43,135 @@ test "a bull in the gap between two calves' blocks says that there's no room" {
   }
 
   expect sea.walruses[2].complaint == :too_narrow
+}
+
+// This is time enough to cross the sea, and to let a few others climb first.
+const seconds_to_wait = 30
+
+// What a ledge is to a swimmer. Room is shared out in whole centimeters, so a tight fit is neither.
+type Prospect = suits | crowded | neither
+
+fn prospect(sea: Sea, one: Walrus, place: Ledge) -> Prospect {
+  (left, right) = (-place.left.y, -place.right.y)
+  if place.slope > 12.0 or min(left, right) > 0.9 { return :neither }
+  if place.width < one.length() + 0.01 { return :neither }
+  free = room.free_meters(sea, one, place)
+  if free < one.length() { return :crowded }
+
+  // Someone may be lying across the only low end.
+  is_low = max(left, right) <= 0.9 or free == place.width
+  if is_low and free >= one.length() + 0.1 { :suits } else { :neither }
+}
+
+// Leaves a sea alone, and checks that nobody treads water for long while some floe has a ledge that
+// suits it. Nor may it be crowded out of all of them for long, while nobody says "No room!".
+fn check_nobody_is_stranded(take sea: Sea) {
+  var tenths_waiting = Map<(Int, Int, Prospect), Int>()
+  for _ in 0..(seconds_to_wait + 15) * 10 {
+    for _ in 0..6 { sea.step() }
+    ledges = ledge.survey(sea.floes)
+    is_said = sea.walruses.any(one => one.complaint == :too_narrow)
+    var waiting = Map<(Int, Int, Prospect), Int>()
+    for one in sea.walruses.filter(one => one.doing is :swimming) {
+      has_a_ledge = ledges.any(place => prospect(sea, one, place) == :suits)
+      for place in ledges {
+        found = prospect(sea, one, place)
+        if found == :neither or (found == :crowded and (is_said or has_a_ledge)) { continue }
+        tenths = 1 + (tenths_waiting.get((one.id, place.floe, found)) else 0)
+        expect tenths < seconds_to_wait * 10
+        waiting[(one.id, place.floe, found)] = tenths
+      }
+    }
+
+    tenths_waiting = waiting
+  }
+}
+
+// A block's width and height, and the gap after it, in decimeters.
+type Width = Int where 15 <= it <= 90
+type Height = Int where 10 <= it <= 40
+type Gap = Int where 0 <= it <= 60
+type Blocks = List<(Width, Height, Gap)> where 1 <= it.size <= 4
+
+// Each starts in the gap after one of the blocks, or up to 2.5 m to either side of its middle.
+type Arrivals = List<(Kind, Offset, Offset)> where 1 <= it.size <= 5
+
+fn row_of(blocks: Blocks, arrivals: Arrivals) -> Sea {
+  var sea = Sea(24.0), ends = List<F64>()
+  var left = -F64(blocks.sum(((width, _, gap)) => width + gap)) / 20.0
+  for (width, height, gap) in blocks {
+    sea.add_ice(rectangle(left, -F64(height) / 100.0, F64(width) / 10.0, F64(height) / 10.0))
+    ends.push(left + F64(width) / 10.0 + F64(gap) / 20.0)
+    left += F64(width + gap) / 10.0 + 0.001
+  }
+
+  for (kind, which, beside) in arrivals {
+    sea.add_walrus(kind, point(ends[which.floor_mod(ends.size)] + F64(beside) / 20.0, 0.6))
+  }
+
+  sea
+}
+
+test "in any row of blocks, a swimmer climbs or says that there's no room" (
+  blocks: Blocks,
+  arrivals: Arrivals,
+) {
+  set_time_limit(5m)
+  check_nobody_is_stranded(row_of(blocks, arrivals))
+}
+
+test "a bull doesn't dither between a ledge that fits him exactly and another" {
+  check_nobody_is_stranded(row_of([(88, 39, 0), (24, 10, 0)], List.filled(4, (Kind.bull, 0, 0))))
+}
+
+test "bulls who keep falling off a thin block don't keep a calf from its turn" {
+  var sea = row_of([(40, 10, 0)], List.filled(3, (Kind.bull, 0, 0)) + [(Kind.calf, 0, 0)])
+  var has_climbed = false
+  for _ in 0..seconds_to_wait * 60 {
+    sea.step()
+    if sea.walruses[3].doing is :climbing(_) { has_climbed = true }
+  }
+
+  expect has_climbed
+}
+
+fn session(scene: Scene, moves: [Move], splits: [Offset], latecomer: Kind) -> Sea {
+  var sea = scene.sea(13.0)
+  for move in moves[..min(moves.size, 4)] {
+    sessions.make(edit sea, move) catch Refusal(_) {}
+    for _ in 0..120 { sea.step() }
+    sea.let_go()
+  }
+
+  for which in splits[..min(splits.size, 3)] {
+    if sea.floes.is_empty() { break }
+    _ = sea.split(sea.floes[which.floor_mod(sea.floes.size)].id) catch Refusal(_) { continue }
+    for _ in 0..180 { sea.step() }
+  }
+
+  sea.call_walrus(latecomer)
+  sea
+}
+
+test "after any session and some splits, a swimmer climbs or says that there's no room" (
+  scene: Scene,
+  moves: List<Move>,
+  splits: List<Offset>,
+  latecomer: Kind,
+) {
+  set_time_limit(5m)
+  check_nobody_is_stranded(session(scene, moves, splits, latecomer))
+}
+
+test "a cow who's crowded out of a top doesn't queue behind a bull who's at the slope beside it" {
+  var sea = Sea(12.0)
+  sea.add_ice(outline_of([
+    (-0.9, -0.8), (0.9, -0.8), (6.0, 0.6), (6.0, 3.4), (-6.0, 3.4), (-6.0, 0.6),
+  ]))
+  sea.add_walrus(:calf, point(0.0, -2.0))
+  room.run(edit sea, 10)
+  sea.add_walrus(:bull, point(-0.2, 0.6))
+  sea.add_walrus(:cow, point(4.0, 0.6))
+  room.run(edit sea, 10)
+  expect sea.walruses[1].complaint == :too_steep and sea.walruses[2].complaint == :too_narrow
 }
