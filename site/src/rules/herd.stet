@@ -51,8 +51,13 @@ pub fn step(edit herd: List<Walrus>, edit floes: List<Floe>, half_width: F64, se
   for ice in floes { crowd.shuffle(edit herd, ice, ledges, seconds) }
 
   // Swimmers and climbers go last, so that they judge the room once the rest have landed or slid.
-  order =
-    List.filled_by(herd.size, at => at).sorted_by(at => herd[at].doing is :swimming | :climbing(_))
+  // Whoever has waited longest leads them, so that those who keep falling off can't take every
+  // turn. The wait is in whole steps, or rounding could swap two back and forth.
+  order = List.filled_by(herd.size, at => at).sorted_by(at => {
+    if herd[at].doing is not :swimming | :climbing(_) { return (false, 0) }
+    (true, -(herd[at].seconds_ready() / seconds).round().to_int_clamped())
+  })
+
   var queue = List<Turn>(), choices = List<Approach>()
   for at in order {
     // The copy lets it look at the rest of the herd while it changes.
@@ -106,27 +111,42 @@ fn landing_at(place: Ledge, end: End, room: Int) -> Landing {
 
 // The nearest end that it can climb, on ice that it trusts if there's any. Failing that, it waits
 // by the widest ledge that only other walruses keep it off, or else goes to look at the widest of
-// all.
-fn best_approach(one: Walrus, choices: [Approach]) -> Approach? {
+// all. It measures to where it would wait, so that swimming there can't make another end nearer.
+fn best_approach(one: Walrus, choices: [Approach], queue: [Turn]) -> Approach? {
+  // It never settles for waiting or looking while there's an end that it can climb.
+  claim if choices.any(choice => choice.objection(one.kind) is none) {
+    result is some(found) and found.objection(one.kind) is none
+  }
+
   choices.min_by(choice => {
     is_refused = choice.objection(one.kind) is not none
     is_hopeless = is_refused and not choice.suits_alone(one.kind)
     narrowness = if is_refused { -choice.ledge.centimeters() / 100 } else { 0 }
-    distance = (choice.corner().x - one.at.x).abs()
+    distance = (choice.waiting_place(one, choice.turn(one).ahead_in(queue)) - one.at.x).abs()
     is_distrusted = one.distrusts.has(choice.ledge.floe)
     (is_refused, is_hopeless, narrowness, is_distrusted, distance.ordered_bits())
   })
 }
 
-// A swimmer's turn at one corner of a ledge. Those who aren't ready hold up nobody who is.
-data Turn { corner: Point, is_ready: Bool }
+// A swimmer's turn at one end of a ledge. Those who aren't ready hold up nobody who is. Two ledges
+// that meet at a corner each have their own queue.
+data Turn { corner: Point, end: End, is_ready: Bool }
 
-// Returns how many swimmers are ahead.
-fn join_queue(edit queue: List<Turn>, turn: Turn) -> Int {
-  ahead =
-    queue.count(other => other.corner == turn.corner and (other.is_ready or not turn.is_ready))
-  queue.push(turn)
-  ahead
+fn Approach.turn(self, one: Walrus) -> Turn {
+  is_ready = @objection(one.kind) is none and not one.is_sulking()
+  Turn { corner: @corner(), end: @end, is_ready }
+}
+
+// How many swimmers go before this turn.
+fn Turn.ahead_in(self, queue: [Turn]) -> Int {
+  queue.count(
+    other => other.corner == @corner and other.end == @end and (other.is_ready or not @is_ready)
+  )
+}
+
+// How far across the sea a swimmer waits, with some others ahead of it.
+fn Approach.waiting_place(self, one: Walrus, ahead: Int) -> F64 {
+  @corner().x + @end.outward() * (0.5 * one.length() + 2.1 * F64(ahead))
 }
 
 // Returns the end of a ledge, once the walrus is there and it's its turn to climb.
@@ -146,15 +166,15 @@ fn swim(
     }
   }
 
-  choice = best_approach(one, choices) else {
+  choice = best_approach(one, choices, queue) else {
     one.swim_toward((0.15 * one.age + 2.4 * F64(one.id)).sin() * (half_width - 1.5), seconds)
     return none
   }
 
-  objection = choice.objection(one.kind)
-  is_ready = objection is none and not one.is_sulking()
-  ahead = join_queue(edit queue, Turn { corner: choice.corner(), is_ready })
-  x = choice.corner().x + choice.end.outward() * (0.5 * one.length() + 2.1 * F64(ahead))
+  turn = choice.turn(one)
+  ahead = turn.ahead_in(queue)
+  queue.push(turn)
+  x = choice.waiting_place(one, ahead)
   in_sight = max(half_width - 0.8, 0.0)
   goal = x.clamp(-in_sight, in_sight)
   one.swim_toward(goal, seconds)
@@ -162,8 +182,8 @@ fn swim(
 
   one.facing = -choice.end.outward()
   if ahead > 0 { return none }
-  one.complaint = objection
-  if is_ready { choice } else { none }
+  one.complaint = choice.objection(one.kind)
+  if turn.is_ready { choice } else { none }
 }
 
 fn start_climbing(

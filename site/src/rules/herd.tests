@@ -229,7 +229,7 @@ test "each end of a sloping ledge has its own height" {
   }
 
   cow = Walrus(1, :cow, point(-1.0, 0.5))
-  choice = best_approach(cow, approaches([place], [cow], [])) else panic("there's a ledge")
+  choice = best_approach(cow, approaches([place], [cow], []), []) else panic("there's a ledge")
   expect choice.end == :right and choice.landing == Landing { height: 0.3, slope: 9.0, room: 600 }
 }
 

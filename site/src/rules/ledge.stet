@@ -179,6 +179,8 @@ fn ledges_of(id: Int, sides: [Segment], roofs: [Roof]) -> List<Ledge> {
     along += side.length()
   }
 
+  // Rounding differs as the ice moves, and would make an exact fit come and go at every step.
+  for edit place in ledges { place.width = place.width.round_to(9) }
   ledges
 }
 

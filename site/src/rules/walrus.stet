@@ -158,6 +158,9 @@ pub fn Walrus.center(self) -> Point {
 
 pub fn Walrus.is_sulking(self) -> Bool { @age < @sulks_until }
 
+// The time since it last stopped sulking, or else since it came.
+pub fn Walrus.seconds_ready(self) -> F64 { @age - @sulks_until }
+
 pub fn Walrus.seat(self) -> Seat? {
   match @doing {
     :riding(seat) => seat
