@@ -155,3 +155,14 @@ test "nothing that happens to the window changes the ice" {
     expect tab.count(css(".floe")) == 1 and tab.texts(css(".figures dd"))[0] == weight
   }
 }
+
+test "a bull climbs ice whose ends are far outside the window" {
+  set_time_limit(240s)
+  tab = open_scene("Open water")
+  draw_block(tab, 18.0, 3.0)
+  tab.resize(390, 844)
+  tab.click("Call a walrus")
+  expect becomes_true(60s, () => tab.count(css(".walrus.riding")) == 1)
+  expect tab.texts(css(".figures dd"))[..3] == ["99,036 kg", "1,500 kg", "100,536 kg"]
+  expect tab.is_visible("1 walrus aboard")
+}
