@@ -7,6 +7,7 @@ import ./scenes { Scene }
 import ./sea { Refusal, Sea }
 import ./sessions { Move }
 import ./shapes { Offset, outline_of }
+import ./visits { Window }
 import ./walrus { Walrus }
 
 // Two level blocks, with a gap between them in the middle of the sea.
@@ -88,7 +89,7 @@ fn check_nobody_is_stranded(take sea: Sea) {
 }
 
 // A block's width and height, and the gap after it, in decimeters.
-type Width = Int where 15 <= it <= 90
+type Width = Int where 15 <= it <= 240
 type Height = Int where 10 <= it <= 40
 type Gap = Int where 0 <= it <= 60
 type Blocks = List<(Width, Height, Gap)> where 1 <= it.size <= 4
@@ -96,8 +97,8 @@ type Blocks = List<(Width, Height, Gap)> where 1 <= it.size <= 4
 // Each starts in the gap after one of the blocks, or up to 2.5 m to either side of its middle.
 type Arrivals = List<(Kind, Offset, Offset)> where 1 <= it.size <= 5
 
-fn row_of(blocks: Blocks, arrivals: Arrivals) -> Sea {
-  var sea = Sea(24.0), ends = List<F64>()
+fn row_of(blocks: Blocks, arrivals: Arrivals, window: Window = 40) -> Sea {
+  var sea = Sea(F64(window) / 2.0), ends = List<F64>()
   var left = -F64(blocks.sum(((width, _, gap)) => width + gap)) / 20.0
   for (width, height, gap) in blocks {
     sea.add_ice(rectangle(left, -F64(height) / 100.0, F64(width) / 10.0, F64(height) / 10.0))
@@ -112,12 +113,13 @@ fn row_of(blocks: Blocks, arrivals: Arrivals) -> Sea {
   sea
 }
 
-test "in any row of blocks, a swimmer climbs or says that there's no room" (
+test "in any row of blocks and any window, a swimmer climbs or says that there's no room" (
   blocks: Blocks,
   arrivals: Arrivals,
+  window: Window,
 ) {
   set_time_limit(5m)
-  check_nobody_is_stranded(row_of(blocks, arrivals))
+  check_nobody_is_stranded(row_of(blocks, arrivals, window: window))
 }
 
 test "a bull doesn't dither between a ledge that fits him exactly and another" {
@@ -135,7 +137,14 @@ test "bulls who keep falling off a thin block don't keep a calf from its turn" {
   expect has_climbed
 }
 
-fn session(scene: Scene, moves: [Move], splits: [Offset], latecomer: Kind) -> Sea {
+test "after any session and some splits, a swimmer climbs or says that there's no room" (
+  scene: Scene,
+  moves: List<Move>,
+  splits: List<Offset>,
+  window: Window,
+  latecomer: Kind,
+) {
+  set_time_limit(5m)
   var sea = scene.sea(13.0)
   for move in moves[..min(moves.size, 4)] {
     sessions.make(edit sea, move) catch Refusal(_) {}
@@ -149,18 +158,9 @@ fn session(scene: Scene, moves: [Move], splits: [Offset], latecomer: Kind) -> Se
     for _ in 0..180 { sea.step() }
   }
 
+  sea.half_width = F64(window) / 2.0
   sea.call_walrus(latecomer)
-  sea
-}
-
-test "after any session and some splits, a swimmer climbs or says that there's no room" (
-  scene: Scene,
-  moves: List<Move>,
-  splits: List<Offset>,
-  latecomer: Kind,
-) {
-  set_time_limit(5m)
-  check_nobody_is_stranded(session(scene, moves, splits, latecomer))
+  check_nobody_is_stranded(sea)
 }
 
 test "a cow who's crowded out of a top doesn't queue behind a bull who's at the slope beside it" {
@@ -174,4 +174,15 @@ test "a cow who's crowded out of a top doesn't queue behind a bull who's at the 
   sea.add_walrus(:cow, point(4.0, 0.6))
   room.run(edit sea, 10)
   expect sea.walruses[1].complaint == :too_steep and sea.walruses[2].complaint == :too_narrow
+}
+
+test "those who can't climb, or aren't next, wait in sight" {
+  (height, complaint) = each((3.0, none), (10.0, some(haul_out.Objection.too_high)))
+  var sea = Sea(6.5)
+  sea.add_ice(rectangle(-9.0, -height / 10.0, 18.0, height))
+  for _ in 0..3 { sea.add_walrus(:bull, point(-5.0, 0.6)) }
+  room.run(edit sea, 2)
+  waiting = sea.walruses.filter(one => one.at.x.abs() < 6.0)
+  expect waiting.size == (if complaint is none { 2 } else { 3 })
+    and waiting[0].complaint == complaint
 }

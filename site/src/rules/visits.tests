@@ -9,7 +9,7 @@ import ./shapes { Offset }
 import ./sketch
 
 // Half of a window's width, in half meters. The camera never shows less than 13 m across.
-type Window = Int where 13 <= it <= 40
+pub type Window = Int where 13 <= it <= 40
 
 // Each Offset that comes first picks one of the floes or the walruses.
 type Act =
