@@ -175,8 +175,10 @@ fn swim(
   ahead = turn.ahead_in(queue)
   queue.push(turn)
   x = choice.waiting_place(one, ahead)
+
+  // Only the one who's about to climb goes out of sight, so that a complaint can be read.
   in_sight = max(half_width - 0.8, 0.0)
-  goal = x.clamp(-in_sight, in_sight)
+  goal = if turn.is_ready and ahead == 0 { x } else { x.clamp(-in_sight, in_sight) }
   one.swim_toward(goal, seconds)
   if (one.at.x - goal).abs() > 0.4 or one.at.y > walrus.draft + 0.2 { return none }
 
