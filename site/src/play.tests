@@ -1,5 +1,5 @@
-import test_tabs { becomes_true, css, open_tab, wait }
-import ./hands { begin_drag, center_of, draw_block, news, open_scene, use_tool }
+import test_tabs { BrowserTab, becomes_true, css, open_tab, wait }
+import ./hands { begin_drag, center_of, draw_block, figures, news, open_scene, use_tool }
 
 with test_tabs
 
@@ -165,4 +165,34 @@ test "a bull climbs ice whose ends are far outside the window" {
   expect becomes_true(60s, () => tab.count(css(".walrus.riding")) == 1)
   expect tab.texts(css(".figures dd"))[..3] == ["99,036 kg", "1,500 kg", "100,536 kg"]
   expect tab.is_visible("1 walrus aboard")
+}
+
+// A bull lies at the middle of a block whose top is 0.28 m above the water.
+fn open_with_a_bull_aboard() -> BrowserTab {
+  tab = open_scene("Open water")
+  draw_block(tab, 8.0, 3.0)
+  use_tool(tab, "Drop", [(0.0, -2.0)])
+  wait(15s)
+  tab
+}
+
+test "a click on a bull, or on the ice just under him, leaves him aboard" {
+  set_time_limit(120s)
+  tab = open_with_a_bull_aboard()
+  use_tool(tab, "Push", [(0.0, each(-0.1, -0.6))])
+  for _ in 0..10 {
+    expect tab.is_visible("1 walrus aboard") and figures(tab)[1] == "1,500 kg"
+    wait(500ms)
+  }
+
+  expect center_of(tab, ".walrus").0.is_near(0.0, 0.1)
+}
+
+test "a drag from the ice just under a bull takes the ice" {
+  set_time_limit(120s)
+  tab = open_with_a_bull_aboard()
+  tab.click("Push")
+  begin_drag(tab, [(0.0, -0.1), (0.0, 3.0)])
+  wait(5s)
+  expect figures(tab)[3..] == ["49,200 kg", "100.0%"]
 }
