@@ -416,6 +416,25 @@ pub fn Sea.let_go(edit self) {
   }
 }
 
+spec fn clicked(before: Sea, spot: Point) -> Sea {
+  var sea = before
+  sea.grab(spot)
+  sea.drag(spot)
+  sea.let_go()
+  sea
+}
+
+// A click moves no ice, and leaves whoever is aboard just as they were.
+pub proof fn survives_a_click(before: Sea, spot: Point) {
+  require before.has_nothing_held()
+
+  after = clicked(before, spot)
+  claim identical(after.floes, before.floes) and after.walruses.size == before.walruses.size
+  claim every at in 0..before.walruses.size {
+    before.walruses[at].seat() is none or identical(after.walruses[at], before.walruses[at])
+  }
+}
+
 // Carries on from a sea that was put aside. The hand and the window may have moved on since then.
 pub fn Sea.resume(edit self, half_width: F64) {
   claim @grip is none and every one in @walruses { one.doing is not :held }
