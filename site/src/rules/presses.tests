@@ -81,3 +81,30 @@ test "a press on the ice below a walrus's belly takes the ice, however it's tilt
   sea.grab(spot)
   expect sea.grip?.floe == 0
 }
+
+test "a walrus is picked up by any part of it, or by a near miss that's off the ice" {
+  var sea = lively_sea(80, 30, :bull, 0, 0)
+  (x, y) = each((0.0, -0.05), (0.0, -0.5), (-1.05, -0.1), (0.6, -1.2), (-0.5, -1.0))
+  one = copy sea.walruses[0]
+  spot = one.at + point(x * one.facing, y)
+  sea.grab(spot)
+  sea.drag(spot - point(0.0, 0.1))
+  expect sea.grip is none and sea.walruses[0].doing is :held
+}
+
+test "a swimmer is picked up at once, though it's in front of the ice" {
+  var sea = Sea(8.0)
+  sea.add_ice(rectangle(-9.0, -1.0, 18.0, 10.0))
+  sea.add_walrus(:bull, point(0.0, 0.6))
+  sea.step()
+  sea.grab(sea.walruses[0].center())
+  expect sea.grip is none and sea.walruses[0].doing is :held
+}
+
+test "ice that's pressed for longer than a click is held, though the press never moves" {
+  var sea = Sea(8.0)
+  sea.add_ice(rectangle(-2.0, 3.0, 4.0, 2.0))
+  sea.grab(point(0.0, 4.0))
+  for _ in 0..180 { sea.step() }
+  expect sea.floes[0].motion.at.y.is_near(4.0, 0.1)
+}

@@ -17,15 +17,24 @@ pub const most_walruses = 12
 // Dunk only pushes ice whose top is less than this many meters down.
 const deepest_dunk = 1.0
 
+// A press is only a click until it has moved this many meters. On ice, it's also a hold once it has
+// lasted this many ticks.
+const click_wobble = 0.08
+const longest_click = 30
+
 pub type Refusal = too_much_ice | too_many_walruses | nothing_cut
 
 // A hand that's pulling `spot`, a place on a floe's shape, toward `target`.
 pub data Grip { floe: Int, spot: Point, target: Point }
 
+// A press that hasn't moved from `spot`, and the walrus that it's on, if any.
+data Press { spot: Point, walrus: Int? = none, ticks: Int = 0 }
+
 pub type Sea {
   pub readonly floes: List<Floe> = [],
   pub readonly walruses: List<Walrus> = [],
   pub readonly grip: Grip? = none,
+  press: Press? = none,
   // The meters from the middle to either side of what can be seen.
   pub half_width: F64,
   // The floe that was last drawn, taken hold of or chosen, which may since have gone.
@@ -62,12 +71,13 @@ pub spec fn are_same_but_for_choice(now: Sea, before: Sea) -> Bool {
   identical(now.floes, before.floes)
     and identical(now.walruses, before.walruses)
     and identical(now.grip, before.grip)
+    and identical(now.press, before.press)
     and identical(now.half_width, before.half_width)
     and now.next_id == before.next_id
 }
 
 pub spec fn Sea.has_nothing_held(self) -> Bool {
-  @grip is none and every one in @walruses { one.doing is not :held }
+  @grip is none and @press is none and every one in @walruses { one.doing is not :held }
 }
 
 pub fn Sea.new(half_width: F64) -> Sea { Sea { half_width } }
@@ -387,19 +397,47 @@ fn plumb_line(ice: Floe) -> Segment {
 
 // Takes hold of the walrus or the ice at `spot`. Returns false if there's nothing there.
 pub fn Sea.grab(edit self, spot: Point) -> ignorable Bool {
-  if @walruses.find_last_where(one => (one.center() - spot).length() < 0.42 * one.length())
-      is some(at) {
-    @walruses[at].pick_up()
+  claim every at in 0..@walruses.size {
+    (old @walruses)[at].seat() is none or identical(@walruses[at], (old @walruses)[at])
+  }
+
+  if @walrus_at(spot) is some(at) {
+    // One who's aboard is lifted as the press moves, since it might not land there again.
+    if @walruses[at].seat() is none { @walruses[at].pick_up() }
+    @press = Press { spot, walrus: @walruses[at].id }
     return true
   }
 
   ice = @floes.first_where(ice => ice.contains(spot)) else return false
   @grip = Grip { floe: ice.id, spot: ice.to_local(spot), target: spot }
+  @press = Press { spot }
   @touched_id = ice.id
   true
 }
 
+// The place in the herd of the walrus that's drawn at a spot. Off the ice, a near miss will do.
+fn Sea.walrus_at(self, spot: Point) -> Int? {
+  if @walruses.find_last_where(one => one.covers(spot)) is some(at) { return at }
+  if @floes.any(ice => ice.contains(spot)) { return none }
+  @walruses.find_last_where(one => (one.center() - spot).length() < 0.42 * one.length())
+}
+
+// Whether the hand is on a walrus, and has yet to move it.
+pub fn Sea.is_pressing(self, one: Walrus) -> Bool { @press?.walrus == one.id }
+
 pub fn Sea.drag(edit self, target: Point) {
+  claim if old @has_nothing_held() { identical(self, old self) }
+  claim if old @press is some(press) and identical(target, press.spot) { identical(self, old self) }
+
+  if @press is some(press) {
+    if not ((target - press.spot).length() >= click_wobble) { return }
+    for edit one in @walruses {
+      if one.id == press.walrus { one.pick_up() }
+    }
+
+    @press = none
+  }
+
   if edit @grip is some(grip) { grip.target = target }
   for edit one in @walruses {
     if one.doing is :held { one.at += target - one.center() }
@@ -409,8 +447,12 @@ pub fn Sea.drag(edit self, target: Point) {
 pub fn Sea.let_go(edit self) {
   claim @has_nothing_held()
   claim if old @has_nothing_held() { identical(self, old self) }
+  claim every at in 0..@walruses.size {
+    (old @walruses)[at].doing is :held or identical(@walruses[at], (old @walruses)[at])
+  }
 
   @grip = none
+  @press = none
   for edit one in @walruses {
     if one.doing is :held { one.drop() }
   }
@@ -437,7 +479,7 @@ pub proof fn survives_a_click(before: Sea, spot: Point) {
 
 // Carries on from a sea that was put aside. The hand and the window may have moved on since then.
 pub fn Sea.resume(edit self, half_width: F64) {
-  claim @grip is none and every one in @walruses { one.doing is not :held }
+  claim @has_nothing_held()
   claim identical(@floes, old @floes) and identical(@half_width, half_width)
 
   @let_go()
@@ -462,6 +504,10 @@ pub fn Sea.step(edit self) {
       and identical(now.angle, was.angle + now.spin * tick)
   }
 
+  // A click mustn't jolt ice that's moving, which could throw a walrus off.
+  if edit @press is some(press) { press.ticks += 1 }
+  is_click = @press is some(press) and press.ticks <= longest_click
+
   spec before = @floes
   for at, edit ice in @floes {
     invariant every done in 0..at {
@@ -470,7 +516,7 @@ pub fn Sea.step(edit self) {
 
     ice.feel_forces(loads_on(ice, @walruses), tick)
     keep_in_sight(edit ice, @half_width)
-    if @grip is some(grip) and grip.floe == ice.id { pull(edit ice, grip) }
+    if @grip is some(grip) and grip.floe == ice.id and not is_click { pull(edit ice, grip) }
   }
 
   bump.resolve(edit @floes)

@@ -17,6 +17,13 @@ const climbing_seconds = 1.5
 // After a tumble, a walrus waits this long before it tries the ice again.
 const sulking_seconds = 5.0
 
+// The outline of the figure in views/walruses.stet, which is 100 long and faces right.
+const silhouette: List<(F64, F64)> = [
+  (-55.0, 1.0), (-52.0, -5.0), (-56.0, -12.0), (-42.0, -11.0), (-34.0, -24.0), (-23.0, -33.0),
+  (4.0, -43.0), (9.0, -46.0), (18.0, -57.0), (26.0, -59.5), (35.0, -58.0), (50.0, -43.0),
+  (49.5, -37.0), (44.0, -36.0), (43.0, -13.0), (38.0, -3.0), (32.0, 1.0),
+]
+
 // A place on a floe, as a distance round its outline.
 pub data Seat { floe: Int, along: F64, sliding_speed: F64 = 0.0 }
 
@@ -154,6 +161,12 @@ pub fn Walrus.length(self) -> F64 { F64(@kind.length) / 100.0 }
 
 pub fn Walrus.center(self) -> Point {
   @at + point(0.0, -0.2 * @length()).rotate(polygon.turn(@angle))
+}
+
+// Whether it's drawn over a spot.
+pub fn Walrus.covers(self, spot: Point) -> Bool {
+  outline = silhouette.map(((x, y)) => point(x * @facing, y) * (@length() / 100.0))
+  polygon.contains(outline, (spot - @at).rotate(polygon.turn(-@angle)))
 }
 
 pub fn Walrus.is_sulking(self) -> Bool { @age < @sulks_until }

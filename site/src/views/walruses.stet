@@ -34,11 +34,15 @@ pub view Animal(one: Walrus) {
     class.swimming={one.doing is :swimming}
     transform="{svg.place(one.at, angle: one.angle)} scale({@size * one.facing} {@size})"
   >
-    <Figure kind={one.kind} is_startled={one.doing is :falling | :held}/>
+    <Figure
+      kind={one.kind}
+      is_startled={one.doing is :falling | :held or bay.sea.is_pressing(one)}
+    />
   </g>
 }
 
-// A walrus that's 100 long and faces right, with the middle of its belly at the origin.
+// A walrus that's 100 long and faces right, with the middle of its belly at the origin. Push goes
+// by the outline of this in rules/walrus.stet.
 pub view Figure(kind: Kind, is_startled: Bool = false) {
   coat = coat_of(kind)
 
