@@ -1,6 +1,6 @@
 import test_tabs { BrowserTab, css, wait }
 import ./gestures { Tool }
-import ./hands { begin_drag, center_of, draw_block, news, open_scene, use_tool }
+import ./hands { begin_drag, center_of, draw_block, figures_are_about, news, open_scene, use_tool }
 
 with test_tabs
 
@@ -85,4 +85,16 @@ test "the pointer doesn't disturb a stroke that the keys began, and Escape aband
   (key, pieces) = each(("enter", 1), ("escape", 0))
   tab.press(key)
   expect tab.count(css(".sketch")) == 0 and tab.count(css(".floe")) == pieces
+}
+
+test "the mouse still draws after a stray press of Space" {
+  tab = open_scene("Open water")
+  draw_block(tab, 8.0, 3.0)
+  tab.press("space")
+  begin_drag(tab, [(6.0, -0.3), (9.0, -0.3), (9.0, 1.7), (6.0, 1.7)])
+  tab.pointer_up()
+  expect news(tab) == "You drew 11,004 kg of ice."
+  expect tab.count(css(".floe")) == 2 and tab.count(css(".sketch")) == 0
+  tab.click("Undo")
+  expect tab.count(css(".floe")) == 1 and figures_are_about(tab) == "44,016 kg"
 }
