@@ -1,4 +1,4 @@
-import test_tabs { BrowserTab, css, wait }
+import test_tabs { BrowserTab, css, open_blank_tab, wait }
 import ./gestures { Tool }
 import ./hands { begin_drag, center_of, draw_block, figures_are_about, news, open_scene, use_tool }
 
@@ -97,4 +97,37 @@ test "the mouse still draws after a stray press of Space" {
   expect tab.count(css(".floe")) == 2 and tab.count(css(".sketch")) == 0
   tab.click("Undo")
   expect tab.count(css(".floe")) == 1 and figures_are_about(tab) == "44,016 kg"
+}
+
+test "with any tool, a press by mouse or finger ends what the keys began, and acts as usual" {
+  set_time_limit(5m)
+  tab = open_blank_tab()
+  by_finger = each(false, true)
+  if by_finger { tab.add_touch_screen() }
+  tab.resize(1200, 850)
+  tab.visit("/")
+  tab.set_frame_rate(10)
+  for button in ["The raft", "Shoo"] { tab.click(button) }
+  tool = each(Tool.all)
+  tab.click(tool.label)
+  drag_by_keys(tab, if tool == :push { [(0, 1), (1, 1)] } else { [(0, -2), (1, -2), (1, -1)] })
+  if by_finger {
+    tab.finger_down(css(".stage"), 450.0, 457.0)
+    for (x, y) in [(450.0, 757.0), (350.0, 757.0)] { tab.finger_move(css(".stage"), x, y) }
+  } else {
+    begin_drag(tab, [(-3.0, 2.0), (-3.0, 8.0), (-5.0, 8.0)])
+  }
+
+  // What's under way is the pointer's, and is all to the left of what the keys did.
+  mark = match tool {
+    :draw => ".sketch"
+    :push => ".hold"
+    :slice => ".blade"
+    :drop => ":nth-child(2 of .walrus)"
+  }
+
+  box = tab.bounding_box(css(mark))
+  expect box.x + box.width < 500.0 and tab.count(css(".floe")) == 1
+  wait(1s)
+  expect tab.count(css(".walrus.riding")) == if tool == :drop { 1 } else { 0 }
 }

@@ -42,8 +42,16 @@ pub fn choose(next: Tool) {
 pub fn press(hand: Hand, spot: Point) {
   claim hold_as_much_ice(bay.timeline, old bay.timeline)
 
+  // Only a pointer that's already down can keep a press from acting, and then it's not disturbed.
+  spec is_second = old @gesture is not :idle and old @owner is :pointer(_) and hand != old @owner
+  claim if is_second {
+    @owner == old @owner and identical(@gesture, old @gesture) and identical(bay.timeline, old bay.timeline)
+  } else {
+    @owner == hand and cancel called
+  }
+
   // Draw begins a line just when the sea has room for another piece.
-  claim if old @gesture is :idle and old @tool == :draw {
+  claim if not is_second and old @tool == :draw {
     (@gesture is :drawing(_)) == (bay.timeline.shown().sea.floes.size < 14)
   }
 
@@ -69,6 +77,11 @@ pub fn press(hand: Hand, spot: Point) {
 pub fn move(hand: Hand, spot: Point) {
   claim (@gesture is :drawing(_)) == (old @gesture is :drawing(_))
   claim hold_as_much_ice(bay.timeline, old bay.timeline)
+
+  // A pointer that's merely passing disturbs nothing.
+  claim if hand != old @owner {
+    identical(@gesture, old @gesture) and identical(bay.timeline, old bay.timeline)
+  }
 
   if hand != @owner { return }
   match edit @gesture {
