@@ -1,6 +1,8 @@
 import test_tabs { BrowserTab, css, open_blank_tab, wait }
 import ./gestures { Tool }
-import ./hands { begin_drag, center_of, draw_block, figures_are_about, news, open_scene, use_tool }
+import ./hands {
+  begin_drag, center_of, draw_block, figures_are_about, news, open_scene, point_to, use_tool,
+}
 
 with test_tabs
 
@@ -76,11 +78,10 @@ test "the crosshair only shows for the keys, and stops at the window's edge" {
   expect x.is_near(11.9, 0.01) and y.is_near(-3.0, 0.01)
 }
 
-test "the pointer doesn't disturb a stroke that the keys began, and Escape abandons it" {
+test "moving the pointer doesn't disturb a stroke that the keys began, and Escape abandons it" {
   tab = open_scene("Open water")
   drag_by_keys(tab, [(0, -2), (2, -2), (2, -1), (0, -1)])
-  begin_drag(tab, [(5.0, 3.0), (6.0, 4.0)])
-  tab.pointer_up()
+  for (x, y) in [(5.0, 3.0), (6.0, 4.0)] { point_to(tab, x, y) }
   expect tab.count(css(".sketch")) == 1
   (key, pieces) = each(("enter", 1), ("escape", 0))
   tab.press(key)

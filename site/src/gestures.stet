@@ -22,7 +22,8 @@ const pen_step = 0.08
 pub var tool = Tool.draw
 pub var gesture = Gesture.idle
 
-// The hand that began the gesture. Any other is ignored until it's over.
+// The hand that began the gesture. Any other is ignored until it's over, except that a pointer's
+// press takes over from the keys.
 var owner = Hand.keys
 
 // A pointer that's let go in another window is never reported.
@@ -45,17 +46,21 @@ pub fn press(hand: Hand, spot: Point) {
   // Only a pointer that's already down can keep a press from acting, and then it's not disturbed.
   spec is_second = old @gesture is not :idle and old @owner is :pointer(_) and hand != old @owner
   claim if is_second {
-    @owner == old @owner and identical(@gesture, old @gesture) and identical(bay.timeline, old bay.timeline)
+    @owner == old @owner
+      and identical(@gesture, old @gesture)
+      and identical(bay.timeline, old bay.timeline)
   } else {
-    @owner == hand and cancel called
+    @owner == hand
   }
+
+  claim is_second or cancel called
 
   // Draw begins a line just when the sea has room for another piece.
   claim if not is_second and old @tool == :draw {
     (@gesture is :drawing(_)) == (bay.timeline.shown().sea.floes.size < 14)
   }
 
-  if @gesture is not :idle and hand != @owner { return }
+  if @gesture is not :idle and @owner is :pointer(_) and hand != @owner { return }
   cancel()
   @owner = hand
   match @tool {
