@@ -1,6 +1,6 @@
 // Whether everything can be seen and pressed, in a window of any size.
 import test_tabs { BoundingBox, BrowserTab, css, open_blank_tab }
-import ./hands { figures, news }
+import ./hands { figures, news, use_tool }
 import ./rules/scenes { Scene }
 
 with test_tabs
@@ -59,4 +59,49 @@ test "on a narrow phone, every control is whole, and the scenes and the help can
 
   tab.tap("How it works")
   expect tab.is_visible("Back to the ice")
+}
+
+// These are the smallest sizes, and both sides of each one at which the layout changes.
+const widths: List<Int> = [320, 389, 390, 567, 568, 720, 721, 1000, 1001, 1100, 1101, 1600]
+const heights: List<Int> = [320, 553, 560, 561, 640, 641, 760, 761]
+
+fn faults_in_any_window(tab: BrowserTab, selector: Str) -> List<Text> {
+  var found = List<Text>()
+  for width in widths {
+    for height in heights {
+      if width < 568 and height < 553 { continue }
+      tab.resize(width, height)
+      found.append(faults(tab, width, height, selector))
+    }
+  }
+
+  found
+}
+
+test "in any window, nothing is cut off or lies over anything else" {
+  set_time_limit(5m)
+  tab = open_window(800, 800, has_touch: each(false, true))
+
+  // This shows the longest hint, label and scene's news.
+  for button in ["Pause", "The raft", "Forward", "Back", "Push", "Units"] { tab.click(button) }
+  shown = each("no cards", "cards", "cards, and the hint for keys")
+  if shown != "no cards" { tab.click("Physics") }
+  if shown == "cards, and the hint for keys" { tab.press("up") }
+  selector = "{controls}, h1, .masthead p, .hint, .figures :is(h2, dl), .time-frame strong"
+  expect faults_in_any_window(tab, selector) == []
+}
+
+test "the longest news leaves the controls and the figures in the clear" {
+  set_time_limit(5m)
+  tab = open_window(1200, 850)
+  tab.set_storage_full(true)
+  for button in ["Pause", "Open water"] { tab.click(button) }
+  for at in 0..7 {
+    (top, bottom) = (-3.0 + F64(at), -2.2 + F64(at))
+    use_tool(tab, "Draw", [(-5.0, top), (5.0, top), (5.0, bottom), (-5.0, bottom)])
+  }
+
+  use_tool(tab, "Slice", [(0.0, -3.5), (0.0, 5.0)])
+  expect news(tab).size > 200 and tab.is_visible(css(".unkept"))
+  expect faults_in_any_window(tab, "{controls}, .hint, .figures dl") == []
 }
