@@ -11,12 +11,30 @@
   --lift: #8ff5d4;
 }
 
+/* Everything that lies over the sea has its own cell, so none of it can cover the rest. If there
+   isn't room for it all, the end of the news gives way. */
 main {
   position: fixed;
   inset: 0;
+  display: grid;
+  grid-template:
+    "title  actions actions" auto
+    "scenes scenes  clock" auto
+    "news   news    ." minmax(0, auto)
+    "panels panels  panels" minmax(min-content, 1fr)
+    "hints  hints   hints" auto
+    "bar    bar     bar" auto
+    / minmax(0, 1fr) auto clamp(16rem, 100vw - 38rem, 30rem);
+  gap: 8px;
+  padding: 20px 24px 16px;
   overflow: hidden;
   color: var(--ink);
 }
+
+.masthead, .dock { display: contents }
+
+/* These let the pointer through to the sea, apart from their controls. */
+.masthead > *, .actions, .panels, .dock > * { position: relative; pointer-events: none }
 
 .stage {
   position: absolute;
@@ -28,26 +46,17 @@ main {
   user-select: none;
 }
 
-/* The words lie over the sky, and let the pointer through to it. */
 .masthead {
-  position: absolute;
-  top: 20px;
-  left: 24px;
-  display: grid;
-  gap: 10px;
-  max-width: 34rem;
-  pointer-events: none;
-
-  h1 { margin: 0; font-size: 2.1rem; line-height: 1.1; letter-spacing: -0.01em }
+  h1 { grid-area: title; place-self: center start; margin: 0; font-size: 2.1rem; line-height: 1.1; letter-spacing: -0.01em }
+  nav { grid-area: scenes; place-self: start; display: flex; gap: 6px; max-width: 100% }
+  .news { grid-area: news; display: grid; align-content: start; gap: 8px; padding-top: 2px; overflow: hidden }
   p { margin: 0; max-width: 27rem; font-size: 1rem; line-height: 1.35 }
   .unkept { font-weight: 600 }
-  nav { display: flex; gap: 6px }
 }
 
 .actions {
-  position: absolute;
-  top: 24px;
-  right: 24px;
+  grid-area: actions;
+  place-self: center end;
   display: flex;
   gap: 20px;
 
@@ -85,14 +94,10 @@ main {
 .stage:not(:focus-visible) ~ .dock .for-keys { display: none }
 
 .dock {
-  position: absolute;
-  inset: auto 0 16px;
-  display: grid;
-  justify-items: center;
-  gap: 8px;
   color: #e4f4fb;
-  pointer-events: none;
 
+  .hints { grid-area: hints; display: grid; place-content: end center; justify-items: center; gap: 8px }
+  .bar { grid-area: bar; justify-self: center }
   .hint { margin: 0; padding: 2px 12px; border-radius: 99px; background: rgb(5 24 45 / 0.55); text-align: center }
 
   .bar, .clock {
@@ -138,13 +143,11 @@ main {
 
 /* The clock is part of the dock on a phone. Elsewhere there's more room for it in the sky. */
 .dock .clock {
-  position: fixed;
-  top: 68px;
-  right: 24px;
+  grid-area: clock / clock / panels;
+  align-self: start;
   flex-wrap: wrap;
   justify-content: space-around;
   gap: 0 2px;
-  width: clamp(16rem, 100vw - 38rem, 30rem);
   padding: 3px;
   border-radius: 14px;
 
@@ -218,12 +221,11 @@ main {
 
 /* The cards sit in the deep corners, where the ice seldom goes. */
 .panels {
-  position: absolute;
-  inset: auto 20px 112px;
+  grid-area: panels;
+  align-self: end;
   display: flex;
   align-items: end;
   justify-content: space-between;
-  pointer-events: none;
 }
 
 .panel {
@@ -282,46 +284,73 @@ main {
 
 @keyframes appear { from { opacity: 0 } }
 
+/* Here the hint for the keys fits between the cards, so they needn't move up for it. */
+@media (min-width: 1101px) {
+  .dock .hints .for-keys { position: absolute; bottom: calc(100% + 8px); justify-self: center }
+}
+
 @media (max-width: 1000px) {
-  .masthead { top: 12px; left: 12px; right: 12px; max-width: none; gap: 8px }
+  main { padding: 12px 12px 16px }
   .masthead h1 { font-size: 1.6rem; line-height: 32px }
   .masthead nav { gap: 4px; overflow-x: auto; scrollbar-width: none; pointer-events: auto }
   .masthead p { font-size: 0.95rem }
-  .actions { top: 12px; right: 12px; gap: 10px }
+  .actions { gap: 10px }
   .actions > div { gap: 4px }
-  .dock .clock { top: 52px; right: 12px }
-  .panels { inset-inline: 12px }
+  .dock :is(.tools, .herd) > button { padding-inline: 10px }
+}
+
+/* The figures reach the waterline here. */
+@media (max-height: 760px) {
+  .time-frame strong { top: 32% }
+}
+
+@media (max-height: 640px) {
+  .chart p, .figures p span { display: none }
 }
 
 /* On a phone, the dock has two rows, and the cards share a strip that scrolls sideways. */
 @media (max-width: 720px) {
-  .masthead nav { margin-bottom: 38px }
-  .masthead button { padding-inline: 9px }
-  .actions { top: 86px; left: 12px; justify-content: space-between }
+  main {
+    grid-template:
+      "title" auto
+      "scenes" auto
+      "actions" auto
+      "news" minmax(36px, auto)
+      "panels" minmax(min-content, 1fr)
+      "hints" auto
+      "clock" auto
+      "bar" auto
+      / minmax(0, 1fr);
+    gap: 6px;
+    padding: 12px 8px 8px;
+  }
+
+  .masthead :is(h1, .news) { margin-left: 4px }
+  .masthead button { padding-inline: 8px; font-size: 13px }
+  .actions { justify-self: stretch; flex-wrap: wrap; justify-content: space-between; gap: 2px }
+  .actions > div { gap: 2px }
   .actions button:not(.icon) { padding-inline: 7px }
 
   /* That row is full, so Units hangs below its end, beside the news. */
   .actions .units { position: absolute; top: calc(100% + 6px); right: 0 }
-  .masthead p { margin-right: 42px }
+  .masthead .news { margin-right: 42px }
 
   .dock {
-    inset: auto 8px 8px;
-
     .hint { font-size: 13px }
-    .clock { position: static; flex-wrap: nowrap; width: 100% }
+    .clock { grid-row: clock; flex-wrap: nowrap }
     .clock :is(.pause, .speed) { width: 36px }
     .clock .word { display: none }
     .bar { flex-direction: column; align-items: stretch; gap: 6px; width: 100% }
-    .tools button, button.call { flex: 1; padding-inline: 6px }
+    .tools > button, .herd > button.call { flex: 1; padding-inline: 4px }
     .herd { padding: 0; border: 0 }
     .herd > button { padding-inline: 8px }
     .kinds button { padding-inline: 5px }
   }
 
   .panels {
-    inset: auto 0 216px;
     align-items: stretch;
     gap: 8px;
+    margin-inline: -8px;
     padding-inline: 8px;
     overflow-x: auto;
     pointer-events: auto;
@@ -332,30 +361,80 @@ main {
   .time-frame strong { top: 12px; right: 0; left: auto; padding-inline: 10px 5px; border-radius: 99px 0 0 99px }
 }
 
+/* On the narrowest phones, "?" hangs there too. */
+@media (max-width: 389px) {
+  .actions .how { position: absolute; top: calc(100% + 6px); right: 0 }
+  .actions .units { right: 40px }
+  .masthead .news { margin-right: 80px }
+  .masthead h1 { font-size: 1.4rem }
+  .masthead p { font-size: 0.85rem }
+  .actions button, .dock button { font-size: 13px }
+}
+
 /* A short phone's dock is packed tighter, to stay clear of the first scene's berg. */
 @media (max-width: 720px) and (max-height: 760px) {
-  .dock {
-    bottom: 4px;
-    gap: 2px;
+  main { gap: 3px; padding-bottom: 4px }
 
+  .dock {
+    .hints { gap: 2px }
     .hint { padding-block: 0; font-size: 12px }
     .bar { gap: 2px; padding: 3px }
     .clock { padding-block: 0 }
     .tools button, .clock :is(button, input) { height: 32px; min-height: 0 }
   }
-
-  .panels { bottom: 172px }
 }
 
 @media (max-height: 560px) {
   .masthead h1 { font-size: 1.3rem }
   .masthead p { max-width: none; font-size: 0.85rem }
-  .dock { bottom: 6px; gap: 2px }
-  .panels { bottom: 70px }
-  .panel { width: 200px; padding: 8px 12px }
+  .panel { width: 200px; padding: 6px 12px; font-size: 13px; line-height: 1.3 }
+  .panel h2 { margin-bottom: 2px; font-size: 14px }
   .panel p { display: none }
+  .figures dl { gap: 1px }
 }
 
-@media (max-height: 560px) and (min-width: 721px) {
-  .masthead p { max-width: calc(100vw - 20rem) }
+/* On a phone that's held sideways, the clock and the dock are each one row, with one hint. */
+@media (max-height: 560px) and (min-width: 568px) {
+  main { gap: 3px 8px; padding: 6px 8px 4px; grid-template-columns: minmax(0, 1fr) auto clamp(18rem, 100vw - 30rem, 30rem) }
+  .masthead nav, .actions { min-height: 36px; align-items: center }
+  .masthead .news { grid-column: 1 / -1; margin-right: 110px }
+  .time-frame strong { top: 84px; right: 0; left: auto; padding-inline: 10px 5px; border-radius: 99px 0 0 99px; font-size: 13px }
+  .stage:focus-visible ~ .dock .hint:not(.for-keys) { display: none }
+
+  .dock {
+    .hint { padding-block: 0; font-size: 12px }
+    .bar { padding: 3px }
+    .clock { grid-row: clock; flex-wrap: nowrap; padding-block: 0 }
+    .clock :is(button, input) { height: 32px }
+    .clock :is(button, .pause, .speed) { width: 36px; min-width: 0 }
+    .clock .word { display: none }
+  }
+}
+
+/* If it's a small one, the clock is beside the hint, and each tool's name is under its icon. */
+@media (max-height: 560px) and (568px <= width <= 720px) {
+  main {
+    grid-template:
+      "title  actions actions" auto
+      "scenes scenes  scenes" auto
+      "news   news    news" minmax(0, auto)
+      "panels panels  panels" minmax(min-content, 1fr)
+      "hints  hints   clock" auto
+      "bar    bar     bar" auto
+      / minmax(0, 1fr) auto 55%;
+  }
+
+  .masthead h1 { font-size: 1rem; line-height: 1.1 }
+  .masthead .news { margin-right: 0 }
+  .actions { flex-wrap: nowrap; gap: 6px }
+  .actions .units { position: static }
+  .time-frame strong { top: 46px }
+  .panels { pointer-events: none }
+
+  .dock {
+    .clock { align-self: end }
+    .bar { flex-direction: row; gap: 6px }
+    .tools, .herd { flex: auto }
+    .tools button { flex-direction: column; gap: 1px; height: 44px; font-size: 12px; line-height: 1.2 }
+  }
 }

@@ -62,8 +62,10 @@ view Page() {
           <button class="small" on.click={play.open(scene)}>{scene.title}</button>
         }
       </nav>
-      <p role="status">{play.news.line(play.units)}</p>
-      <Warning/>
+      <div class="news">
+        <p role="status">{play.news.line(play.units)}</p>
+        <Warning/>
+      </div>
     </header>
     <Actions/>
     if play.shows_physics and play.measures is some(reading) {

@@ -53,6 +53,7 @@ test "on a narrow phone, every control is whole, and the scenes and the help can
   tab = open_window(width, height)
   expect faults(tab, width, height, controls) == []
   for scene in Scene.all {
+    if scene == :open_sea { tab.scroll_by(css(".masthead nav"), 200.0, 0.0) }
     tab.tap(scene.title)
     expect news(tab) == scene.blurb
   }
@@ -104,4 +105,24 @@ test "the longest news leaves the controls and the figures in the clear" {
   use_tool(tab, "Slice", [(0.0, -3.5), (0.0, 5.0)])
   expect news(tab).size > 200 and tab.is_visible(css(".unkept"))
   expect faults_in_any_window(tab, "{controls}, .hint, .figures dl") == []
+}
+
+test "in the smallest windows, with the cards out, the pointer reaches every button and the sea" {
+  set_time_limit(120s)
+  (width, height) = each((320, 553), (568, 320))
+  tab = open_window(width, height)
+  for button in ["Pause", "The raft", "Melt", "Undo", "Forward", "Physics"] { tab.tap(button) }
+  for button in [
+    "The raft", "Dunk", "Roll", "Split", "Melt", "Physics", "Units", "Undo", "Redo", "How it works",
+    "Back", "Play", "Forward", "Speed", "Time", "Draw", "Push", "Slice", "Drop", "A calf", "A cow",
+    "A bull", "Call a walrus", "Shoo",
+  ] {
+    // This fails if anything else is at that point.
+    box = tab.bounding_box(button)
+    tab.point_at(button, box.width / 2.0, box.height / 2.0)
+  }
+
+  tab.point_at(css(".stage"), F64(width) / 2.0, F64(height) * 0.42)
+  tab.tap("How it works")
+  expect faults(tab, width, height, ".help button") == []
 }

@@ -42,7 +42,7 @@ pub view Actions() {
       >
         <Icon name={icons.redo_2}/>
       </button>
-      <button class="small icon" aria-label="How it works" on.click={run(:help)}>"?"</button>
+      <button class="small icon how" aria-label="How it works" on.click={run(:help)}>"?"</button>
     </div>
   </div>
 }

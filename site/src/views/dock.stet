@@ -10,10 +10,12 @@ import ./walruses { Figure }
 
 pub view Dock() {
   <footer class="dock">
-    <p class="hint for-keys">
-      "Arrows move, and faster with Shift. Space presses, and then lets go."
-    </p>
-    <p class="hint">{gestures.tool.hint}</p>
+    <div class="hints">
+      <p class="hint for-keys">
+        "Arrows move, and faster with Shift. Space presses, and then lets go."
+      </p>
+      <p class="hint">{gestures.tool.hint}</p>
+    </div>
     <ClockControls/>
     <div class="bar">
       <div class="tools" role="group" aria-label="Tools">
