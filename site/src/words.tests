@@ -77,7 +77,7 @@ test "the help gives its weights in either unit and its lengths in meters, and l
   (tab, ice, sea) = if each(false, true) {
     (open_in_pounds(), "2,022 lb", "2,260 lb")
   } else {
-    (open_page(), "917 kg", "1025 kg")
+    (open_page(), "917 kg", "1,025 kg")
   }
 
   tab.click("How it works")
