@@ -32,12 +32,7 @@ pub fn figure(number: Int, units: Units) -> Text { "{number.with_commas()} {unit
 pub fn weight(kilograms: Int, units: Units) -> Text { figure(units.of(kilograms), units) }
 
 // The weight of a cubic meter.
-pub fn density(kilograms: F64, units: Units) -> Text {
-  match units {
-    :kilograms => "{kilograms.to_fixed(0)} kg"
-    :pounds => figure(units.of_measured(kilograms), units)
-  }
-}
+pub fn density(kilograms: F64, units: Units) -> Text { figure(units.of_measured(kilograms), units) }
 
 pub fn time_ago(tenths: Int) -> Text {
   if tenths == 0 { "Now" } else { "{tenths / 10}.{tenths % 10} s ago" }
