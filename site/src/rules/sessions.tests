@@ -1,7 +1,7 @@
 // Random sessions, to check what has to hold whatever someone does.
 import ./haul_out { Kind }
 import ./kept
-import ./polygon { Point, Segment, point }
+import ./polygon { Point, Segment, point, rectangle }
 import ./room { Watch }
 import ./scales
 import ./scenes { Scene }
@@ -105,28 +105,74 @@ pub fn check_it_settles(edit sea: Sea) {
   expect sea.walruses.all(one => one.at.x.abs() < sea.half_width + 7.0 and one.at.y.abs() < 8.0)
 
   // Ice that was pinned under other ice can slip out late, and drag holds it back as it comes up.
+  // The rest has to balance meanwhile, and then all of it is weighed again.
   for tries_left in reverse 0..3 {
-    depths = sea.floes.map(ice => ice.motion.at.y)
-    (weight, lift) = total_forces(edit sea)
-    has_come_up = any at in 0..depths.size { depths[at] - sea.floes[at].motion.at.y > 2.0 }
-    if has_come_up and tries_left > 0 { continue }
+    before = copy sea
+    forces = total_forces(edit sea)
+    excused = if tries_left > 0 { rising_or_touched(before, sea) } else { Set<Int>() }
+    settled = forces.filter(piece => not excused.has(piece.floe))
+    (weight, lift) = (settled.sum(piece => piece.weight), settled.sum(piece => piece.lift))
     expect lift.is_near(weight, 0.02 * weight)
-    return
+    if excused.is_empty() { return }
   }
 }
 
+const steps_to_weigh = 900
+
+data Forces { floe: Int, weight: F64 = 0.0, lift: F64 = 0.0 }
+
 // Ice that's still bobbing has too much lift and too little by turns, so this adds up 15 seconds.
-fn total_forces(edit sea: Sea) -> (F64, F64) {
-  var weight = 0.0, lift = 0.0
-  for _ in 0..900 {
+fn total_forces(edit sea: Sea) -> List<Forces> {
+  var forces = sea.floes.map(ice => Forces { floe: ice.id })
+  for _ in 0..steps_to_weigh {
     sea.step()
-    for ice in sea.floes {
-      weight += F64(ice.weight) + sea.loads_on(ice).sum(load => load.kilograms)
-      lift += ice.lift()?.kilograms else 0.0
+    for at, ice in sea.floes {
+      forces[at].weight += F64(ice.weight) + sea.loads_on(ice).sum(load => load.kilograms)
+      forces[at].lift += ice.lift()?.kilograms else 0.0
     }
   }
 
-  (weight, lift)
+  forces
+}
+
+// The floes that rose over 2 m while they were weighed, and the ice that they touched. That takes
+// in a whole pile, since a piece on top can't be weighed without the one that bears it.
+fn rising_or_touched(take sea: Sea, after: Sea) -> Set<Int> {
+  var found = Set<Int>()
+  for at, ice in sea.floes {
+    if ice.motion.at.y - after.floes[at].motion.at.y > 2.0 { found.add(ice.id) }
+  }
+
+  if found.is_empty() { return found }
+  var touches = Set<(Int, Int)>()
+  for _ in 0..steps_to_weigh {
+    sea.step()
+    for at, ice in sea.floes {
+      for other in sea.floes[..at] {
+        if polygon.overlap(ice.outline(), other.outline()) { touches.add((ice.id, other.id)) }
+      }
+    }
+  }
+
+  for _ in sea.floes {
+    for (a, b) in touches {
+      if found.has(a) { found.add(b) }
+      if found.has(b) { found.add(a) }
+    }
+  }
+
+  found
+}
+
+test "rising ice excuses the pile that it comes up under, and not the piece beside that" {
+  var sea = Sea(13.0)
+  riser = sea.add_ice(rectangle(-2.0, 5.0, 4.0, 1.0))
+  slab = sea.add_ice(rectangle(-4.0, -0.3, 8.0, 3.0))
+  rider = sea.add_ice(rectangle(-1.0, -0.9, 2.0, 0.5))
+  sea.add_ice(rectangle(7.0, -0.2, 4.0, 2.0))
+  before = copy sea
+  _ = total_forces(edit sea)
+  expect rising_or_touched(before, sea) == Set.of([riser, slab, rider])
 }
 
 test "a climb ends when the ice rolls its place out of reach" {
