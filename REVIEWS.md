@@ -1,5 +1,8 @@
 # Reviews
 
+Bugs 1 to 5 below have since been fixed, and Space no longer turns the mouse off. The owner has
+settled the other questions as they were, and README.md records that.
+
 ## 2027-01-09, at acd557d
 
 Points are in meters, across and then down from the surface. Times are the sea's. Each finding was
