@@ -196,3 +196,37 @@ test "a drag from the ice just under a bull takes the ice" {
   wait(5s)
   expect figures(tab)[3..] == ["49,200 kg", "100.0%"]
 }
+
+fn draw_gap(tab: BrowserTab, gap: F64, width: F64, top: F64, bottom: F64) {
+  for left in [-gap / 2.0 - width, gap / 2.0] {
+    use_tool(tab, "Draw", [
+      (left, top),
+      (left + width, top),
+      (left + width, bottom),
+      (left, bottom),
+    ])
+  }
+}
+
+test "a walrus who's dropped between two blocks climbs one of them" {
+  set_time_limit(120s)
+  (walrus, gap) = each(("A bull", 1.0), ("A cow", 0.6))
+  tab = open_scene("Open water")
+  draw_gap(tab, gap, 6.0, -0.3, 2.7)
+  tab.click(walrus)
+  use_tool(tab, "Drop", [(0.0, -2.0)])
+  expect becomes_true(30s, () => tab.count(css(".walrus.riding")) == 1)
+}
+
+test "a bull who's dropped between two calves' blocks says there's no room" {
+  set_time_limit(120s)
+  tab = open_scene("Open water")
+  draw_gap(tab, 0.6, 2.6, -0.2, 1.6)
+  tab.click("A calf")
+  for x in [-1.6, 1.6] { use_tool(tab, "Drop", [(x, -2.0)]) }
+  wait(10s)
+  tab.click("A bull")
+  use_tool(tab, "Drop", [(0.0, -2.0)])
+  expect becomes_true(30s, () => tab.texts(css(".complaint")) == ["No room!"])
+  expect tab.count(css(".walrus.riding")) == 2 and tab.count(css(".walrus.swimming")) == 1
+}
