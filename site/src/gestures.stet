@@ -46,13 +46,10 @@ pub fn press(hand: Hand, spot: Point) {
   // Only a pointer that's already down can keep a press from acting, and then it's not disturbed.
   spec is_second = old @gesture is not :idle and old @owner is :pointer(_) and hand != old @owner
   claim if is_second {
-    @owner == old @owner
-      and identical(@gesture, old @gesture)
-      and identical(bay.timeline, old bay.timeline)
-  } else {
-    @owner == hand
+    identical(@gesture, old @gesture) and identical(bay.timeline, old bay.timeline)
   }
 
+  claim @owner == if is_second { old @owner } else { hand }
   claim is_second or cancel called
 
   // Draw begins a line just when the sea has room for another piece.
