@@ -59,7 +59,6 @@ pub fn press(hand: Hand, spot: Point) {
 
   if @gesture is not :idle and @owner is :pointer(_) and hand != @owner { return }
   cancel()
-  @owner = hand
   match @tool {
     :draw => if play.ask_to_draw() { @gesture = :drawing([spot]) }
     :slice => @gesture = :slicing(Segment { from: spot, to: spot })
@@ -73,6 +72,7 @@ pub fn press(hand: Hand, spot: Point) {
     }
   }
 
+  @owner = hand
   play.note_use()
 }
 
