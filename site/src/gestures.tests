@@ -1,5 +1,8 @@
 import test_tabs { css, open_blank_tab, wait }
-import ./hands { begin_drag, center_of, draw_block, news, open_scene, point_to, use_tool }
+import ./hands {
+  begin_drag, center_of, draw_block, figures, figures_are_about, news, open_paused, open_scene,
+  point_to, use_tool,
+}
 
 with test_tabs
 
@@ -92,4 +95,52 @@ test "a full sea refuses Draw at the press, by pointer or by keys, until a piece
   tab.click("Melt")
   use_tool(tab, "Draw", stroke)
   expect news(tab) == "You drew 3,668 kg of ice." and tab.count(css(".floe")) == 14
+}
+
+test "a press that never moves holds sunken ice down, until it's let go" {
+  set_time_limit(120s)
+  tab = open_paused("Open water")
+  use_tool(tab, "Draw", [(-2.0, 3.0), (2.0, 3.0), (2.0, 5.0), (-2.0, 5.0)])
+  for button in ["Push", "Play"] { tab.click(button) }
+  begin_drag(tab, [(0.0, 4.0)])
+  wait(10s)
+  expect figures(tab)[2..] == ["14,672 kg", "16,400 kg", "100.0%"]
+  tab.pointer_up()
+  wait(40s)
+  expect figures(tab)[4] == "89.5%"
+}
+
+test "a block that's drawn inside another is raised clear of it" {
+  tab = open_paused("Open water")
+  draw_block(tab, 8.0, 3.0)
+  use_tool(tab, "Draw", [(-1.0, 0.5), (1.0, 0.5), (1.0, 1.5), (-1.0, 1.5)])
+  expect news(tab) == "You drew 3,668 kg of ice." and figures(tab)[3..] == ["0 kg", "0.0%"]
+  (x, y) = center_of(tab, ":nth-child(2 of .floe) .face")
+  expect x.is_near(0.0, 0.001) and y.is_near(-1.0, 0.001)
+}
+
+// Twelve teeth on a bar, clockwise from the top of the first.
+fn comb() -> List<(F64, F64)> {
+  teeth = List
+    .filled_by(12, at => F64(at) - 6.0)
+    .flat_map(left => [(left, 1.0), (left, -2.0), (left + 0.5, -2.0), (left + 0.5, 1.0)])
+  teeth[1..47] + [(5.5, 2.0), (-6.0, 2.0)]
+}
+
+test "a comb with 48 corners is kept as drawn, and one stroke takes off all twelve tips" {
+  set_time_limit(120s)
+  tab = open_paused("Open water")
+  use_tool(tab, "Draw", comb())
+  corners = tab.attribute(css(".face"), "points") else ""
+  expect corners.words().list().size == 48 and figures_are_about(tab) == "54,103 kg"
+  use_tool(tab, "Slice", [(-7.0, -1.0), (7.0, -1.0)])
+  parts = news(tab).strip_prefix("Sliced: 54,103 kg = ")?.strip_suffix(".") else ""
+  expect parts.split_text(" + ").list().sorted() == ["43,099"] + List.filled(12, "917")
+  expect tab.count(css(".floe")) == 13
+}
+
+test "only the larger loop of a figure of eight becomes ice" {
+  tab = open_scene("Open water")
+  use_tool(tab, "Draw", [(-4.0, -6.0), (2.0, -3.0), (2.0, -5.0), (-4.0, -2.0)])
+  expect news(tab) == "You drew 14,672 kg of ice." and tab.count(css(".floe")) == 1
 }

@@ -126,3 +126,12 @@ test "in the smallest windows, with the cards out, the pointer reaches every but
   tab.tap("How it works")
   expect faults(tab, width, height, ".help button") == []
 }
+
+test "Physics starts on in a window that's at least 900 wide, and resizing leaves it alone" {
+  (width, later_width, is_on) = each((899, 1200, false), (900, 600, true))
+  tab = open_window(width, 700, has_touch: false)
+  expect tab.is_visible(css(".figures")) == is_on
+  tab.resize(later_width, 700)
+  expect tab.is_visible(css(".figures")) == is_on
+  expect tab.attribute("Physics", "aria-pressed") == "{is_on}"
+}

@@ -1,5 +1,7 @@
 import test_tabs { BrowserTab, becomes_true, css, open_tab, wait }
-import ./hands { begin_drag, center_of, draw_block, figures, news, open_scene, use_tool }
+import ./hands {
+  begin_drag, center_of, draw_block, figures, news, open_paused, open_scene, point_to, use_tool,
+}
 
 with test_tabs
 
@@ -229,4 +231,43 @@ test "a bull who's dropped between two calves' blocks says there's no room" {
   use_tool(tab, "Drop", [(0.0, -2.0)])
   expect becomes_true(30s, () => tab.texts(css(".complaint")) == ["No room!"])
   expect tab.count(css(".walrus.riding")) == 2 and tab.count(css(".walrus.swimming")) == 1
+}
+
+test "a bull stays aboard until the press on him has moved 8 cm, and can then be carried" {
+  set_time_limit(120s)
+  tab = open_with_a_bull_aboard()
+  tab.click("Push")
+  begin_drag(tab, [(0.0, -0.6), (0.06, -0.6)])
+  wait(3s)
+  expect figures(tab)[1] == "1,500 kg"
+  point_to(tab, 0.1, -0.6)
+  expect figures(tab)[1] == "0 kg"
+  point_to(tab, 0.0, -3.0)
+  tab.pointer_up()
+  wait(15s)
+  expect figures(tab)[1] == "1,500 kg"
+}
+
+// Where each walrus is drawn, and 1 if it faces right or -1 if it faces left.
+fn places_and_facings(tab: BrowserTab) -> List<(F64, F64, F64)> {
+  List.filled_by(tab.count(css(".walrus")), at => {
+    transform = tab.attribute(css(":nth-child({at + 1} of .walrus)"), "transform") else ""
+    words = transform.replace("(", " ").replace(")", " ").replace(",", " ").words().list()
+    [x, y, _, scale_across, _] = words.filter_map(word => word.to_float())
+      else panic("a walrus has a place, a tilt and a scale")
+    (x, y, scale_across.sign())
+  })
+}
+
+test "called walruses start out of sight, on each side by turns, and each call is a step to undo" {
+  tab = open_paused("Open water")
+  for button in ["A calf", "Call a walrus"] { tab.click(button) }
+  tab.press("w")
+  tab.click("Call a walrus")
+  left = (-13.0, 1.5, 1.0)
+  right = (13.0, 1.5, -1.0)
+  expect places_and_facings(tab) == [left, right, left]
+  expect news(tab) == "Here comes a calf, all 400 kg of it."
+  tab.click("Undo")
+  expect places_and_facings(tab) == [left, right]
 }
