@@ -7,19 +7,6 @@ import ./shapes { Offset, floe_of, outline_of }
 import ./sketch
 import ./walrus
 
-// The random sessions call this after each thing that they do.
-pub fn check_it_comes_back(take left: Sea) {
-  var found = left.kept().sea(left.half_width) else panic("a real sea was refused")
-  expect found.chosen()?.id == left.chosen()?.id
-  if left.walruses.any(one => one.doing is :climbing(_)) { return }
-
-  // Nothing that matters is lost, since it carries on just as it would have.
-  left.let_go()
-  left.step()
-  found.step()
-  expect found == left
-}
-
 test "any scribble comes back, however it's sliced" (
   stroke: List<(Offset, Offset)>,
   slices: List<(Offset, Offset)>,

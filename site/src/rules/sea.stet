@@ -1,4 +1,5 @@
-// Everything that's in the sea, and all that can happen to it.
+// Everything that's in the sea, how things come and go, and how it all moves on. Its parts have the
+// rest: cutting.stet slices and splits, handling.stet is the hand, and kept.stet is what's saved.
 import ./bump
 import ./floe { Floe, KeptFloe, Load, Motion, are_same_ice, total_weight }
 import ./haul_out { Kind }
@@ -7,6 +8,8 @@ import ./knife
 import ./polygon { Point, Segment, point }
 import ./walrus { KeptWalrus, Walrus }
 import ./water
+
+part cutting, handling, kept
 
 // The sea always moves on by this many seconds at a time, so it acts alike on every screen.
 pub const tick = 1.0 / 60.0
@@ -17,18 +20,7 @@ pub const most_walruses = 12
 // Dunk only pushes ice whose top is less than this many meters down.
 const deepest_dunk = 1.0
 
-// A press is only a click until it has moved this many meters. On ice, it's also a hold once it has
-// lasted this many ticks.
-const click_wobble = 0.08
-const longest_click = 30
-
 pub type Refusal = too_much_ice | too_many_walruses | nothing_cut
-
-// A hand that's pulling `spot`, a place on a floe's shape, toward `target`.
-pub data Grip { floe: Int, spot: Point, target: Point }
-
-// A press that hasn't moved from `spot`, and the walrus that it's on, if any.
-data Press { spot: Point, walrus: Int? = none, ticks: Int = 0 }
 
 pub type Sea {
   pub readonly floes: List<Floe> = [],
@@ -60,8 +52,6 @@ spec fn have_own_ids(floes: [Floe]) -> Bool {
   }
 }
 
-spec fn weights(floes: [Floe]) -> [Int] { floes.map(ice => Int(ice.weight)) }
-
 pub spec fn have_as_much_ice(now: Sea, before: Sea) -> Bool {
   total_weight(now.floes) == total_weight(before.floes)
 }
@@ -76,87 +66,7 @@ pub spec fn are_same_but_for_choice(now: Sea, before: Sea) -> Bool {
     and now.next_id == before.next_id
 }
 
-pub spec fn Sea.has_nothing_held(self) -> Bool {
-  @grip is none and @press is none and every one in @walruses { one.doing is not :held }
-}
-
 pub fn Sea.new(half_width: F64) -> Sea { Sea { half_width } }
-
-// What's kept of a sea from one visit to the next. It may have been damaged in between.
-pub data KeptSea {
-  floes: List<KeptFloe>,
-  walruses: List<KeptWalrus>,
-  touched_id: Int?,
-  next_id: Int,
-}
-
-pub fn Sea.kept(self) -> KeptSea {
-  KeptSea {
-    floes: @floes.map(ice => ice.kept()),
-    walruses: @walruses.map(one => one.kept()),
-    touched_id: @touched_id,
-    next_id: @next_id,
-  }
-}
-
-// This is none if any part of what was kept breaks the sea's rules.
-pub fn KeptSea.sea(self, half_width: F64) -> Sea? {
-  claim if result is some(found) {
-    found.grip is none
-      and identical(found.half_width, half_width)
-      and every one in found.walruses { one.doing is not :held | :climbing(_) }
-  }
-
-  if @floes.size > most_floes or @walruses.size > most_walruses { return none }
-
-  // Nobody makes this many things, and it leaves room to count on.
-  if not (0 <= @next_id <= 1_000_000_000_000) { return none }
-  if @touched_id is some(id) and id >= @next_id { return none }
-  if not @floes.all(ice => 0 <= ice.id < @next_id and ice.is_sound()) { return none }
-  if not @walruses.all(one => one.is_sound(@next_id)) { return none }
-  if has_repeat(@floes.map(ice => ice.id)) or has_repeat(@walruses.map(one => one.id)) {
-    return none
-  }
-
-  Sea {
-    floes: @floes.map(ice => ice.floe()),
-    walruses: @walruses.map(one => one.walrus()),
-    half_width,
-    touched_id: @touched_id,
-    next_id: @next_id,
-  }
-}
-
-fn has_repeat(ids: [Int]) -> Bool {
-  claim result == any later in 0..ids.size {
-    any earlier in 0..later { ids[earlier] == ids[later] }
-  }
-
-  for at, id in ids {
-    if ids[..at].has(id) { return true }
-  }
-
-  false
-}
-
-// A sea that's brought back has just the ice and the walruses that it had, where they were.
-pub proof fn comes_back_alike(left: Sea, half_width: F64) {
-  claim if left.kept().sea(half_width) is some(found) {
-    floe.lie_alike(found.floes, left.floes)
-      and found.touched_id == left.touched_id
-      and found.walruses.size == left.walruses.size
-      and every at in 0..left.walruses.size {
-        (now, was) = (found.walruses[at], left.walruses[at])
-        now.id == was.id
-          and now.kind == was.kind
-          and if was.doing is :climbing(_) {
-            now.doing is :swimming
-          } else {
-            identical(now.at, was.at) and identical(now.seat(), was.seat())
-          }
-      }
-  }
-}
 
 pub fn Sea.floe(self, id: Int) -> read Floe? { @floes.first_where(ice => ice.id == id) }
 
@@ -244,237 +154,12 @@ pub fn Sea.call_walrus(edit self, kind: Kind) {
   @add_walrus(kind, point(side * (@half_width + 1.0), 1.5))
 }
 
-// A new walrus that's in the hand, to be dropped by `let_go`.
-pub fn Sea.dangle_walrus(edit self, kind: Kind, at: Point) {
-  @add_walrus(kind, at)
-  @walruses[@walruses.size - 1].pick_up()
-  @drag(at)
-}
-
 pub fn Sea.shoo_walruses(edit self) { @walruses.clear() }
 
 pub fn Sea.loads_on(self, ice: Floe) -> List<Load> { loads_on(ice, @walruses) }
 
 fn loads_on(ice: Floe, walruses: [Walrus]) -> List<Load> {
   walruses.filter_map(one => one.load_on(ice))
-}
-
-spec fn is_aboard(one: Walrus, floes: [Floe]) -> Bool {
-  floes.any(ice => ice.id == one.seat()?.floe)
-}
-
-// Whether each walrus is where it was, and still counts on a floe if it did before.
-spec fn are_still_aboard(now: [Walrus], floes: [Floe], before: [Walrus], wholes: [Floe]) -> Bool {
-  now.size == before.size and every at in 0..now.size {
-    identical(now[at].at, before[at].at)
-      and if is_aboard(before[at], wholes) { is_aboard(now[at], floes) }
-  }
-}
-
-// What a stroke of the knife did to one floe.
-pub data Cut { whole: Int, pieces: List<Int> }
-
-pub fn Sea.slice(edit self, stroke: Segment) -> List<Cut> {
-  // No ice is made or lost, and a slice that's refused changes nothing.
-  claim total_weight(@floes) == total_weight(old @floes)
-  claim if fails { identical(self, old self) }
-
-  // The sum that's reported for each floe is right.
-  claim if succeeds {
-    every cut in result { cut.pieces.sum() == cut.whole and cut.pieces.size >= 2 }
-  }
-
-  // The pieces that are reported are the ones that are new in the sea, weight for weight.
-  claim if succeeds {
-    result.flat_map(cut => cut.pieces) == weights(@floes.filter(ice => ice.id >= old @next_id))
-  }
-
-  // The wholes that are reported are the floes that were in the way, and the rest are as they were.
-  spec in_the_way = (old @floes).filter(ice => knife.divides(ice, stroke))
-  spec missed = (old @floes).filter(ice => not knife.divides(ice, stroke))
-  claim if succeeds {
-    result.map(cut => cut.whole) == weights(in_the_way)
-      and identical(@floes.filter(ice => ice.id < old @next_id), missed)
-  }
-
-  // It's refused only if nothing is in the way, or the pieces wouldn't fit in the sea.
-  claim (fails :nothing_cut) == in_the_way.is_empty()
-  claim (fails :too_much_ice) == ((old @floes).sum(ice => knife.piece_count(ice, stroke)) > 14)
-  claim never fails :too_many_walruses
-
-  claim are_still_aboard(@walruses, @floes, old @walruses, old @floes)
-
-  var floes = List<Floe>(), cuts = List<Cut>(), next_id = @next_id
-  var walruses = @walruses
-  for at, ice in @floes {
-    invariant next_id >= @next_id
-    invariant every made in floes { made.id < next_id }
-    invariant every made in floes {
-      every later in at..@floes.size { made.id != @floes[later].id }
-    }
-
-    invariant have_own_ids(floes)
-    invariant cuts.flat_map(cut => cut.pieces) == weights(floes.filter(made => made.id >= @next_id))
-    invariant cuts.map(cut => cut.whole)
-      == weights(@floes[..at].filter(done => knife.divides(done, stroke)))
-    invariant identical(
-      floes.filter(made => made.id < @next_id),
-      @floes[..at].filter(done => not knife.divides(done, stroke)),
-    )
-    invariant are_still_aboard(walruses, floes + @floes[at..], @walruses, @floes)
-    invariant floes.size == @floes[..at].sum(done => knife.piece_count(done, stroke))
-
-    pieces = knife.slice(ice, stroke, next_id)
-    if pieces.size == 1 {
-      floes.push(ice)
-      continue
-    }
-
-    cuts.push(Cut { whole: ice.weight, pieces: pieces.map(piece => Int(piece.weight)) })
-    for edit one in walruses { one.reseat(ice, pieces) }
-    next_id += pieces.size
-    floes.append(pieces)
-  }
-
-  if cuts.is_empty() { fail Refusal.nothing_cut }
-  if floes.size > most_floes { fail Refusal.too_much_ice }
-  @floes = floes
-  @walruses = walruses
-  @next_id = next_id
-  cuts
-}
-
-// Slices one floe from top to bottom, through its center of weight.
-pub fn Sea.split(edit self, id: Int) -> Cut {
-  // Every other floe is still there, just as it was.
-  claim every ice in old @floes { ice.id == id or @floes.any(kept => identical(kept, ice)) }
-
-  // As with a slice, no ice is made or lost, and a refusal changes nothing.
-  claim total_weight(@floes) == total_weight(old @floes)
-  claim if fails { identical(self, old self) }
-
-  // The sum that's reported is right, and it's that floe's.
-  claim if succeeds {
-    result.pieces.sum() == result.whole
-      and old @floes.any(ice => ice.id == id and ice.weight == result.whole)
-  }
-
-  // The pieces that are reported are the ones that are new in the sea, and that floe has gone.
-  claim if succeeds {
-    result.pieces.size >= 2
-      and result.pieces == weights(@floes.filter(ice => ice.id >= old @next_id))
-      and every ice in @floes { ice.id != id }
-  }
-
-  // It succeeds whenever the stroke divides that floe into pieces that fit in the sea.
-  claim every ice in old @floes {
-    if ice.id == id {
-      count = knife.piece_count(ice, plumb_line(ice))
-      succeeds == (count > 1 and old @floes.size - 1 + count <= 14)
-    }
-  }
-
-  claim are_still_aboard(@walruses, @floes, old @walruses, old @floes)
-
-  at = @floes.find_where(ice => ice.id == id) else fail Refusal.nothing_cut
-  ice = @floes[at]
-  prove every other in 0..@floes.size { other == at or @floes[other].id != id }
-  pieces = knife.slice(ice, plumb_line(ice), @next_id)
-  if pieces.size == 1 { fail Refusal.nothing_cut }
-  if @floes.size - 1 + pieces.size > most_floes { fail Refusal.too_much_ice }
-  cut = Cut { whole: ice.weight, pieces: pieces.map(piece => Int(piece.weight)) }
-  for edit one in @walruses { one.reseat(ice, pieces) }
-  @floes = @floes[..at] + pieces + @floes[at + 1..]
-  @next_id += pieces.size
-  cut
-}
-
-fn plumb_line(ice: Floe) -> Segment {
-  bounds = polygon.bounds(ice.outline())
-  x = ice.motion.at.x
-  Segment { from: point(x, bounds.low.y - 0.01), to: point(x, bounds.high.y + 0.01) }
-}
-
-// Takes hold of the walrus or the ice at `spot`. Returns false if there's nothing there.
-pub fn Sea.grab(edit self, spot: Point) -> ignorable Bool {
-  claim every at in 0..@walruses.size {
-    (old @walruses)[at].seat() is none or identical(@walruses[at], (old @walruses)[at])
-  }
-
-  if @walrus_at(spot) is some(at) {
-    // One who's aboard is lifted as the press moves, since it might not land there again.
-    if @walruses[at].seat() is none { @walruses[at].pick_up() }
-    @press = Press { spot, walrus: @walruses[at].id }
-    return true
-  }
-
-  ice = @floes.first_where(ice => ice.contains(spot)) else return false
-  @grip = Grip { floe: ice.id, spot: ice.to_local(spot), target: spot }
-  @press = Press { spot }
-  @touched_id = ice.id
-  true
-}
-
-// The place in the herd of the walrus that's drawn at a spot. Off the ice, a near miss will do.
-fn Sea.walrus_at(self, spot: Point) -> Int? {
-  if @walruses.find_last_where(one => one.covers(spot)) is some(at) { return at }
-  if @floes.any(ice => ice.contains(spot)) { return none }
-  @walruses.find_last_where(one => (one.center() - spot).length() < 0.42 * one.length())
-}
-
-// Whether the hand is on a walrus, and has yet to move it.
-pub fn Sea.is_pressing(self, one: Walrus) -> Bool { @press?.walrus == one.id }
-
-pub fn Sea.drag(edit self, target: Point) {
-  claim if old @has_nothing_held() { identical(self, old self) }
-  claim if old @press is some(press) and identical(target, press.spot) { identical(self, old self) }
-
-  if @press is some(press) {
-    if not ((target - press.spot).length() >= click_wobble) { return }
-    for edit one in @walruses {
-      if one.id == press.walrus { one.pick_up() }
-    }
-
-    @press = none
-  }
-
-  if edit @grip is some(grip) { grip.target = target }
-  for edit one in @walruses {
-    if one.doing is :held { one.at += target - one.center() }
-  }
-}
-
-pub fn Sea.let_go(edit self) {
-  claim @has_nothing_held()
-  claim if old @has_nothing_held() { identical(self, old self) }
-  claim every at in 0..@walruses.size {
-    (old @walruses)[at].doing is :held or identical(@walruses[at], (old @walruses)[at])
-  }
-
-  @grip = none
-  @press = none
-  for edit one in @walruses {
-    if one.doing is :held { one.drop() }
-  }
-}
-
-spec fn clicked(before: Sea, spot: Point) -> Sea {
-  var sea = before
-  sea.grab(spot)
-  sea.drag(spot)
-  sea.let_go()
-  sea
-}
-
-// A click moves no ice, and leaves whoever is aboard just as they were.
-pub proof fn survives_a_click(before: Sea, spot: Point) {
-  require before.has_nothing_held()
-
-  after = clicked(before, spot)
-  claim identical(after.floes, before.floes) and after.walruses.size == before.walruses.size
-  claim every at in 0..before.walruses.size {
-    before.walruses[at].seat() is none or identical(after.walruses[at], before.walruses[at])
-  }
 }
 
 // Carries on from a sea that was put aside. The hand and the window may have moved on since then.
@@ -537,19 +222,6 @@ pub fn Sea.step(edit self) {
 spec fn floats(ice: Floe, walruses: [Walrus], after: Motion) -> Bool {
   wanted = ice.motion_under(water.lift(ice.outline()), loads_on(ice, walruses), tick)
   identical(after.velocity.y, wanted.velocity.y) and identical(after.spin, wanted.spin)
-}
-
-// The hand's speed and strength are limited, so that it can't force one floe through another.
-fn pull(edit ice: Floe, grip: Grip) {
-  spot = ice.to_world(grip.spot)
-  gap = grip.target - spot
-  change = gap.normalize_or_zero() * min(gap.length() * 7.0, 7.0) - ice.velocity_at(spot)
-  direction = change.normalize() else return
-  strongest = ice.mass * 25.0 * tick
-  ice.push(direction * min(0.4 * change.length() / ice.give(direction, spot), strongest), spot)
-
-  // Fingers don't hold like a pin, or ice that's lifted out would swing forever.
-  ice.motion.spin *= 0.98
 }
 
 // A current carries strays back. It pushes at the center of weight, so it never tips anything.

@@ -1,6 +1,5 @@
 // Random sessions, to check what has to hold whatever someone does.
 import ./haul_out { Kind }
-import ./kept
 import ./polygon { Point, Segment, point, rectangle }
 import ./room { Watch }
 import ./scales
@@ -64,7 +63,20 @@ pub fn run_steps(edit sea: Sea, steps: Int) {
     expect not sea.walruses.any(one => one.doing is :riding(_) and were_swimming.has(one.id))
   }
 
-  kept.check_it_comes_back(sea)
+  check_it_comes_back(sea)
+}
+
+// A sea that's kept at this moment is accepted, and is the same sea.
+fn check_it_comes_back(take left: Sea) {
+  var found = left.kept().sea(left.half_width) else panic("a real sea was refused")
+  expect found.chosen()?.id == left.chosen()?.id
+  if left.walruses.any(one => one.doing is :climbing(_)) { return }
+
+  // Nothing that matters is lost, since it carries on just as it would have.
+  left.let_go()
+  left.step()
+  found.step()
+  expect found == left
 }
 
 // How far the deepest corner of one floe is inside another.
