@@ -79,7 +79,7 @@ test "a press on the ice below a walrus's belly takes the ice, however it's tilt
   if one.seat() is none or not sea.floes[0].contains(spot) { return }
   if (sea.walruses[1].at - spot).length() < 1.0 { return }
   sea.grab(spot)
-  expect sea.grip?.floe == 0
+  expect sea.grip()?.floe == 0
 }
 
 test "a walrus is picked up by any part of it, or by a near miss that's off the ice" {
@@ -89,7 +89,7 @@ test "a walrus is picked up by any part of it, or by a near miss that's off the 
   spot = one.at + point(x * one.facing, y)
   sea.grab(spot)
   sea.drag(spot - point(0.0, 0.1))
-  expect sea.grip is none and sea.walruses[0].doing is :held
+  expect sea.grip() is none and sea.walruses[0].doing is :held
 }
 
 test "a swimmer is picked up at once, though it's in front of the ice" {
@@ -98,7 +98,7 @@ test "a swimmer is picked up at once, though it's in front of the ice" {
   sea.add_walrus(:bull, point(0.0, 0.6))
   sea.step()
   sea.grab(sea.walruses[0].center())
-  expect sea.grip is none and sea.walruses[0].doing is :held
+  expect sea.grip() is none and sea.walruses[0].doing is :held
 }
 
 test "ice that's pressed for longer than a click is held, though the press never moves" {
@@ -107,4 +107,14 @@ test "ice that's pressed for longer than a click is held, though the press never
   sea.grab(point(0.0, 4.0))
   for _ in 0..180 { sea.step() }
   expect sea.floes[0].motion.at.y.is_near(4.0, 0.1)
+}
+
+test "the hand lets go of one thing to take another" {
+  var sea = Sea(8.0)
+  sea.add_ice(rectangle(-2.0, -0.2, 4.0, 2.0))
+  sea.dangle_walrus(:calf, point(0.0, -3.0))
+  sea.grab(point(0.0, 1.0))
+  expect sea.grip()?.floe == 0 and sea.walruses[0].doing is :falling
+  sea.dangle_walrus(:cow, point(4.0, -3.0))
+  expect sea.grip() is none and sea.walruses[1].doing is :held
 }

@@ -21,7 +21,7 @@ pub fn Sea.kept(self) -> KeptSea {
 // This is none if any part of what was kept breaks the sea's rules.
 pub fn KeptSea.sea(self, half_width: F64) -> Sea? {
   claim if result is some(found) {
-    found.grip is none
+    found.hand is :empty
       and identical(found.half_width, half_width)
       and every one in found.walruses { one.doing is not :held | :climbing(_) }
   }

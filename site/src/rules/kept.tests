@@ -46,9 +46,10 @@ test "a climber comes back in the water, and what was held is let go" {
   sea.call_walrus(:cow)
   while not (sea.walruses[0].doing is :climbing(climb) and climb.progress > 0.8) { sea.step() }
   sea.grab(point(0.0, 2.0))
+  expect sea.grip() is not none and sea.kept().sea(7.0)?.grip() is none
   sea.dangle_walrus(:calf, point(0.0, -3.0))
   found = sea.kept().sea(7.0) else panic("a real sea was refused")
-  expect found.grip is none and found.half_width == 7.0
+  expect found.grip() is none and found.half_width == 7.0
   expect found.walruses[0].doing is :swimming and found.walruses[0].at.y > 0.0
   expect found.walruses[1].doing is :falling and found.walruses[1].at == sea.walruses[1].at
 }

@@ -74,7 +74,7 @@ fn group(floes: [Floe]) -> List<Int> {
 
 // Whether a hand or a landing walrus pushed a floe during the step.
 fn was_pushed(id: Int, before: Sea, after: Sea) -> Bool {
-  before.grip?.floe == id or any at in 0..before.walruses.size {
+  before.grip()?.floe == id or any at in 0..before.walruses.size {
     before.walruses[at].doing is :falling and after.walruses[at].seat()?.floe == id
   }
 }

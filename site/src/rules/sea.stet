@@ -25,8 +25,7 @@ pub type Refusal = too_much_ice | too_many_walruses | nothing_cut
 pub type Sea {
   pub readonly floes: List<Floe> = [],
   pub readonly walruses: List<Walrus> = [],
-  pub readonly grip: Grip? = none,
-  press: Press? = none,
+  hand: Handling = :empty,
   // The meters from the middle to either side of what can be seen.
   pub half_width: F64,
   // The floe that was last drawn, taken hold of or chosen, which may since have gone.
@@ -60,8 +59,7 @@ pub spec fn have_as_much_ice(now: Sea, before: Sea) -> Bool {
 pub spec fn are_same_but_for_choice(now: Sea, before: Sea) -> Bool {
   identical(now.floes, before.floes)
     and identical(now.walruses, before.walruses)
-    and identical(now.grip, before.grip)
-    and identical(now.press, before.press)
+    and identical(now.hand, before.hand)
     and identical(now.half_width, before.half_width)
     and now.next_id == before.next_id
 }
@@ -177,38 +175,38 @@ pub fn Sea.step(edit self) {
   claim bump.resolve.calls.size == 1
   claim before bump.resolve(floes) {
     floes.size == old @floes.size and every at in 0..floes.size {
-      (old @grip)?.floe == floes[at].id or floats((old @floes)[at], old @walruses, floes[at].motion)
+      (old @grip())?.floe == floes[at].id
+        or floats((old @floes)[at], old @walruses, floes[at].motion)
     }
   }
 
   // So with nothing to bump it or land on it, that's how it moves.
-  claim if old @floes.size == 1 and old @grip is none and old @walruses.is_empty() {
+  claim if old @floes.size == 1 and old @grip() is none and old @walruses.is_empty() {
     (was, now) = ((old @floes)[0].motion, @floes[0].motion)
     floats((old @floes)[0], old @walruses, now)
       and identical(now.at.y, was.at.y + now.velocity.y * tick)
       and identical(now.angle, was.angle + now.spin * tick)
   }
 
-  // A click mustn't jolt ice that's moving, which could throw a walrus off.
-  if edit @press is some(press) { press.ticks += 1 }
-  is_click = @press is some(press) and press.ticks <= longest_click
+  @hand = @hand.after_a_tick()
 
   spec before = @floes
+  spec grip = @grip()
   for at, edit ice in @floes {
     invariant every done in 0..at {
-      @grip?.floe == before[done].id or floats(before[done], @walruses, @floes[done].motion)
+      grip?.floe == before[done].id or floats(before[done], @walruses, @floes[done].motion)
     }
 
     ice.feel_forces(loads_on(ice, @walruses), tick)
     keep_in_sight(edit ice, @half_width)
-    if @grip is some(grip) and grip.floe == ice.id and not is_click { pull(edit ice, grip) }
+    @hand.pull(edit ice)
   }
 
   bump.resolve(edit @floes)
   spec bumped = @floes
 
   // A lone floe has nothing to bump.
-  prove if before.size == 1 and @grip is none {
+  prove if before.size == 1 and grip is none {
     floats(before[0], @walruses, bumped[0].motion)
       and identical(bumped[0].motion.at, before[0].motion.at)
       and identical(bumped[0].motion.angle, before[0].motion.angle)

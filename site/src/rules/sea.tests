@@ -48,7 +48,7 @@ test "one floe pushes another along, and doesn't go into it" {
   sea.add_ice(rectangle(-6.0, -0.2, 4.0, 2.0))
   sea.add_ice(rectangle(-1.0, -0.2, 4.0, 2.0))
   sea.grab(point(-4.0, 0.8))
-  expect sea.grip?.floe == 0
+  expect sea.grip()?.floe == 0
   sea.drag(point(0.0, 0.8))
   sea.run(2)
   expect sea.floes[1].motion.at.x > 3.5 and sea.shared_area() < 0.1
@@ -58,9 +58,9 @@ test "ice stays under while it's held there, and comes back up" {
   var sea = Sea(10.0)
   sea.add_ice(rectangle(-3.0, -0.2, 6.0, 2.0))
   sea.grab(point(9.0, 0.8))
-  expect sea.grip is none
+  expect sea.grip() is none
   sea.grab(point(0.0, 0.8))
-  expect sea.grip?.floe == 0
+  expect sea.grip()?.floe == 0
   sea.drag(point(0.0, 5.0))
   sea.run(3)
   expect sea.floes[0].motion.at.y.is_near(5.0, 0.1)

@@ -128,14 +128,16 @@ test "acting in the past keeps the earlier moments, unless the ice changes" {
 
 test "an act in the past starts with nothing held, in the window as it is now" {
   var sea = Scene.raft.sea(12.0)
-  sea.grab(point(0.0, 2.0))
-  sea.dangle_walrus(:calf, point(0.0, -3.0))
+  holds_ice = each(true, false)
+  if holds_ice { sea.grab(point(0.0, 2.0)) } else { sea.dangle_walrus(:calf, point(0.0, -3.0)) }
   var timeline = Timeline(sea)
   run(edit timeline, 10)
   expect timeline.sea_to_act_on() == timeline.present.sea
   timeline.resize(7.0)
   timeline.wind_to(5)
   acted_on = timeline.sea_to_act_on()
-  expect acted_on.grip is none and acted_on.walruses.all(one => one.doing is not :held)
-  expect acted_on.half_width == 7.0 and timeline.shown().sea.grip is not none
+  expect acted_on.grip() is none and acted_on.walruses.all(one => one.doing is not :held)
+  expect acted_on.half_width == 7.0
+  shown = timeline.shown().sea
+  expect if holds_ice { shown.grip() is not none } else { shown.walruses[6].doing is :held }
 }

@@ -17,7 +17,7 @@ pub view GestureMarks() {
 
 // In the past, this shows why the ice moved, though the hand has let go since.
 view Hold() {
-  grip = bay.sea.grip else return
+  grip = bay.sea.grip() else return
   ice = bay.sea.floe(grip.floe) else return
   spot = ice.to_world(grip.spot)
 
