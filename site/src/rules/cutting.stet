@@ -4,6 +4,7 @@ part of sea
 // What a stroke of the knife did to one floe.
 pub data Cut { whole: Int, pieces: List<Int> }
 
+// Cuts every floe that a stroke goes through.
 pub fn Sea.slice(edit self, stroke: Segment) -> List<Cut> {
   // No ice is made or lost, and a slice that's refused changes nothing.
   claim total_weight(@floes) == total_weight(old @floes)
@@ -34,6 +35,7 @@ pub fn Sea.slice(edit self, stroke: Segment) -> List<Cut> {
 
   claim are_still_aboard(@walruses, @floes, old @walruses, old @floes)
 
+  // The sea isn't changed until it's known that all of the pieces fit.
   var floes = List<Floe>(), cuts = List<Cut>(), next_id = @next_id
   var walruses = @walruses
   for at, ice in @floes {
@@ -60,9 +62,7 @@ pub fn Sea.slice(edit self, stroke: Segment) -> List<Cut> {
       continue
     }
 
-    cuts.push(Cut { whole: ice.weight, pieces: pieces.map(piece => Int(piece.weight)) })
-    for edit one in walruses { one.reseat(ice, pieces) }
-    next_id += pieces.size
+    cuts.push(hand_over(ice, pieces, edit walruses, edit next_id))
     floes.append(pieces)
   }
 
@@ -112,11 +112,17 @@ pub fn Sea.split(edit self, id: Int) -> Cut {
   pieces = knife.slice(ice, plumb_line(ice), @next_id)
   if pieces.size == 1 { fail Refusal.nothing_cut }
   if @floes.size - 1 + pieces.size > most_floes { fail Refusal.too_much_ice }
-  cut = Cut { whole: ice.weight, pieces: pieces.map(piece => Int(piece.weight)) }
-  for edit one in @walruses { one.reseat(ice, pieces) }
+  cut = hand_over(ice, pieces, edit @walruses, edit @next_id)
   @floes = @floes[..at] + pieces + @floes[at + 1..]
-  @next_id += pieces.size
   cut
+}
+
+// Has a floe's pieces take over from it, for both kinds of cut. Its walruses move to them, and the
+// ids that they were numbered with, from `next_id` on, are used up. Returns the sum to report.
+fn hand_over(whole: Floe, pieces: [Floe], edit walruses: List<Walrus>, edit next_id: Int) -> Cut {
+  for edit one in walruses { one.reseat(whole, pieces) }
+  next_id += pieces.size
+  Cut { whole: whole.weight, pieces: pieces.map(piece => Int(piece.weight)) }
 }
 
 fn plumb_line(ice: Floe) -> Segment {
