@@ -48,9 +48,9 @@ pub fn refusal(why: Refusal) -> Text {
 }
 
 pub table complaint(objection: Objection) -> Str {
-  :too_high   => "Too high!"
-  :too_steep  => "Too steep!"
-  :too_narrow => "No room!"
+  :too_high  => "Too high!"
+  :too_steep => "Too steep!"
+  :no_room   => "No room!"
 }
 
 fn cuts(made: [Cut], units: Units) -> Text {

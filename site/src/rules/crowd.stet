@@ -48,14 +48,14 @@ data Move { at: Int, rank: F64, now: Berth, wanted: Berth }
 pub fn shuffle(edit herd: List<Walrus>, ice: Floe, ledges: [Ledge], seconds: F64) {
   row = line_up(herd, ice, ledges)
   stride = shuffling_speed * seconds
-  for turn, berth in haul_out.spread(row.map(move => move.wanted)) {
-    meters = F64(berth.start - row[turn].now.start) / 100.0
-    herd[row[turn].at].shuffle(meters.clamp(-stride, stride))
+  for nth, berth in haul_out.spread(row.map(move => move.wanted)) {
+    meters = F64(berth.start - row[nth].now.start) / 100.0
+    herd[row[nth].at].shuffle(meters.clamp(-stride, stride))
   }
 
   // On a bank, one could slide into another faster than they can shuffle apart.
-  for turn in 1..row.size {
-    (left, right) = (row[turn - 1], row[turn])
+  for nth in 1..row.size {
+    (left, right) = (row[nth - 1], row[nth])
     if left.now.end() <= right.now.start { continue }
     herd[left.at].stop_sliding(1.0)
     herd[right.at].stop_sliding(-1.0)
@@ -103,11 +103,11 @@ fn moves_on(place: Ledge, start: F64, herd: [Walrus]) -> List<Move> {
   (left, right) = taken_ends(place, herd)
   berths = crowd.map(((at, offset)) => berth_at(centimeters(offset) - left, herd[at]))
   wanted = haul_out.make_room(berths, Size(max(place.centimeters() - left - right, 0)))
-  List.filled_by(crowd.size, turn => Move {
-    at: crowd[turn].0,
+  List.filled_by(crowd.size, nth => Move {
+    at: crowd[nth].0,
     rank: start + place.width / 2.0,
-    now: berths[turn].moved(centimeters(start) + left),
-    wanted: wanted[turn].moved(centimeters(start) + left),
+    now: berths[nth].moved(centimeters(start) + left),
+    wanted: wanted[nth].moved(centimeters(start) + left),
   })
 }
 

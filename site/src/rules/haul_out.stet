@@ -16,7 +16,8 @@ pub const steepest = 12.0
 // One end of a ledge, as a walrus in the water finds it. `room` is the centimeters still free.
 pub data Landing { height: F64, slope: F64, room: Int }
 
-pub type Objection = too_high | too_steep | too_narrow
+// There's `no_room` both on a ledge that's too narrow and on one that other walruses have filled.
+pub type Objection = too_high | too_steep | no_room
 
 pub fn objection(landing: Landing, kind: Kind) -> Objection? {
   claim (result is none)
@@ -24,7 +25,7 @@ pub fn objection(landing: Landing, kind: Kind) -> Objection? {
 
   if not (landing.height <= reach) { return :too_high }
   if not (landing.slope <= steepest) { return :too_steep }
-  if landing.room < kind.length { return :too_narrow }
+  if landing.room < kind.length { return :no_room }
   none
 }
 

@@ -3,7 +3,7 @@ test "a ledge right at all three limits will do, and one just past any of them w
   expect foothold(limit, :bull) is not none
   expect objection(Landing { ..limit, height: 0.91 }, :bull) == :too_high
   expect objection(Landing { ..limit, slope: 12.1 }, :bull) == :too_steep
-  expect objection(Landing { ..limit, room: 219 }, :bull) == :too_narrow
+  expect objection(Landing { ..limit, room: 219 }, :bull) == :no_room
   expect objection(Landing { ..limit, room: 219 }, :cow) is none
 }
 

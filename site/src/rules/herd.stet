@@ -7,7 +7,22 @@ import ./polygon { Point }
 import ./walrus { Climb, End, Seat, Walrus }
 
 // A walrus waits for ice that's turning faster than this many radians a second.
-const calm_spin = 0.12
+const fastest_spin_to_climb = 0.12
+
+// Swimmers queue this many meters apart, and wait at least this far inside the window.
+const queue_spacing = 2.1
+const waiting_margin = 0.8
+
+// A swimmer has arrived once it's within this many meters of its place, and of floating.
+const arrival_slack = 0.4
+const surfacing_slack = 0.2
+
+// With no ledge to go to, a swimmer sweeps to and fro, keeping this many meters inside the window.
+// A sweep goes on by `wander_rate` radians a second, and each id starts `wander_stagger` radians
+// further on, so that they don't swim as one.
+const wander_margin = 1.5
+const wander_rate = 0.15
+const wander_stagger = 2.4
 
 // One end of a ledge, as a walrus might try it. The ledge leaves out any end that's taken.
 // `vacant` is what the landing would be with nobody on the ledge.
@@ -19,11 +34,14 @@ fn corner_of(place: Ledge, end: End) -> Point {
   if end == :left { place.left } else { place.right }
 }
 
+fn Approach.suits(self, kind: Kind) -> Bool { haul_out.objection(@landing, kind) is none }
+
 fn Approach.suits_alone(self, kind: Kind) -> Bool { haul_out.objection(@vacant, kind) is none }
 
+// If it would do with nobody on it, a walrus blames the others and not the ice.
 fn Approach.objection(self, kind: Kind) -> Objection? {
   found = try haul_out.objection(@landing, kind)
-  if @suits_alone(kind) { :too_narrow } else { found }
+  if @suits_alone(kind) { :no_room } else { found }
 }
 
 pub fn step(edit herd: List<Walrus>, edit floes: List<Floe>, half_width: F64, seconds: F64) {
@@ -50,16 +68,8 @@ pub fn step(edit herd: List<Walrus>, edit floes: List<Floe>, half_width: F64, se
   ledges = ledge.survey(floes)
   for ice in floes { crowd.shuffle(edit herd, ice, ledges, seconds) }
 
-  // Swimmers and climbers go last, so that they judge the room once the rest have landed or slid.
-  // Whoever has waited longest leads them, so that those who keep falling off can't take every
-  // turn. The wait is in whole steps, or rounding could swap two back and forth.
-  order = List.filled_by(herd.size, at => at).sorted_by(at => {
-    if herd[at].doing is not :swimming | :climbing(_) { return (false, 0) }
-    (true, -(herd[at].seconds_ready() / seconds).round().to_int_clamped())
-  })
-
-  var queue = List<Turn>(), choices = List<Approach>()
-  for at in order {
+  var queue = List<QueueEntry>(), choices = List<Approach>()
+  for at in moving_order(herd, seconds) {
     // The copy lets it look at the rest of the herd while it changes.
     var one = copy herd[at]
     one.age += seconds
@@ -81,6 +91,22 @@ pub fn step(edit herd: List<Walrus>, edit floes: List<Floe>, half_width: F64, se
     if one.seat()?.floe != herd[at].seat()?.floe { choices.clear() }
     herd[at] = one
   }
+}
+
+// The places in the herd, in the order that its walruses move. Swimmers and climbers go last, so
+// that they judge the room once the rest have landed or slid. Whoever has waited longest leads
+// them, so that those who keep falling off can't always be first in the queue.
+fn moving_order(herd: [Walrus], seconds: F64) -> List<Int> {
+  var order = List<Int>(), seekers = List<Int>()
+  for at, one in herd {
+    if one.doing is :swimming | :climbing(_) { seekers.push(at) } else { order.push(at) }
+  }
+
+  // The wait is counted in whole steps, or rounding could swap two back and forth.
+  steps_waited = herd.map(one => (one.seconds_ready() / seconds).round().to_int_clamped())
+  seekers.sort_by(at => -steps_waited[at])
+  order.append(seekers)
+  order
 }
 
 // Whether these are the same walruses, however they've moved.
@@ -109,36 +135,58 @@ fn landing_at(place: Ledge, end: End, room: Int) -> Landing {
   Landing { height: -corner_of(place, end).y, slope: place.slope, room }
 }
 
-// The nearest end that it can climb, on ice that it trusts if there's any. Failing that, it waits
-// by the widest ledge that only other walruses keep it off, or else goes to look at the widest of
-// all. It measures to where it would wait, so that swimming there can't make another end nearer.
-fn best_approach(one: Walrus, choices: [Approach], queue: [Turn]) -> Approach? {
+// What a swimmer has against an end, gravest first. Of two ends, it takes the one that has less
+// against it in the first field where they differ.
+data Drawbacks {
+  cannot_climb_now: Bool,
+  // Even with nobody on the ledge, it could only go and look.
+  cannot_climb_alone: Bool,
+  // Where it can't climb, it would sooner wait by a wider ledge.
+  narrowness: Int,
+  has_given_way: Bool,
+  distance: u64,
+}
+
+Drawbacks is Ordered
+
+fn Approach.drawbacks(self, one: Walrus, queue: [QueueEntry]) -> Drawbacks {
+  is_refused = not @suits(one.kind)
+
+  // It measures to where it would wait, so that swimming there can't make another end nearer.
+  place = @waiting_place(one, @queue_entry(one).ahead_in(queue))
+  Drawbacks {
+    cannot_climb_now: is_refused,
+    cannot_climb_alone: is_refused and not @suits_alone(one.kind),
+    narrowness: if is_refused { -whole_meters(@ledge) } else { 0 },
+    has_given_way: one.distrusts.has(@ledge.floe),
+    distance: (place - one.at.x).abs().ordered_bits(),
+  }
+}
+
+// Widths are only compared in whole meters, so that most ledges that are much alike tie, and the
+// swimmer goes to the nearer.
+fn whole_meters(place: Ledge) -> Int { place.centimeters() / 100 }
+
+fn best_approach(one: Walrus, choices: [Approach], queue: [QueueEntry]) -> Approach? {
   // It never settles for waiting or looking while there's an end that it can climb.
   claim if choices.any(choice => choice.objection(one.kind) is none) {
     result is some(found) and found.objection(one.kind) is none
   }
 
-  choices.min_by(choice => {
-    is_refused = choice.objection(one.kind) is not none
-    is_hopeless = is_refused and not choice.suits_alone(one.kind)
-    narrowness = if is_refused { -choice.ledge.centimeters() / 100 } else { 0 }
-    distance = (choice.waiting_place(one, choice.turn(one).ahead_in(queue)) - one.at.x).abs()
-    is_distrusted = one.distrusts.has(choice.ledge.floe)
-    (is_refused, is_hopeless, narrowness, is_distrusted, distance.ordered_bits())
-  })
+  choices.min_by(choice => choice.drawbacks(one, queue))
 }
 
-// A swimmer's turn at one end of a ledge. Those who aren't ready hold up nobody who is. Two ledges
+// A swimmer who's waiting for one end of a ledge, and whether it's ready to climb there. Two ledges
 // that meet at a corner each have their own queue.
-data Turn { corner: Point, end: End, is_ready: Bool }
+data QueueEntry { corner: Point, end: End, is_ready: Bool }
 
-fn Approach.turn(self, one: Walrus) -> Turn {
-  is_ready = @objection(one.kind) is none and not one.is_sulking()
-  Turn { corner: @corner(), end: @end, is_ready }
+fn Approach.queue_entry(self, one: Walrus) -> QueueEntry {
+  is_ready = @suits(one.kind) and not one.is_sulking()
+  QueueEntry { corner: @corner(), end: @end, is_ready }
 }
 
-// How many swimmers go before this turn.
-fn Turn.ahead_in(self, queue: [Turn]) -> Int {
+// How many swimmers go before this one. Those who aren't ready hold up nobody who is.
+fn QueueEntry.ahead_in(self, queue: [QueueEntry]) -> Int {
   queue.count(
     other => other.corner == @corner and other.end == @end and (other.is_ready or not @is_ready)
   )
@@ -146,14 +194,15 @@ fn Turn.ahead_in(self, queue: [Turn]) -> Int {
 
 // How far across the sea a swimmer waits, with some others ahead of it.
 fn Approach.waiting_place(self, one: Walrus, ahead: Int) -> F64 {
-  @corner().x + @end.outward() * (0.5 * one.length() + 2.1 * F64(ahead))
+  @corner().x + @end.outward() * (0.5 * one.length() + queue_spacing * F64(ahead))
 }
 
-// Returns the end of a ledge, once the walrus is there and it's its turn to climb.
+// Has a swimmer choose an end, queue for it and swim there. Returns that end, once the walrus has
+// arrived and is the next to climb.
 fn swim(
   edit one: Walrus,
   choices: [Approach],
-  edit queue: List<Turn>,
+  edit queue: List<QueueEntry>,
   half_width: F64,
   seconds: F64,
 ) -> Approach? {
@@ -167,25 +216,46 @@ fn swim(
   }
 
   choice = best_approach(one, choices, queue) else {
-    one.swim_toward((0.15 * one.age + 2.4 * F64(one.id)).sin() * (half_width - 1.5), seconds)
+    wander(edit one, half_width, seconds)
     return none
   }
 
-  turn = choice.turn(one)
-  ahead = turn.ahead_in(queue)
-  queue.push(turn)
-  x = choice.waiting_place(one, ahead)
+  (ahead, is_next) = join_queue(edit queue, choice.queue_entry(one))
 
   // Only the one who's about to climb goes out of sight, so that a complaint can be read.
-  in_sight = max(half_width - 0.8, 0.0)
-  goal = if turn.is_ready and ahead == 0 { x } else { x.clamp(-in_sight, in_sight) }
+  place = choice.waiting_place(one, ahead)
+  goal = if is_next { place } else { within_sight(place, half_width) }
   one.swim_toward(goal, seconds)
-  if (one.at.x - goal).abs() > 0.4 or one.at.y > walrus.draft + 0.2 { return none }
+  if is_still_on_its_way(one, goal) { return none }
+  wait_at(edit one, choice, ahead)
+  if is_next { choice } else { none }
+}
 
+fn wander(edit one: Walrus, half_width: F64, seconds: F64) {
+  sweep = (wander_rate * one.age + wander_stagger * F64(one.id)).sin()
+  one.swim_toward(sweep * (half_width - wander_margin), seconds)
+}
+
+// Returns how many swimmers are ahead, and whether this one is the next to climb.
+fn join_queue(edit queue: List<QueueEntry>, entry: QueueEntry) -> (Int, Bool) {
+  ahead = entry.ahead_in(queue)
+  queue.push(entry)
+  (ahead, entry.is_ready and ahead == 0)
+}
+
+fn within_sight(x: F64, half_width: F64) -> F64 {
+  farthest = max(half_width - waiting_margin, 0.0)
+  x.clamp(-farthest, farthest)
+}
+
+fn is_still_on_its_way(one: Walrus, goal: F64) -> Bool {
+  (one.at.x - goal).abs() > arrival_slack or one.at.y > walrus.draft + surfacing_slack
+}
+
+// A swimmer waits facing the ice. Only the first in its queue says why it can't climb.
+fn wait_at(edit one: Walrus, choice: Approach, ahead: Int) {
   one.facing = -choice.end.outward()
-  if ahead > 0 { return none }
-  one.complaint = choice.objection(one.kind)
-  if turn.is_ready { choice } else { none }
+  if ahead == 0 { one.complaint = choice.objection(one.kind) }
 }
 
 fn start_climbing(
@@ -201,7 +271,10 @@ fn start_climbing(
 
   ice = floes.first_where(ice => ice.id == choice.ledge.floe) else panic("a ledge is on a floe")
   is_beside = (one.at.x - choice.corner().x).abs() <= one.length()
-  if not is_beside or ice.motion.spin.abs() > calm_spin or is_being_climbed(ice, herd) { return }
+  if not is_beside or ice.motion.spin.abs() > fastest_spin_to_climb or is_being_climbed(ice, herd) {
+    return
+  }
+
   seat = seat_at_end(choice, one)
   foothold = foothold_at(seat, choice.end, one, ice, herd, ledges) else return
   offset = one.at.x - polygon.walk(ice.outline(), seat.along).0.x

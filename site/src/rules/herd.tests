@@ -36,7 +36,7 @@ test "walruses haul out and shuffle along, until there's no room for the next" {
   sea = visit(rectangle(-3.2, -0.5, 6.4, 5.0), [:cow, :cow, :cow, :cow, :calf])
   expect riders(sea).map(one => one.kind).count(kind => kind == :cow) == 3
   expect riders(sea).size == 4 and are_apart(riders(sea))
-  expect sea.walruses[3].complaint == :too_narrow
+  expect sea.walruses[3].complaint == :no_room
   expect (sea.floes[0].lift()?.kilograms else 0.0).is_near(58_688.0 + 3100.0, 60.0)
 }
 
@@ -283,9 +283,9 @@ test "a ledge whose only low end is under another walrus has no room, and isn't 
   bull.ride(Seat { floe: 0, along: 2.0 }, floes[0], 0.0)
   choices = approaches(ledge.survey(floes), [bull, cow], floes)
   for _ in 0..600 {
-    var queue = List<Turn>()
+    var queue = List<QueueEntry>()
     expect swim(edit cow, choices, edit queue, 12.0, 1.0 / 60.0) is none
   }
 
-  expect cow.complaint == :too_narrow
+  expect cow.complaint == :no_room
 }

@@ -43,7 +43,7 @@ test "a bull in the gap between two calves' blocks says that there's no room" {
       and sea.walruses[..2].all(calf => calf.doing is :riding(_))
   }
 
-  expect sea.walruses[2].complaint == :too_narrow
+  expect sea.walruses[2].complaint == :no_room
 }
 
 // This is time enough to cross the sea, and to let a few others climb first.
@@ -71,7 +71,7 @@ fn check_nobody_is_stranded(take sea: Sea) {
   for _ in 0..(seconds_to_wait + 15) * 10 {
     for _ in 0..6 { sea.step() }
     ledges = ledge.survey(sea.floes)
-    is_said = sea.walruses.any(one => one.complaint == :too_narrow)
+    is_said = sea.walruses.any(one => one.complaint == :no_room)
     var waiting = Map<(Int, Int, Prospect), Int>()
     for one in sea.walruses.filter(one => one.doing is :swimming) {
       has_a_ledge = ledges.any(place => prospect(sea, one, place) == :suits)
@@ -173,7 +173,7 @@ test "a cow who's crowded out of a top doesn't queue behind a bull who's at the 
   sea.add_walrus(:bull, point(-0.2, 0.6))
   sea.add_walrus(:cow, point(4.0, 0.6))
   room.run(edit sea, 10)
-  expect sea.walruses[1].complaint == :too_steep and sea.walruses[2].complaint == :too_narrow
+  expect sea.walruses[1].complaint == :too_steep and sea.walruses[2].complaint == :no_room
 }
 
 test "those who can't climb, or aren't next, wait in sight" {
