@@ -3,6 +3,7 @@ import ./haul_out { Kind }
 import ./polygon { Point, point, rectangle }
 import ./sea { Sea }
 import ./shapes { Offset }
+import ./stepping { step_for }
 
 type Width = Int where 30 <= it <= 80
 type Height = Int where 10 <= it <= 30
@@ -105,7 +106,7 @@ test "ice that's pressed for longer than a click is held, though the press never
   var sea = Sea(8.0)
   sea.add_ice(rectangle(-2.0, 3.0, 4.0, 2.0))
   sea.grab(point(0.0, 4.0))
-  for _ in 0..180 { sea.step() }
+  step_for(edit sea, 3s)
   expect sea.floes[0].motion.at.y.is_near(4.0, 0.1)
 }
 

@@ -2,27 +2,7 @@ import ./haul_out { Kind }
 import ./polygon { Segment, point, rectangle }
 import ./sea { Refusal, Sea }
 import ./shapes { Offset, Spoke, floe_of, outline_of, star }
-
-fn run(edit sea: Sea, seconds: Int) {
-  for _ in 0..seconds * 60 { sea.step() }
-}
-
-// Floats an outline, calls some walruses, and gives them time to get aboard.
-fn visit(outline: [Point], kinds: [Kind]) -> Sea {
-  var sea = Sea(12.0)
-  sea.add_ice(outline)
-  for kind in kinds {
-    sea.call_walrus(kind)
-    run(edit sea, 8)
-  }
-
-  run(edit sea, 10)
-  sea
-}
-
-fn riders(sea: Sea) -> List<Walrus> {
-  sea.walruses.filter(one => one.doing is :riding(_)).sorted_by(one => one.at.x.ordered_bits())
-}
+import ./stepping { float_and_call, happens_within, riders, step_for, step_until_climbing }
 
 fn are_apart(row: [Walrus]) -> Bool {
   row.all(
@@ -33,7 +13,7 @@ fn are_apart(row: [Walrus]) -> Bool {
 }
 
 test "walruses haul out and shuffle along, until there's no room for the next" {
-  sea = visit(rectangle(-3.2, -0.5, 6.4, 5.0), [:cow, :cow, :cow, :cow, :calf])
+  sea = float_and_call(rectangle(-3.2, -0.5, 6.4, 5.0), [:cow, :cow, :cow, :cow, :calf])
   expect riders(sea).map(one => one.kind).count(kind => kind == :cow) == 3
   expect riders(sea).size == 4 and are_apart(riders(sea))
   expect sea.walruses[3].complaint == :no_room
@@ -41,7 +21,7 @@ test "walruses haul out and shuffle along, until there's no room for the next" {
 }
 
 test "a tall berg's top is too high" {
-  sea = visit(rectangle(-6.0, -1.0, 12.0, 9.5), [:bull])
+  sea = float_and_call(rectangle(-6.0, -1.0, 12.0, 9.5), [:bull])
   expect riders(sea).is_empty() and sea.walruses[0].complaint == :too_high
 }
 
@@ -49,7 +29,7 @@ test "a pitched roof is too steep" {
   roof = outline_of([
     (0.0, -1.0), (3.0, 0.0), (6.0, 0.9), (6.0, 2.0), (-6.0, 2.0), (-6.0, 0.9), (-3.0, 0.0),
   ])
-  sea = visit(roof, [:calf])
+  sea = float_and_call(roof, [:calf])
   expect riders(sea).is_empty() and sea.walruses[0].complaint == :too_steep
 }
 
@@ -58,7 +38,7 @@ test "a walrus passes a near floe that's too small for a far one that isn't" {
   sea.add_ice(rectangle(-8.0, -0.1, 2.0, 1.0))
   sea.add_ice(rectangle(0.0, -0.3, 8.0, 3.0))
   sea.call_walrus(:bull)
-  run(edit sea, 15)
+  step_for(edit sea, 15s)
   expect sea.walruses[0].seat()?.floe == 1
 }
 
@@ -66,10 +46,10 @@ test "a climber lets go if its ledge is lifted out of reach" {
   var sea = Sea(8.0)
   sea.add_ice(rectangle(-4.0, -0.3, 8.0, 3.0))
   sea.call_walrus(:cow)
-  while sea.walruses[0].doing is not :climbing(_) { sea.step() }
+  step_until_climbing(edit sea)
   sea.grab(point(0.0, 1.0))
   sea.drag(point(0.0, -2.0))
-  run(edit sea, 3)
+  step_for(edit sea, 3s)
   expect sea.walruses[0].doing is :swimming
 }
 
@@ -77,14 +57,14 @@ test "walruses dropped in a heap spread out" {
   var sea = Sea(12.0)
   sea.add_ice(rectangle(-5.0, -0.4, 10.0, 4.0))
   for kind in Kind.all { sea.add_walrus(kind, point(0.0, -2.0)) }
-  run(edit sea, 8)
+  step_for(edit sea, 8s)
   expect riders(sea).size == 3 and are_apart(riders(sea))
 }
 
 test "riders stay on their own pieces when the ice is sliced between them" {
-  var sea = visit(rectangle(-6.0, -0.4, 12.0, 4.0), [:calf, :calf])
+  var sea = float_and_call(rectangle(-6.0, -0.4, 12.0, 4.0), [:calf, :calf])
   _ = sea.slice(Segment { from: point(0.0, -5.0), to: point(0.0, 9.0) })
-  run(edit sea, 1)
+  step_for(edit sea, 1s)
   expect riders(sea).size == 2
   expect sea.floes.map(ice => sea.loads_on(ice).size) == [1, 1]
 }
@@ -102,7 +82,7 @@ test "a cut leaves each walrus weighing just where it did, on the piece that's u
     sea.add_walrus(:calf, point(F64(x) / 6.0, -5.0))
   }
 
-  for _ in 0..90 { sea.step() }
+  step_for(edit sea, 1500ms)
   before = copy sea
   _ = match each("across", "down", "split") {
     "across" => sea.slice(Segment {
@@ -140,7 +120,7 @@ test "a walrus whose very middle is cut through counts on just one piece, and li
 }
 
 test "a slice that's refused for want of room moves no walrus to a piece" {
-  var sea = visit(rectangle(-4.0, -0.3, 8.0, 3.0), [:cow])
+  var sea = float_and_call(rectangle(-4.0, -0.3, 8.0, 3.0), [:cow])
   for at in 0..13 { sea.add_ice(rectangle(F64(at) - 7.0, -5.0, 0.9, 0.9)) }
   before = copy sea
   expect sea.slice(Segment {
@@ -156,23 +136,23 @@ test "a climber whose ice is cut counts at once, and climbs on only if its piece
   var sea = Sea(12.0)
   sea.add_ice(rectangle(-4.0, -0.3, 8.0, 3.0))
   sea.call_walrus(:cow)
-  while not (sea.walruses[0].doing is :climbing(climb) and climb.progress > 0.5) { sea.step() }
+  step_until_climbing(edit sea, progress: 0.5)
   carried = sea.loads_on(sea.floes[0])[0].kilograms
   _ = sea.slice(Segment { from: point(x, -2.0), to: point(x, 9.0) })
   left = sea.floes.min_by(ice => ice.motion.at.x.ordered_bits()) else panic("there's ice")
   expect sea.loads_on(left).map(load => load.kilograms) == [carried]
   sea.step()
   expect (sea.walruses[0].doing is :climbing(_)) == has_room
-  run(edit sea, 1)
+  step_for(edit sea, 1s)
   expect (sea.walruses[0].doing is :riding(_)) == has_room
 }
 
 test "riders float off ice that's held under" {
-  var sea = visit(rectangle(-4.0, -0.3, 8.0, 3.0), [:cow, :bull])
+  var sea = float_and_call(rectangle(-4.0, -0.3, 8.0, 3.0), [:cow, :bull])
   expect riders(sea).size == 2
   sea.grab(point(0.0, 1.0))
   sea.drag(point(0.0, 6.0))
-  run(edit sea, 4)
+  step_for(edit sea, 4s)
   expect sea.walruses.all(one => one.doing is :swimming and one.at.y < 2.0)
 }
 
@@ -181,20 +161,14 @@ test "a calf doesn't queue behind a bull who has no room" {
   sea.add_ice(rectangle(-1.0, -0.2, 2.0, 2.0))
   sea.add_walrus(:bull, point(-3.0, 0.6))
   sea.add_walrus(:calf, point(-6.0, 0.6))
-  var has_climbed = false
-  for _ in 0..600 {
-    sea.step()
-    if sea.walruses[1].doing is :climbing(_) { has_climbed = true }
-  }
-
-  expect has_climbed
+  expect happens_within(edit sea, 10s, now => now.walruses[1].doing is :climbing(_))
 }
 
 test "a bull can climb ice that's right at the edge of the window" {
   var sea = Sea(6.0)
   sea.add_ice(rectangle(-6.0, -0.3, 8.0, 3.0))
   sea.call_walrus(:bull)
-  run(edit sea, 10)
+  step_for(edit sea, 10s)
   expect riders(sea).size == 1
 }
 
@@ -203,7 +177,7 @@ test "a bull who sinks a thin floe gives it up for a better one" {
   sea.add_ice(rectangle(-8.0, -0.05, 3.0, 0.5))
   sea.add_ice(rectangle(0.0, -0.3, 8.0, 3.0))
   sea.call_walrus(:bull)
-  run(edit sea, 25)
+  step_for(edit sea, 25s)
   expect sea.walruses[0].doing is :riding(seat) and seat.floe == 1
 }
 
@@ -212,7 +186,7 @@ test "a walrus on ice that's stacked on other ice still weighs it down" {
   sea.add_ice(rectangle(-6.0, -0.4, 12.0, 4.0))
   sea.add_ice(rectangle(-1.5, -1.0, 3.0, 0.5))
   sea.add_walrus(:bull, point(0.0, -1.5))
-  run(edit sea, 25)
+  step_for(edit sea, 25s)
   expect sea.walruses[0].seat()?.floe == 1
   expect (sea.floes[0].lift()?.kilograms else 0.0).is_near(88_032.0 + 2751.0 + 1500.0, 100.0)
 }
@@ -251,9 +225,9 @@ test "a bull lets go when its weight tips the ice under its tail past 12 degrees
   // The top's first 0.8 m slopes at 10 degrees, and the rest is flat.
   var sea = Sea(12.0)
   sea.add_ice(outline_of([(-3.0, -0.2), (-2.2, -0.34), (3.0, -0.34), (3.0, 2.8), (-3.0, 2.8)]))
-  run(edit sea, 10)
+  step_for(edit sea, 10s)
   sea.call_walrus(:bull)
-  while sea.walruses[0].doing is not :climbing(_) { sea.step() }
+  step_until_climbing(edit sea)
   while sea.walruses[0].doing is :climbing(_) {
     expect polygon.edge(sea.floes[0].outline(), 0).dip().abs() <= 12.0
     sea.step()
@@ -266,7 +240,7 @@ test "a climber stays with ice that's dragged away" {
   var sea = Sea(13.0)
   sea.add_ice(rectangle(-8.0, -0.3, 6.0, 3.0))
   sea.call_walrus(:cow)
-  while sea.walruses[0].doing is not :climbing(_) { sea.step() }
+  step_until_climbing(edit sea)
   sea.grab(sea.floes[0].motion.at)
   sea.drag(point(9.0, sea.floes[0].motion.at.y))
   while sea.walruses[0].doing is :climbing(_) {

@@ -5,6 +5,7 @@ import ./scenes { Scene }
 import ./sea { Refusal, Sea }
 import ./shapes { Offset, floe_of, outline_of }
 import ./sketch
+import ./stepping { step_until_climbing }
 import ./walrus
 
 test "any scribble comes back, however it's sliced" (
@@ -44,7 +45,7 @@ test "a climber comes back in the water, and what was held is let go" {
   var sea = Sea(12.0)
   sea.add_ice(rectangle(-4.0, -0.3, 8.0, 3.0))
   sea.call_walrus(:cow)
-  while not (sea.walruses[0].doing is :climbing(climb) and climb.progress > 0.8) { sea.step() }
+  step_until_climbing(edit sea, progress: 0.8)
   sea.grab(point(0.0, 2.0))
   expect sea.grip() is not none and sea.kept().sea(7.0)?.grip() is none
   sea.dangle_walrus(:calf, point(0.0, -3.0))

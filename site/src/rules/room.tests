@@ -1,95 +1,16 @@
 // Whether walruses get the room that they need, however their ledge ends.
 import ./haul_out { Kind }
-import ./ledge { Ledge }
 import ./polygon { Point, point, rectangle }
 import ./reading
+import ./room_checks { meters_apart, step_checking_room }
 import ./sea { Sea }
 import ./shapes { outline_of }
-import ./tape
-import ./walrus { Seat, Walrus }
-
-// This is time enough to shuffle from one end of the drawn ledges to the other.
-const seconds_to_part = 12
-
-fn ledge_under(sea: Sea, seat: Seat) -> Ledge {
-  ledge.survey(sea.floes).first_where(place => {
-    place.floe == seat.floe and (seat.along - place.start).floor_mod(place.lap) <= place.width
-  }) else panic("a climber has a ledge")
-}
-
-// The meters of a ledge that no part of another walrus is on.
-pub fn free_meters(sea: Sea, climber: Walrus, place: Ledge) -> F64 {
-  var free = place.width
-  for other in sea.walruses {
-    berth = other.seat() else continue
-    if other.id == climber.id or berth.floe != place.floe { continue }
-    middle = shortest(berth.along - (place.start + place.width / 2.0), place.lap)
-    (tail, head) = (middle - other.length() / 2.0, middle + other.length() / 2.0)
-    free -= max(min(head, place.width / 2.0) - max(tail, -place.width / 2.0), 0.0)
-  }
-
-  free
-}
-
-// The same way round an outline, by the shorter side.
-fn shortest(meters: F64, lap: F64) -> F64 { meters - lap * (meters / lap).round() }
-
-// The meters along the ice between two riders' middles, if they're on one floe.
-fn meters_apart(sea: Sea, a: Walrus, b: Walrus) -> F64? {
-  (:riding(first), :riding(second)) = (a.doing, b.doing) else return none
-  if first.floe != second.floe { return none }
-  ice = try sea.floe(first.floe)
-  shortest(first.along - second.along, polygon.perimeter(ice.outline())).abs()
-}
-
-// Nobody blames the ice while there's a ledge that it could climb if it were alone.
-fn check_complaints(sea: Sea) {
-  blamers = sea.walruses.filter(one => one.complaint is some(:too_high | :too_steep))
-  if blamers.is_empty() { return }
-  for place in ledge.survey(sea.floes) {
-    if place.slope > 12.0 or min(-place.left.y, -place.right.y) > 0.9 { continue }
-    for one in blamers { expect place.width < one.length() + tape.hair }
-  }
-}
-
-// Checks the rules about climbing and room, at each step of a sea.
-pub type Watch { steps_overlapping: Map<(Int, Int), Int> = Map() }
-
-pub fn Watch.new() -> Watch { Watch {} }
-
-pub fn Watch.check(edit self, sea: Sea) {
-  check_complaints(sea)
-  var overlapping = Map<(Int, Int), Int>()
-  for at, one in sea.walruses {
-    if one.doing is :climbing(climb) {
-      expect free_meters(sea, one, ledge_under(sea, climb.seat)) >= one.length() - 1e-9
-      tape.check_climb(sea, one, climb)
-    }
-
-    for other in sea.walruses[..at] {
-      meters = meters_apart(sea, one, other) else continue
-      if meters >= (one.length() + other.length()) / 2.0 - 0.05 { continue }
-      steps = 1 + (@steps_overlapping.get((one.id, other.id)) else 0)
-      expect steps < seconds_to_part * 60
-      overlapping[(one.id, other.id)] = steps
-    }
-  }
-
-  @steps_overlapping = overlapping
-}
-
-pub fn run(edit sea: Sea, seconds: Int) {
-  var watch = Watch()
-  for _ in 0..seconds * 60 {
-    sea.step()
-    watch.check(sea)
-  }
-}
+import ./stepping { happens_within, step_for, step_until_climbing }
 
 fn afloat(outline: [Point]) -> Sea {
   var sea = Sea(12.0)
   sea.add_ice(outline)
-  run(edit sea, 10)
+  step_checking_room(edit sea, 10s)
   sea
 }
 
@@ -103,11 +24,11 @@ fn hump_with_bull() -> Sea {
   var sea = afloat(hump())
   expect sea.floes[0].weight == 80_366
   sea.add_walrus(:bull, point(1.5, -2.0))
-  run(edit sea, 10)
+  step_checking_room(edit sea, 10s)
   sea
 }
 
-fn aboard(sea: Sea) -> (Int, Int) {
+fn count_and_kilograms_aboard(sea: Sea) -> (Int, Int) {
   figures = reading.of(sea.floes[0], sea.loads_on(sea.floes[0]))
   (figures.walrus_count, figures.tally(:kilograms).aboard)
 }
@@ -120,16 +41,16 @@ test "a bull stays in the water when another lies across the end of the ledge" {
     expect sea.walruses[1].seat() is none
   }
 
-  expect aboard(sea) == (1, 1500)
+  expect count_and_kilograms_aboard(sea) == (1, 1500)
 }
 
 test "a calf fits beside that bull, and doesn't lie in it" {
   var sea = hump_with_bull()
   lay_at = sea.walruses[0].along(0)
   sea.call_walrus(:calf)
-  run(edit sea, 60)
+  step_checking_room(edit sea, 60s)
   expect sea.walruses[0].along(0) == lay_at
-  expect aboard(sea) == (2, 1900)
+  expect count_and_kilograms_aboard(sea) == (2, 1900)
   expect meters_apart(sea, sea.walruses[0], sea.walruses[1]) is some(meters) and meters >= 1.65
 }
 
@@ -137,18 +58,18 @@ test "bulls count one who's lying where the ledge dips under water" {
   var sea = afloat(rectangle(-3.5, -0.2, 7.0, 2.0))
   for _ in 0..4 {
     sea.call_walrus(:bull)
-    run(edit sea, 1)
+    step_checking_room(edit sea, 1s)
   }
 
-  run(edit sea, 60)
+  step_checking_room(edit sea, 60s)
 }
 
 test "a climber lets go when another lands across the far end of its ledge" {
   var sea = afloat(hump())
   sea.call_walrus(:bull)
-  while sea.walruses[0].doing is not :climbing(_) { sea.step() }
+  step_until_climbing(edit sea)
   sea.add_walrus(:bull, point(1.5, -1.2))
-  run(edit sea, 10)
+  step_checking_room(edit sea, 10s)
   expect sea.walruses[0].doing is :swimming and sea.walruses[1].doing is :riding(_)
 }
 
@@ -157,7 +78,7 @@ test "a lone walrus stays where it lands past a ledge's end, and pulls itself in
   var sea = afloat(hump())
   drawn = copy sea.floes[0]
   sea.add_walrus(:bull, point(dropped, -2.0))
-  run(edit sea, 10)
+  step_checking_room(edit sea, 10s)
   expect drawn.to_world(sea.floes[0].to_local(sea.walruses[0].at)).x.is_near(settled, 0.03)
 }
 
@@ -167,8 +88,8 @@ test "twelve bulls in one heap all find room" {
   for _ in 0..12 { sea.add_walrus(:bull, point(0.0, -1.0)) }
 
   // The last has 13.9 m to go, at 1.1 m a second.
-  for _ in 0..13 * 60 { sea.step() }
-  expect aboard(sea) == (12, 18_000)
+  step_for(edit sea, 13s)
+  expect count_and_kilograms_aboard(sea) == (12, 18_000)
   for at in 1..12 {
     expect meters_apart(sea, sea.walruses[at - 1], sea.walruses[at]) is some(meters)
       and meters >= 2.18
@@ -178,7 +99,7 @@ test "twelve bulls in one heap all find room" {
 test "two cows on either side of a peak move apart, though the outline begins between them" {
   var sea = afloat(outline_of([(0.0, -1.2), (6.0, 0.4), (6.0, 3.0), (-6.0, 3.0), (-6.0, 0.4)]))
   for x in [-0.3, 0.3] { sea.add_walrus(:cow, point(x, -2.0)) }
-  run(edit sea, 5)
+  step_checking_room(edit sea, 5s)
   expect meters_apart(sea, sea.walruses[0], sea.walruses[1]) is some(meters)
     and meters.is_near(1.7, 0.02)
 }
@@ -230,10 +151,10 @@ fn gather(left: Edge, right: Edge, width: Decimeters, arrivals: [Arrival]) -> ig
       }
     }
 
-    run(edit sea, 1)
+    step_checking_room(edit sea, 1s)
   }
 
-  run(edit sea, 25)
+  step_checking_room(edit sea, 25s)
   sea
 }
 
@@ -264,8 +185,8 @@ test "bulls who overflow a hollow don't slide back into each other" {
     (-7.0, 7.5),
   ]))
   for x in [-1.0, 0.0, 1.0] { sea.add_walrus(:bull, point(x, -1.0)) }
-  run(edit sea, 20)
-  expect aboard(sea) == (3, 4500)
+  step_checking_room(edit sea, 20s)
+  expect count_and_kilograms_aboard(sea) == (3, 4500)
 }
 
 type Meters = Int where 5 <= it <= 12
@@ -282,10 +203,10 @@ test "a crowd that's called to a plain block has room, however it tips" (
   sea.add_ice(rectangle(-F64(width) / 2.0, -thickness / 10.0, F64(width), thickness))
   for kind in [Kind.bull, :cow, :bull] + kinds[..min(kinds.size, 3)] {
     sea.call_walrus(kind)
-    run(edit sea, 1)
+    step_checking_room(edit sea, 1s)
   }
 
-  run(edit sea, 25)
+  step_checking_room(edit sea, 25s)
 }
 
 test "a bull doesn't climb into a gap of 2.03 m between two blocks, and a cow does" {
@@ -295,13 +216,7 @@ test "a bull doesn't climb into a gap of 2.03 m between two blocks, and a cow do
   sea.add_ice(rectangle(-3.0, -0.65, 1.87, 0.44))
   sea.add_ice(rectangle(0.9, -0.65, 2.1, 0.44))
   sea.add_walrus(kind, point(-2.0, 0.6))
-  var has_climbed = false
-  for _ in 0..5 * 60 {
-    sea.step()
-    if sea.walruses[0].seat()?.floe == 0 { has_climbed = true }
-  }
-
-  expect has_climbed == fits
+  expect happens_within(edit sea, 5s, now => now.walruses[0].seat()?.floe == 0) == fits
 }
 
 type Bevel = Int where 1 <= it <= 20
@@ -325,7 +240,7 @@ test "however the ends of a top are beveled, and however it tips, a climber's be
     (-half, 2.5),
   ]))
   sea.call_walrus(kind)
-  run(edit sea, 8)
+  step_checking_room(edit sea, 8s)
 }
 
 type Steps = Int where 0 <= it <= 80
@@ -338,10 +253,10 @@ test "wherever its ice is dragged, and whenever, a climber is within reach of it
   var sea = Sea(12.0)
   sea.add_ice(rectangle(-3.0, -0.3, 6.0, 3.0))
   sea.add_walrus(kind, point(-4.0, 0.5))
-  while sea.walruses[0].doing is not :climbing(_) { sea.step() }
+  step_until_climbing(edit sea)
   for _ in 0..delay { sea.step() }
   center = sea.floes[0].motion.at
   sea.grab(center)
   sea.drag(point(F64(percent) / 10.0, center.y))
-  run(edit sea, 2)
+  step_checking_room(edit sea, 2s)
 }

@@ -1,21 +1,18 @@
 import ./polygon { point, rectangle }
 import ./scenes { Scene }
 import ./shapes { Spoke, arch, star }
-
-fn Sea.run(edit self, seconds: Int) {
-  for _ in 0..seconds * 60 { @step() }
-}
+import ./stepping { step_for }
 
 test "ice that's out of sight drifts back" {
   var sea = Sea(8.0)
   sea.add_ice(rectangle(12.0, 0.0, 3.0, 1.0))
-  sea.run(30)
+  step_for(edit sea, 30s)
   expect sea.floes[0].outline().all(corner => corner.x.abs() <= 8.1)
 }
 
 test "the postcard's iceberg falls on its side, as its blurb hints" {
   var sea = Scene.postcard.sea(12.0)
-  sea.run(30)
+  step_for(edit sea, 30s)
   expect sea.floes[0].motion.angle.cos().abs() < 0.5
 }
 
@@ -38,7 +35,7 @@ test "ice that's drawn inside other ice lands on top of it, and presses it down"
   var sea = Sea(10.0)
   sea.add_ice(rectangle(-5.0, -0.4, 10.0, 4.0))
   sea.add_ice(rectangle(-1.0, 1.0, 2.0, 1.0))
-  sea.run(20)
+  step_for(edit sea, 20s)
   expect sea.floes[1].lift() is none
   expect (sea.floes[0].lift()?.kilograms else 0.0).is_near(73_360.0 + 3668.0, 100.0)
 }
@@ -50,7 +47,7 @@ test "one floe pushes another along, and doesn't go into it" {
   sea.grab(point(-4.0, 0.8))
   expect sea.grip()?.floe == 0
   sea.drag(point(0.0, 0.8))
-  sea.run(2)
+  step_for(edit sea, 2s)
   expect sea.floes[1].motion.at.x > 3.5 and sea.shared_area() < 0.1
 }
 
@@ -62,10 +59,10 @@ test "ice stays under while it's held there, and comes back up" {
   sea.grab(point(0.0, 0.8))
   expect sea.grip()?.floe == 0
   sea.drag(point(0.0, 5.0))
-  sea.run(3)
+  step_for(edit sea, 3s)
   expect sea.floes[0].motion.at.y.is_near(5.0, 0.1)
   sea.let_go()
-  sea.run(25)
+  step_for(edit sea, 25s)
   expect sea.floes[0].wet_share().is_near(917.0 / 1025.0, 0.002)
 }
 
@@ -126,7 +123,7 @@ test "however it's dunked and rolled, ice stays in sight, and is soon up again" 
 ) {
   var sea = Sea(10.0)
   id = sea.add_ice(star(spokes))
-  sea.run(5)
+  step_for(edit sea, 5s)
   for step in 0..10 * 60 {
     if step % steps_between == 0 {
       sea.dunk(id)
@@ -137,6 +134,6 @@ test "however it's dunked and rolled, ice stays in sight, and is soon up again" 
     expect sea.floes[0].outline().any(corner => corner.y < 7.5)
   }
 
-  sea.run(12)
+  step_for(edit sea, 12s)
   expect sea.floes[0].outline().any(corner => corner.y < 0.5)
 }

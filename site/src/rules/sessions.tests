@@ -1,11 +1,12 @@
 // Random sessions, to check what has to hold whatever someone does.
 import ./haul_out { Kind }
 import ./polygon { Point, Segment, point, rectangle }
-import ./room { Watch }
+import ./room_checks { RoomChecker }
 import ./scales
 import ./scenes { Scene }
 import ./sea { Refusal, Sea }
 import ./shapes { Offset, Spoke, star }
+import ./stepping { ticks_in }
 
 pub type Move =
   | draw(List<Spoke>, Offset, Offset)
@@ -32,15 +33,19 @@ pub fn make(edit sea: Sea, move: Move) {
   }
 }
 
-// The berth that a climber heads for can be higher than the lip, by as much as a level ledge rises.
-// The Watch checks the lip itself.
+// A ledge that's level enough rises at most this far in each meter. It's the sine of 12 degrees,
+// rounded up.
+const most_rise_in_a_meter = 0.21
+
+// The berth that a climber heads for can be higher than the lip, by as much as a level ledge rises
+// along its body. The tape measure checks the lip itself.
 fn check_climbers(sea: Sea) {
   for one in sea.walruses {
     :climbing(climb) = one.doing else continue
     ice = sea.floe(climb.seat.floe) else panic("a climber has ice to climb")
     (berth, side) = polygon.walk(ice.outline(), climb.seat.along)
     expect side.dip().abs() <= 12.0
-    expect -berth.y <= 0.9 + one.length() * 0.21
+    expect -berth.y <= 0.9 + one.length() * most_rise_in_a_meter
     if climb.progress > 0.0 { continue }
     for reach in [-0.49, -0.25, 0.25, 0.49] {
       expect polygon.walk(ice.outline(), climb.seat.along + reach * one.length()).1.dip().abs()
@@ -49,17 +54,16 @@ fn check_climbers(sea: Sea) {
   }
 }
 
-fn run(edit sea: Sea, seconds: Int) { run_steps(edit sea, seconds * 60) }
-
-pub fn run_steps(edit sea: Sea, steps: Int) {
-  var watch = Watch()
-  for _ in 0..steps {
+// Checks the forces, the climbs and the room at each step, and then that the sea can be kept.
+pub fn step_checking_everything(edit sea: Sea, time: Duration) {
+  var room = RoomChecker()
+  for _ in 0..ticks_in(time) {
     were_swimming = sea.walruses.filter(one => one.doing is :swimming).map(one => one.id)
     before = copy sea
     sea.step()
     scales.check_step(before, sea)
     check_climbers(sea)
-    watch.check(sea)
+    room.check(sea)
     expect not sea.walruses.any(one => one.doing is :riding(_) and were_swimming.has(one.id))
   }
 
@@ -104,7 +108,7 @@ test "after any session, the ice is apart and the sea holds it up" (
   var sea = scene.sea(13.0)
   for move in moves[..min(moves.size, 10)] {
     make(edit sea, move) catch Refusal(_) {}
-    run(edit sea, 2)
+    step_checking_everything(edit sea, 2s)
     sea.let_go()
   }
 
@@ -112,7 +116,7 @@ test "after any session, the ice is apart and the sea holds it up" (
 }
 
 pub fn check_it_settles(edit sea: Sea) {
-  run(edit sea, 15)
+  step_checking_everything(edit sea, 15s)
   expect deepest_overlap(sea) < 0.15
   expect sea.walruses.all(one => one.at.x.abs() < sea.half_width + 7.0 and one.at.y.abs() < 8.0)
 
@@ -192,16 +196,16 @@ test "a climb ends when the ice rolls its place out of reach" {
   moves: List<Move> = [:roll, :drag(0, 2, 1), :draw([2, 1, 1], 0, 0), :roll, :drag(0, 0, 0)]
   for move in moves {
     make(edit sea, move)
-    run(edit sea, 2)
+    step_checking_everything(edit sea, 2s)
     sea.let_go()
   }
 
-  run(edit sea, 15)
+  step_checking_everything(edit sea, 15s)
 }
 
 test "a spike rests on the ice, and doesn't sink into it" {
   var sea = Scene.raft.sea(13.0)
   make(edit sea, :draw([27, 1, 1, 1, 1], 3, 0))
-  run(edit sea, 17)
+  step_checking_everything(edit sea, 17s)
   expect deepest_overlap(sea) < 0.05
 }

@@ -2,11 +2,12 @@
 import ./haul_out { Kind }
 import ./ledge { Ledge }
 import ./polygon { point, rectangle }
-import ./room
+import ./room_checks { free_meters, step_checking_room }
 import ./scenes { Scene }
 import ./sea { Refusal, Sea }
 import ./sessions { Move }
 import ./shapes { Offset, outline_of }
+import ./stepping { happens_within, step_for }
 import ./visits { Window }
 import ./walrus { Walrus }
 
@@ -22,7 +23,7 @@ test "a walrus who's dropped into a narrow gap climbs out of it, and stays out" 
   var sea = pair_of_blocks(gap, 6.0, -0.3, 3.0)
   sea.add_walrus(kind, point(0.0, -2.0))
   for _ in 0..2 {
-    room.run(edit sea, 30)
+    step_checking_room(edit sea, 30s)
     expect sea.walruses[0].doing is :riding(_)
   }
 
@@ -35,7 +36,7 @@ test "a walrus who's dropped into a narrow gap climbs out of it, and stays out" 
 test "a bull in the gap between two calves' blocks says that there's no room" {
   var sea = pair_of_blocks(0.6, 2.6, -0.2, 1.8)
   for x in [-1.6, 1.6] { sea.add_walrus(:calf, point(x, -2.0)) }
-  room.run(edit sea, 10)
+  step_checking_room(edit sea, 10s)
   sea.add_walrus(:bull, point(0.0, -2.0))
   for _ in 0..30 * 60 {
     sea.step()
@@ -56,7 +57,7 @@ fn prospect(sea: Sea, one: Walrus, place: Ledge) -> Prospect {
   (left, right) = (-place.left.y, -place.right.y)
   if place.slope > 12.0 or min(left, right) > 0.9 { return :neither }
   if place.width < one.length() + 0.01 { return :neither }
-  free = room.free_meters(sea, one, place)
+  free = free_meters(sea, one, place)
   if free < one.length() { return :crowded }
 
   // Someone may be lying across the only low end.
@@ -69,7 +70,7 @@ fn prospect(sea: Sea, one: Walrus, place: Ledge) -> Prospect {
 fn check_nobody_is_stranded(take sea: Sea) {
   var tenths_waiting = Map<(Int, Int, Prospect), Int>()
   for _ in 0..(seconds_to_wait + 15) * 10 {
-    for _ in 0..6 { sea.step() }
+    step_for(edit sea, 100ms)
     ledges = ledge.survey(sea.floes)
     is_said = sea.walruses.any(one => one.complaint == :no_room)
     var waiting = Map<(Int, Int, Prospect), Int>()
@@ -128,13 +129,11 @@ test "a bull doesn't dither between a ledge that fits him exactly and another" {
 
 test "bulls who keep falling off a thin block don't keep a calf from its turn" {
   var sea = row_of([(40, 10, 0)], List.filled(3, (Kind.bull, 0, 0)) + [(Kind.calf, 0, 0)])
-  var has_climbed = false
-  for _ in 0..seconds_to_wait * 60 {
-    sea.step()
-    if sea.walruses[3].doing is :climbing(_) { has_climbed = true }
-  }
-
-  expect has_climbed
+  expect happens_within(
+    edit sea,
+    1s * seconds_to_wait,
+    now => now.walruses[3].doing is :climbing(_),
+  )
 }
 
 test "after any session and some splits, a swimmer climbs or says that there's no room" (
@@ -148,14 +147,14 @@ test "after any session and some splits, a swimmer climbs or says that there's n
   var sea = scene.sea(13.0)
   for move in moves[..min(moves.size, 4)] {
     sessions.make(edit sea, move) catch Refusal(_) {}
-    for _ in 0..120 { sea.step() }
+    step_for(edit sea, 2s)
     sea.let_go()
   }
 
   for which in splits[..min(splits.size, 3)] {
     if sea.floes.is_empty() { break }
     _ = sea.split(sea.floes[which.floor_mod(sea.floes.size)].id) catch Refusal(_) { continue }
-    for _ in 0..180 { sea.step() }
+    step_for(edit sea, 3s)
   }
 
   sea.half_width = F64(window) / 2.0
@@ -169,10 +168,10 @@ test "a cow who's crowded out of a top doesn't queue behind a bull who's at the 
     (-0.9, -0.8), (0.9, -0.8), (6.0, 0.6), (6.0, 3.4), (-6.0, 3.4), (-6.0, 0.6),
   ]))
   sea.add_walrus(:calf, point(0.0, -2.0))
-  room.run(edit sea, 10)
+  step_checking_room(edit sea, 10s)
   sea.add_walrus(:bull, point(-0.2, 0.6))
   sea.add_walrus(:cow, point(4.0, 0.6))
-  room.run(edit sea, 10)
+  step_checking_room(edit sea, 10s)
   expect sea.walruses[1].complaint == :too_steep and sea.walruses[2].complaint == :no_room
 }
 
@@ -181,7 +180,7 @@ test "those who can't climb, or aren't next, wait in sight" {
   var sea = Sea(6.5)
   sea.add_ice(rectangle(-9.0, -height / 10.0, 18.0, height))
   for _ in 0..3 { sea.add_walrus(:bull, point(-5.0, 0.6)) }
-  room.run(edit sea, 2)
+  step_checking_room(edit sea, 2s)
   waiting = sea.walruses.filter(one => one.at.x.abs() < 6.0)
   expect waiting.size == (if complaint is none { 2 } else { 3 })
     and waiting[0].complaint == complaint

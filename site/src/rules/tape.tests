@@ -70,7 +70,7 @@ pub fn Tape.is_ledge(self, along: F64) -> Bool {
 
 // How far the ledge runs on from a place that's on it, to the right if `direction` is 1 and to the
 // left if it's -1. It stops looking after `most` meters.
-fn Tape.run(self, along: F64, direction: F64, most: F64) -> F64 {
+fn Tape.extent(self, along: F64, direction: F64, most: F64) -> F64 {
   var meters = 0.0, stride = 0.05
   while meters < most and stride > hair / 10.0 {
     if @is_ledge(along + direction * (meters + stride)) { meters += stride } else { stride /= 2.0 }
@@ -128,7 +128,8 @@ pub fn check_climb(sea: Sea, climber: Walrus, climb: Climb) {
 
   bodies.sort_with((a, b) => a.0 < b.0)
   enough = length + 2.2 * F64(bodies.size / 2)
-  (left, right) = (measure.run(seat.along, -1.0, enough), measure.run(seat.along, 1.0, enough))
+  (left, right) =
+    (measure.extent(seat.along, -1.0, enough), measure.extent(seat.along, 1.0, enough))
   expect uncovered(-left, right, bodies) >= length - hair
 
   // It starts from the water beside that lip, and heads for a berth that's all on the ledge.

@@ -1,12 +1,12 @@
 import ./polygon { Segment, point }
 import ./scenes { Scene }
 
-fn run(edit timeline: Timeline, ticks: Int) {
+fn step_ticks(edit timeline: Timeline, ticks: Int) {
   for _ in 0..ticks { timeline.step() }
 }
 
 // What the clock's controls can do. The numbers are ticks.
-type Wind = run(u8) | back | forward | slide(u8)
+type Wind = play(u8) | back | forward | slide(u8)
 
 test "left alone, the sea does what one with no record does, however it's wound" (
   scene: Scene,
@@ -17,8 +17,8 @@ test "left alone, the sea does what one with no record does, however it's wound"
   for wind in winds[..min(winds.size, 12)] {
     now = plain.size - 1
     match wind {
-      :run(ticks) => {
-        run(edit timeline, ticks)
+      :play(ticks) => {
+        step_ticks(edit timeline, ticks)
         at += ticks
       }
       :back => {
@@ -55,9 +55,9 @@ test "left alone, the sea does what one with no record does, however it's wound"
 
 test "the record holds the last minute, and no more" {
   var timeline = Timeline(Scene.postcard.sea(12.0))
-  run(edit timeline, 100)
+  step_ticks(edit timeline, 100)
   a_minute_ago = timeline.present
-  run(edit timeline, 3600)
+  step_ticks(edit timeline, 3600)
   timeline.wind_to(5000)
   expect timeline.shown() == a_minute_ago and timeline.past.size == 3600
   expect timeline.tenths_ago() == 600 and timeline.tenths_recorded() == 600
@@ -65,7 +65,7 @@ test "the record holds the last minute, and no more" {
 
 test "a record that's under a tenth long can still be wound back, and isn't the present" {
   var timeline = Timeline(Scene.postcard.sea(12.0))
-  run(edit timeline, 2)
+  step_ticks(edit timeline, 2)
   present = timeline.present
   timeline.wind_to(6)
   expect timeline.tenths_ago() == 1 and timeline.shown().sea == Scene.postcard.sea(12.0)
@@ -82,11 +82,11 @@ fn three_blocks() -> Timeline {
   }
 
   var timeline = Timeline(sea)
-  run(edit timeline, 60)
+  step_ticks(edit timeline, 60)
   var split = timeline.sea_to_act_on()
   _ = split.split(2)
   timeline.carry_on(split)
-  run(edit timeline, 60)
+  step_ticks(edit timeline, 60)
   timeline
 }
 
@@ -110,7 +110,7 @@ test "a piece that's chosen in the past is the present's on coming back, if it's
   timeline.wind_to(90)
   timeline.choose(point(x, 1.0))
   expect chosen_weight(timeline) == then and timeline.present == present
-  run(edit timeline, 90)
+  step_ticks(edit timeline, 90)
   expect chosen_weight(timeline) == now and timeline.present.sea.chosen()?.weight == now
 }
 
@@ -131,7 +131,7 @@ test "an act in the past starts with nothing held, in the window as it is now" {
   holds_ice = each(true, false)
   if holds_ice { sea.grab(point(0.0, 2.0)) } else { sea.dangle_walrus(:calf, point(0.0, -3.0)) }
   var timeline = Timeline(sea)
-  run(edit timeline, 10)
+  step_ticks(edit timeline, 10)
   expect timeline.sea_to_act_on() == timeline.present.sea
   timeline.resize(7.0)
   timeline.wind_to(5)

@@ -118,7 +118,7 @@ fn play(scene: Scene, acts: [(Act, Pause)]) {
       expect F64(ice.weight).is_near(1834.0 * polygon.area(ice.shape), F64(done + 2))
     }
 
-    sessions.run_steps(edit visit.sea, 6 * pause)
+    sessions.step_checking_everything(edit visit.sea, 100ms * pause)
   }
 
   visit.sea.let_go()
@@ -141,7 +141,7 @@ test "anything can happen in the middle of a climb, and be undone" {
   // This finds when the raft's first cow is partway up.
   var sea = Scene.raft.sea(13.0), tenths = 0
   while not (sea.walruses[2].doing is :climbing(climb) and climb.progress > 0.3) {
-    sessions.run_steps(edit sea, 6)
+    sessions.step_checking_everything(edit sea, 100ms)
     tenths += 1
     expect tenths < 100
   }
