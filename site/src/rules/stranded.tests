@@ -1,14 +1,13 @@
 // Whether a swimmer gets out of the water, or says why it can't, wherever it is.
 import ./haul_out { Kind }
 import ./ledge { Ledge }
+import ./moves { Move, Window, make_move }
 import ./polygon { point, rectangle }
 import ./room_checks { free_meters, step_checking_room }
 import ./scenes { Scene }
 import ./sea { Refusal, Sea }
-import ./sessions { Move }
 import ./shapes { Offset, outline_of }
 import ./stepping { happens_within, step_for }
-import ./visits { Window }
 import ./walrus { Walrus }
 
 // Two level blocks, with a gap between them in the middle of the sea.
@@ -146,7 +145,7 @@ test "after any session and some splits, a swimmer climbs or says that there's n
   set_time_limit(5m)
   var sea = scene.sea(13.0)
   for move in moves[..min(moves.size, 4)] {
-    sessions.make(edit sea, move) catch Refusal(_) {}
+    make_move(edit sea, move) catch Refusal(_) {}
     step_for(edit sea, 2s)
     sea.let_go()
   }

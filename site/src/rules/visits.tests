@@ -1,15 +1,13 @@
 // Random visits, which add all that a session leaves out, and check the ice's weights as they go.
 import extra/undo
 import ./haul_out { Kind }
+import ./moves { Move, Window, make_move, spot }
 import ./polygon { Segment }
 import ./scenes { Scene }
 import ./sea { Cut, Refusal, Sea }
-import ./sessions { Move, spot }
+import ./sea_checks { check_it_settles, step_checking_everything }
 import ./shapes { Offset }
 import ./sketch
-
-// Half of a window's width, in half meters. The camera never shows less than 13 m across.
-pub type Window = Int where 13 <= it <= 40
 
 // Each Offset that comes first picks one of the floes or the walruses.
 type Act =
@@ -59,7 +57,7 @@ fn Visit.change(edit self, act: Act) {
   match act {
     :move(:slice(a, b)) => @enter(@sea.slice(Segment { from: spot(a, -50), to: spot(b, 50) }))
     :move(move) => {
-      sessions.make(edit @sea, move)
+      make_move(edit @sea, move)
       if move is :draw(_, _, _) { @ledger.push(@sea.floes[@sea.floes.size - 1].weight) }
     }
     :split(which) => if @floe_id(which) is some(id) { @enter([@sea.split(id)]) }
@@ -118,11 +116,11 @@ fn play(scene: Scene, acts: [(Act, Pause)]) {
       expect F64(ice.weight).is_near(1834.0 * polygon.area(ice.shape), F64(done + 2))
     }
 
-    sessions.step_checking_everything(edit visit.sea, 100ms * pause)
+    step_checking_everything(edit visit.sea, 100ms * pause)
   }
 
   visit.sea.let_go()
-  sessions.check_it_settles(edit visit.sea)
+  check_it_settles(edit visit.sea)
 }
 
 test "whatever a visitor does, the weights add up and the sea keeps its rules" (
@@ -141,7 +139,7 @@ test "anything can happen in the middle of a climb, and be undone" {
   // This finds when the raft's first cow is partway up.
   var sea = Scene.raft.sea(13.0), tenths = 0
   while not (sea.walruses[2].doing is :climbing(climb) and climb.progress > 0.3) {
-    sessions.step_checking_everything(edit sea, 100ms)
+    step_checking_everything(edit sea, 100ms)
     tenths += 1
     expect tenths < 100
   }
