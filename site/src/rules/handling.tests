@@ -119,3 +119,18 @@ test "the hand lets go of one thing to take another" {
   sea.dangle_walrus(:cow, point(4.0, -3.0))
   expect sea.grip() is none and sea.walruses[1].doing is :held
 }
+
+test "ice stays under while it's held there, and comes back up" {
+  var sea = Sea(10.0)
+  sea.add_ice(rectangle(-3.0, -0.2, 6.0, 2.0))
+  sea.grab(point(9.0, 0.8))
+  expect sea.grip() is none
+  sea.grab(point(0.0, 0.8))
+  expect sea.grip()?.floe == 0
+  sea.drag(point(0.0, 5.0))
+  step_for(edit sea, 3s)
+  expect sea.floes[0].motion.at.y.is_near(5.0, 0.1)
+  sea.let_go()
+  step_for(edit sea, 25s)
+  expect sea.floes[0].wet_share().is_near(917.0 / 1025.0, 0.002)
+}

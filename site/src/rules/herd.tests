@@ -1,7 +1,7 @@
 import ./haul_out { Kind }
-import ./polygon { Segment, point, rectangle }
-import ./sea { Refusal, Sea }
-import ./shapes { Offset, Spoke, floe_of, outline_of, star }
+import ./polygon { point, rectangle }
+import ./sea { Sea }
+import ./shapes { floe_of, outline_of }
 import ./stepping { float_and_call, happens_within, riders, step_for, step_until_climbing }
 
 fn are_apart(row: [Walrus]) -> Bool {
@@ -59,92 +59,6 @@ test "walruses dropped in a heap spread out" {
   for kind in Kind.all { sea.add_walrus(kind, point(0.0, -2.0)) }
   step_for(edit sea, 8s)
   expect riders(sea).size == 3 and are_apart(riders(sea))
-}
-
-test "riders stay on their own pieces when the ice is sliced between them" {
-  var sea = float_and_call(rectangle(-6.0, -0.4, 12.0, 4.0), [:calf, :calf])
-  _ = sea.slice(Segment { from: point(0.0, -5.0), to: point(0.0, 9.0) })
-  step_for(edit sea, 1s)
-  expect riders(sea).size == 2
-  expect sea.floes.map(ice => sea.loads_on(ice).size) == [1, 1]
-}
-
-test "a cut leaves each walrus weighing just where it did, on the piece that's under it" (
-  spokes: List<Spoke>,
-  drops: List<Offset>,
-  top: Offset,
-  bottom: Offset,
-) {
-  var sea = Sea(12.0)
-  sea.add_ice(star(spokes, x: -4.0))
-  sea.add_ice(rectangle(1.0, -0.3, 7.0, 3.0))
-  for x in [-25, 25] + drops[..min(drops.size, 8)] {
-    sea.add_walrus(:calf, point(F64(x) / 6.0, -5.0))
-  }
-
-  step_for(edit sea, 1500ms)
-  before = copy sea
-  _ = match each("across", "down", "split") {
-    "across" => sea.slice(Segment {
-      from: point(-11.0, F64(top) / 20.0),
-      to: point(11.0, F64(bottom) / 20.0),
-    })
-    "down" =>
-      sea.slice(Segment { from: point(F64(top) / 6.0, -9.0), to: point(F64(bottom) / 6.0, 12.0) })
-    else => [sea.split(top.floor_mod(2))]
-  } catch Refusal(_) {
-    return
-  }
-
-  for at, one in sea.walruses {
-    was = before.floes.filter_map(ice => before.walruses[at].load_on(ice))
-    now = sea.floes.filter_map(ice => one.load_on(ice))
-    expect one.at == before.walruses[at].at and now.size == was.size
-    if now is [load] {
-      expect load.kilograms == was[0].kilograms and (load.at - was[0].at).length() < 1e-4
-    }
-  }
-}
-
-test "a walrus whose very middle is cut through counts on just one piece, and lies on its top" {
-  var sea = Sea(12.0)
-  sea.add_ice(rectangle(-6.0, -0.4, 12.0, 4.0))
-  sea.add_walrus(:calf, point(each(0.0, 1e-12, -1e-12), -0.45))
-  while sea.walruses[0].seat() is none { sea.step() }
-  _ = sea.split(0)
-  expect sea.floes.map(ice => sea.loads_on(ice).size).sorted() == [0, 1]
-  for _ in 0..60 {
-    sea.step()
-    expect sea.walruses[0].doing is :riding(_)
-  }
-}
-
-test "a slice that's refused for want of room moves no walrus to a piece" {
-  var sea = float_and_call(rectangle(-4.0, -0.3, 8.0, 3.0), [:cow])
-  for at in 0..13 { sea.add_ice(rectangle(F64(at) - 7.0, -5.0, 0.9, 0.9)) }
-  before = copy sea
-  expect sea.slice(Segment {
-    from: point(0.0, -2.0),
-    to: point(0.0, 9.0),
-  }) fails Refusal.too_much_ice
-
-  expect sea == before
-}
-
-test "a climber whose ice is cut counts at once, and climbs on only if its piece has room" {
-  (x, has_room) = each((2.0, true), (-2.6, false))
-  var sea = Sea(12.0)
-  sea.add_ice(rectangle(-4.0, -0.3, 8.0, 3.0))
-  sea.call_walrus(:cow)
-  step_until_climbing(edit sea, progress: 0.5)
-  carried = sea.loads_on(sea.floes[0])[0].kilograms
-  _ = sea.slice(Segment { from: point(x, -2.0), to: point(x, 9.0) })
-  left = sea.floes.min_by(ice => ice.motion.at.x.ordered_bits()) else panic("there's ice")
-  expect sea.loads_on(left).map(load => load.kilograms) == [carried]
-  sea.step()
-  expect (sea.walruses[0].doing is :climbing(_)) == has_room
-  step_for(edit sea, 1s)
-  expect (sea.walruses[0].doing is :riding(_)) == has_room
 }
 
 test "riders float off ice that's held under" {

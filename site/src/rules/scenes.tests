@@ -16,3 +16,9 @@ test "the raft carries a crowd" {
   step_for(edit sea, 10s)
   expect riders(sea).size >= 5 and sea.floes[0].motion.angle.to_degrees().abs() < 5.0
 }
+
+test "the postcard's iceberg falls on its side, as its blurb hints" {
+  var sea = Scene.postcard.sea(12.0)
+  step_for(edit sea, 30s)
+  expect sea.floes[0].motion.angle.cos().abs() < 0.5
+}
