@@ -1,4 +1,5 @@
-import test_tabs { BoundingBox, css, open_blank_tab, open_tab, wait }
+import test_tabs { BoundingBox, css, open_tab, wait }
+import ./hands { open_page }
 
 with test_tabs
 
@@ -27,11 +28,7 @@ test "the controls fit the window, and don't cover each other" {
 
 test "on a phone, the clock covers neither the first scene's berg nor any button" {
   set_time_limit(120s)
-  tab = open_blank_tab()
-  if each(false, true) { tab.add_touch_screen() }
-  tab.resize(390, each(664, 761, 844))
-  tab.visit("/")
-  tab.set_frame_rate(10)
+  tab = open_page(width: 390, height: each(664, 761, 844), has_touch: each(false, true))
   wait(8s)
   tab.click("Back")
   for box in tab.bounding_boxes(css(".clock, .time-frame strong")) {
@@ -43,10 +40,7 @@ test "on a phone, the clock covers neither the first scene's berg nor any button
 
 test "on a phone, Units stands clear of every other button and of the news" {
   set_time_limit(120s)
-  tab = open_blank_tab()
-  if each(false, true) { tab.add_touch_screen() }
-  tab.resize(390, each(664, 844))
-  tab.visit("/")
+  tab = open_page(width: 390, height: each(664, 844), has_touch: each(false, true))
   tab.click("Pause")
   for symbol in ["kg", "lb"] {
     expect tab.texts(css("#units")) == [symbol]

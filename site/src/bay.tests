@@ -1,8 +1,8 @@
 // Looking at the past, and acting in it.
 import test_tabs { BrowserTab, css, wait }
 import ./hands {
-  begin_drag, center_of, draw_block, figures, figures_are_about, go_back, go_to_start, news,
-  open_paused, open_scene, picture, press_times, time_shown, use_tool,
+  begin_drag, center_of, draw_block, figures_are_about, go_back, go_to_start, news, open_paused,
+  open_scene, picture, press_times, time_shown, use_tool, weight_aboard,
 }
 
 with test_tabs
@@ -12,8 +12,6 @@ fn tilt(tab: BrowserTab) -> F64 {
   degrees = transform.cut_text("rotate(").1?.strip_suffix(")")
   (degrees?.to_float() else panic("the ice has no angle")).abs()
 }
-
-fn aboard(tab: BrowserTab) -> Text { figures(tab)[1] }
 
 // Each walrus's size tells its kind.
 fn herd(tab: BrowserTab) -> List<Text> {
@@ -39,7 +37,7 @@ fn capsize_the_late_arrival() -> BrowserTab {
 }
 
 // What's shown at the end of each second.
-fn watch(tab: BrowserTab, seconds: Int) -> List<(List<Text?>, List<Text>)> {
+fn shown_each_second(tab: BrowserTab, seconds: Int) -> List<(List<Text?>, List<Text>)> {
   List.filled_by(seconds, _ => {
     wait(1s)
     (picture(tab), tab.texts(css(".figures dd, .complaint, .cry")))
@@ -53,18 +51,18 @@ test "the late arrival goes over again just as before, and then the sea carries 
   with_two_cows = tab.attribute(css(".laden"), "points")
   tab.click("Call a walrus")
   wait(8s)
-  first_time = watch(tab, 22)
+  first_time = shown_each_second(tab, 22)
   expect tilt(tab) > 60.0 and first_time.any(seen => seen.1.has("Over it goes!"))
   expect tab.attribute(css(".laden"), "points") != with_two_cows
   go_back(tab, 320)
   expect time_shown(tab) == "32.0 s ago" and tilt(tab) < 10.0
-  expect aboard(tab) == "1,800 kg" and herd(tab) == ["cow", "cow"]
+  expect weight_aboard(tab) == "1,800 kg" and herd(tab) == ["cow", "cow"]
   wait(400ms)
   expect tab.attribute(css(".laden"), "points") == with_two_cows
   go_back(tab, 220)
-  expect time_shown(tab) == "22.0 s ago" and aboard(tab) == "3,300 kg"
+  expect time_shown(tab) == "22.0 s ago" and weight_aboard(tab) == "3,300 kg"
   tab.click("Play")
-  expect watch(tab, 22) == first_time and time_shown(tab) == "Now"
+  expect shown_each_second(tab, 22) == first_time and time_shown(tab) == "Now"
   wait(1s)
   expect time_shown(tab) == "Now" and picture(tab) != first_time[21].0
 }
@@ -79,7 +77,7 @@ test "a calf that's called in the past takes the bull's place, until it's undone
   expect time_shown(tab) == "Now" and herd(tab) == ["cow", "cow", "calf"]
   tab.click("Play")
   wait(8s)
-  expect aboard(tab) == "2,200 kg"
+  expect weight_aboard(tab) == "2,200 kg"
   tab.click("Undo")
   expect picture(tab) == left and herd(tab) == ["cow", "cow", "bull"]
 }

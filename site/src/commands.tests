@@ -17,7 +17,7 @@ test "a block is split in half, a half is melted, and both are undone" {
   tab.click("Undo")
   expect tab.count(css(".floe")) == 2
   tab.click("Undo")
-  expect tab.count(css(".floe")) == 1 and tab.texts(css(".figures dd"))[0] == "29,344 kg"
+  expect tab.count(css(".floe")) == 1 and figures_are_about(tab) == "29,344 kg"
 }
 
 test "each press of Split cuts just the piece that the figures are about" {
@@ -25,7 +25,7 @@ test "each press of Split cuts just the piece that the figures are about" {
   tab = open_scene("The late arrival")
   wait(10s)
   for _ in 0..6 {
-    heaviest = tab.texts(css(".figures dd"))[0]
+    heaviest = figures_are_about(tab)
     tab.click("Split")
     expect news(tab).starts_with("Sliced: {heaviest} = ") and not news(tab).contains(", and ")
     wait(3s)
@@ -51,7 +51,7 @@ test "Split spares a block in the chosen piece's mouth, by its button or its key
   expect news(tab) == "Sliced: 57,588 kg = 13,561 + 13,561 + 30,466."
   expect tab.count(css(".floe")) == 4
   use_tool(tab, "Push", [(1.0, 2.0)])
-  expect tab.texts(css(".figures dd"))[0] == "10,270 kg"
+  expect figures_are_about(tab) == "10,270 kg"
 }
 
 test "Slice cuts both a piece and the block in its mouth" {

@@ -1,7 +1,8 @@
-import test_tabs { BrowserTab, css, open_blank_tab, wait }
+import test_tabs { BrowserTab, css, wait }
 import ./gestures { Tool }
 import ./hands {
-  begin_drag, center_of, draw_block, figures_are_about, news, open_scene, point_to, use_tool,
+  begin_drag, center_of, draw_block, figures_are_about, news, open_page, open_scene, point_to,
+  use_tool,
 }
 
 with test_tabs
@@ -51,7 +52,7 @@ fn outcome(tool: Tool, spots: [(Int, Int)], by_keys: Bool) -> (Text, Text, List<
   if by_keys { tab.press("space") } else { tab.pointer_up() }
   wait(500ms)
   places = tab.bounding_boxes(css(".face, .walrus ellipse")).map(box => (box.x, box.y))
-  found = (news(tab), tab.texts(css(".figures dd"))[0], places)
+  found = (news(tab), figures_are_about(tab), places)
   tab.close()
   found
 }
@@ -102,12 +103,8 @@ test "the mouse still draws after a stray press of Space" {
 
 test "with any tool, a press by mouse or finger ends what the keys began, and acts as usual" {
   set_time_limit(5m)
-  tab = open_blank_tab()
   by_finger = each(false, true)
-  if by_finger { tab.add_touch_screen() }
-  tab.resize(1200, 850)
-  tab.visit("/")
-  tab.set_frame_rate(10)
+  tab = open_page(has_touch: by_finger)
   for button in ["The raft", "Shoo"] { tab.click(button) }
   tool = each(Tool.all)
   tab.click(tool.label)

@@ -1,7 +1,7 @@
-import test_tabs { css, open_blank_tab, wait }
+import test_tabs { css, wait }
 import ./hands {
-  begin_drag, center_of, draw_block, figures, figures_are_about, news, open_paused, open_scene,
-  point_to, use_tool,
+  begin_drag, center_of, draw_block, figures, figures_are_about, news, open_page, open_paused,
+  open_scene, point_to, use_tool,
 }
 
 with test_tabs
@@ -57,10 +57,7 @@ test "ice that's pressed under stays there until it's let go" {
 }
 
 test "a second finger doesn't disturb the first one's slice" {
-  tab = open_blank_tab()
-  tab.add_touch_screen()
-  tab.resize(1200, 850)
-  tab.visit("/")
+  tab = open_page(has_touch: true)
   tab.click("Slice")
   tab.finger_down(css(".stage"), 600.0, 250.0)
   tab.finger_down(css(".stage"), 100.0, 300.0, finger: 2)

@@ -1,9 +1,11 @@
-// Steps for the page tests, in meters. The window is sized for 50 pixels to each.
+// Steps for the page tests. Spots are in meters, and assume the usual window, which has 50 pixels
+// to each.
 import test_tabs { BrowserTab, css, open_blank_tab, wait }
 
-pub fn open_page() -> BrowserTab {
+pub fn open_page(width: Int = 1200, height: Int = 850, has_touch: Bool = false) -> BrowserTab {
   tab = open_blank_tab()
-  tab.resize(1200, 850)
+  if has_touch { tab.add_touch_screen() }
+  tab.resize(width, height)
   tab.visit("/")
   tab.set_frame_rate(10)
   tab
@@ -69,9 +71,13 @@ pub fn make_two_pieces(tab: BrowserTab) {
   expect news(tab) == "Sliced: 44,016 kg = 33,012 + 11,004."
 }
 
+// The ice, those aboard, the weight, the lift and the percentage that's under.
 pub fn figures(tab: BrowserTab) -> List<Text> { tab.texts(css(".figures dd, .figures strong")) }
 
-pub fn figures_are_about(tab: BrowserTab) -> Text { tab.texts(css(".figures dd"))[0] }
+// The weight of the chosen piece, which tells it from the others.
+pub fn figures_are_about(tab: BrowserTab) -> Text { figures(tab)[0] }
+
+pub fn weight_aboard(tab: BrowserTab) -> Text { figures(tab)[1] }
 
 // Each piece's outline, place and tilt, and each walrus's place and size, just as they're drawn.
 pub fn picture(tab: BrowserTab) -> List<Text?> {

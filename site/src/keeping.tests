@@ -1,5 +1,5 @@
 import clock { FakeRandom }
-import test_tabs { BrowserTab, becomes_true, css, open_blank_tab, wait }
+import test_tabs { BrowserTab, becomes_true, css, wait }
 import ./hands {
   begin_drag, center_of, draw_block, figures_are_about, go_back, make_two_pieces, news, open_page,
   open_scene, picture, use_tool,
@@ -64,8 +64,8 @@ test "each step, Undo and Redo is kept at once" {
   expect picture(tab) == before
 }
 
-// Watches a moving sea for two seconds, and returns all that it showed.
-fn watch(tab: BrowserTab) -> List<List<Text?>> {
+// Returns all that the sea shows in the next two seconds, and checks that it moves in that time.
+fn pictures_as_it_moves(tab: BrowserTab) -> List<List<Text?>> {
   var pictures = List<List<Text?>>()
   for _ in 0..20 {
     wait(100ms)
@@ -80,7 +80,7 @@ test "movement is kept within two seconds, even by a tab that's only been reload
   tab = open_scene("The postcard")
   for _ in 0..2 {
     wait(3s)
-    lately = watch(tab)
+    lately = pictures_as_it_moves(tab)
     reload(tab)
     expect lately.has(picture(tab))
   }
@@ -106,10 +106,7 @@ test "a sea that's brought back to a narrower window drifts into sight" {
   wide = open_scene("Open water")
   use_tool(wide, "Draw", [(8.0, -0.1), (11.0, -0.1), (11.0, 0.9), (8.0, 0.9)])
   wide.close()
-  tab = open_blank_tab()
-  tab.resize(650, 850)
-  tab.visit("/")
-  tab.set_frame_rate(10)
+  tab = open_page(width: 650)
   wait(15s)
   box = tab.bounding_box(css(".face"))
   expect box.x >= 0.0 and box.x + box.width <= 655.0 and box.width < 160.0
@@ -294,7 +291,7 @@ test "a tab's movement is still kept after a look at another tab, which wasn't u
   idle.close()
   used.show()
   wait(3s)
-  lately = watch(used)
+  lately = pictures_as_it_moves(used)
   reload(used)
   expect lately.has(picture(used))
 }
@@ -339,6 +336,6 @@ test "whatever happens to the tabs, what's kept follows the one last used" (
 
   tabs[last_used].show()
   wait(2s)
-  lately = watch(tabs[last_used])
+  lately = pictures_as_it_moves(tabs[last_used])
   expect lately.has(picture(open_page()))
 }

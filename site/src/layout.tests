@@ -1,18 +1,9 @@
 // Whether everything can be seen and pressed, in a window of any size.
-import test_tabs { BoundingBox, BrowserTab, css, open_blank_tab }
-import ./hands { figures, news, use_tool }
+import test_tabs { BoundingBox, BrowserTab, css }
+import ./hands { figures_are_about, news, open_page, use_tool }
 import ./rules/scenes { Scene }
 
 with test_tabs
-
-fn open_window(width: Int, height: Int, has_touch: Bool = true) -> BrowserTab {
-  tab = open_blank_tab()
-  if has_touch { tab.add_touch_screen() }
-  tab.resize(width, height)
-  tab.visit("/")
-  tab.set_frame_rate(4)
-  tab
-}
 
 // Says which matches aren't whole on the screen, or overlap another.
 fn faults(tab: BrowserTab, width: Int, height: Int, selector: Str) -> List<Text> {
@@ -37,12 +28,14 @@ const controls = ".masthead nav, .actions button, .dock button, .time input, .ti
 test "on a small phone, Physics can be read, switched to pounds and put away" {
   set_time_limit(120s)
   (width, height) = each((667, 331), (568, 320), (640, 360), (667, 375), (720, 560), (375, 553))
-  tab = open_window(width, height)
+  tab = open_page(width: width, height: height, has_touch: true)
   tab.tap("Physics")
   expect faults(tab, width, height, "{controls}, .hint, .masthead p, .figures dl") == []
-  expect figures(tab)[0] == "85,372 kg" and tab.is_visible("↓ Weight") and tab.is_visible("↑ Lift")
+  expect figures_are_about(tab) == "85,372 kg"
+    and tab.is_visible("↓ Weight")
+    and tab.is_visible("↑ Lift")
   tab.tap("Units")
-  expect figures(tab)[0] == "188,213 lb"
+  expect figures_are_about(tab) == "188,213 lb"
   tab.tap("Physics")
   expect tab.count(css(".panel")) == 0
 }
@@ -50,7 +43,7 @@ test "on a small phone, Physics can be read, switched to pounds and put away" {
 test "on a narrow phone, every control is whole, and the scenes and the help can be reached" {
   set_time_limit(120s)
   (width, height) = each((320, 568), (360, 640), (390, 844))
-  tab = open_window(width, height)
+  tab = open_page(width: width, height: height, has_touch: true)
   expect faults(tab, width, height, controls) == []
   for scene in Scene.all {
     if scene == :open_sea { tab.scroll_by(css(".masthead nav"), 200.0, 0.0) }
@@ -81,7 +74,7 @@ fn faults_in_any_window(tab: BrowserTab, selector: Str) -> List<Text> {
 
 test "in any window, nothing is cut off or lies over anything else" {
   set_time_limit(5m)
-  tab = open_window(800, 800, has_touch: each(false, true))
+  tab = open_page(width: 800, height: 800, has_touch: each(false, true))
 
   // This shows the longest hint, label and scene's news.
   for button in ["Pause", "The raft", "Forward", "Back", "Push", "Units"] { tab.click(button) }
@@ -94,7 +87,7 @@ test "in any window, nothing is cut off or lies over anything else" {
 
 test "the longest news leaves the controls and the figures in the clear" {
   set_time_limit(5m)
-  tab = open_window(1200, 850)
+  tab = open_page(has_touch: true)
   tab.set_storage_full(true)
   for button in ["Pause", "Open water"] { tab.click(button) }
   for at in 0..7 {
@@ -110,7 +103,7 @@ test "the longest news leaves the controls and the figures in the clear" {
 test "in the smallest windows, with the cards out, the pointer reaches every button and the sea" {
   set_time_limit(120s)
   (width, height) = each((320, 553), (568, 320))
-  tab = open_window(width, height)
+  tab = open_page(width: width, height: height, has_touch: true)
   for button in ["Pause", "The raft", "Melt", "Undo", "Forward", "Physics"] { tab.tap(button) }
   for button in [
     "The raft", "Dunk", "Roll", "Split", "Melt", "Physics", "Units", "Undo", "Redo", "How it works",
@@ -129,7 +122,7 @@ test "in the smallest windows, with the cards out, the pointer reaches every but
 
 test "Physics starts on in a window that's at least 900 wide, and resizing leaves it alone" {
   (width, later_width, is_on) = each((899, 1200, false), (900, 600, true))
-  tab = open_window(width, 700, has_touch: false)
+  tab = open_page(width: width, height: 700)
   expect tab.is_visible(css(".figures")) == is_on
   tab.resize(later_width, 700)
   expect tab.is_visible(css(".figures")) == is_on

@@ -1,7 +1,7 @@
 import test_tabs { BrowserTab, css, wait }
 import ./hands {
-  begin_drag, center_of, draw_block, figures, figures_are_about, go_back, go_to_start,
-  make_two_pieces, time_shown, open_paused, open_scene, picture, press_times, use_tool,
+  begin_drag, center_of, draw_block, figures, figures_are_about, go_to_start, make_two_pieces,
+  open_paused, open_scene, picture, press_times, time_shown, use_tool,
 }
 
 with test_tabs

@@ -1,6 +1,7 @@
 import test_tabs { BrowserTab, becomes_true, css, open_tab, wait }
 import ./hands {
-  begin_drag, center_of, draw_block, figures, news, open_paused, open_scene, point_to, use_tool,
+  begin_drag, center_of, draw_block, figures, figures_are_about, news, open_paused, open_scene,
+  point_to, use_tool, weight_aboard,
 }
 
 with test_tabs
@@ -76,7 +77,7 @@ test "beside a bull who lies across the end of a hump's top, a calf fits and a b
   tab.click(newcomer)
   tab.click("Call a walrus")
   wait(15s)
-  expect tab.texts(css(".figures dd"))[..2] == ["80,366 kg", weight] and tab.is_visible(aboard)
+  expect figures(tab)[..2] == ["80,366 kg", weight] and tab.is_visible(aboard)
 }
 
 test "a bull climbs a flat top, though the drawing began and ended in the middle of it" {
@@ -101,7 +102,7 @@ test "a second bull waits by a hump's top, says there's no room, and climbs once
   wait(12s)
   expect tab.texts(css(".complaint")) == ["No room!"]
   expect center_of(tab, ".walrus.swimming").0.abs().is_near(2.4, 0.5)
-  expect tab.texts(css(".figures dd"))[..2] == ["80,366 kg", "1,500 kg"]
+  expect figures(tab)[..2] == ["80,366 kg", "1,500 kg"]
   tab.click("Push")
   begin_drag(tab, [center_of(tab, ".walrus.riding"), (0.0, -4.0)])
   expect tab.count(css(".walrus.riding")) == 0
@@ -130,7 +131,7 @@ test "after a visit to another window, the sea holds the block and no other ice"
   wait(5s)
   tab.show()
   wait(1s)
-  expect tab.count(css(".floe")) == 1 and tab.texts(css(".figures dd"))[0] == "44,016 kg"
+  expect tab.count(css(".floe")) == 1 and figures_are_about(tab) == "44,016 kg"
 }
 
 // What can happen to a tab while nobody is using it.
@@ -140,7 +141,7 @@ test "nothing that happens to the window changes the ice" {
   set_time_limit(120s)
   tab = open_scene("The raft")
   for button in ["Shoo", "Split", "Melt"] { tab.click(button) }
-  weight = tab.texts(css(".figures dd"))[0]
+  weight = figures_are_about(tab)
   for chance in [each(Chance.all), each(Chance.all)] {
     match chance {
       :hide => tab.hide()
@@ -154,7 +155,7 @@ test "nothing that happens to the window changes the ice" {
     }
 
     wait(200ms)
-    expect tab.count(css(".floe")) == 1 and tab.texts(css(".figures dd"))[0] == weight
+    expect tab.count(css(".floe")) == 1 and figures_are_about(tab) == weight
   }
 }
 
@@ -165,7 +166,7 @@ test "a bull climbs ice whose ends are far outside the window" {
   tab.resize(390, 844)
   tab.click("Call a walrus")
   expect becomes_true(60s, () => tab.count(css(".walrus.riding")) == 1)
-  expect tab.texts(css(".figures dd"))[..3] == ["99,036 kg", "1,500 kg", "100,536 kg"]
+  expect figures(tab)[..3] == ["99,036 kg", "1,500 kg", "100,536 kg"]
   expect tab.is_visible("1 walrus aboard")
 }
 
@@ -183,7 +184,7 @@ test "a click on a bull, or on the ice just under him, leaves him aboard" {
   tab = open_with_a_bull_aboard()
   use_tool(tab, "Push", [(0.0, each(-0.1, -0.6))])
   for _ in 0..10 {
-    expect tab.is_visible("1 walrus aboard") and figures(tab)[1] == "1,500 kg"
+    expect tab.is_visible("1 walrus aboard") and weight_aboard(tab) == "1,500 kg"
     wait(500ms)
   }
 
@@ -239,13 +240,13 @@ test "a bull stays aboard until the press on him has moved 8 cm, and can then be
   tab.click("Push")
   begin_drag(tab, [(0.0, -0.6), (0.06, -0.6)])
   wait(3s)
-  expect figures(tab)[1] == "1,500 kg"
+  expect weight_aboard(tab) == "1,500 kg"
   point_to(tab, 0.1, -0.6)
-  expect figures(tab)[1] == "0 kg"
+  expect weight_aboard(tab) == "0 kg"
   point_to(tab, 0.0, -3.0)
   tab.pointer_up()
   wait(15s)
-  expect figures(tab)[1] == "1,500 kg"
+  expect weight_aboard(tab) == "1,500 kg"
 }
 
 // Where each walrus is drawn, and 1 if it faces right or -1 if it faces left.

@@ -1,5 +1,7 @@
 import test_tabs { css, wait }
-import ../hands { begin_drag, center_of, draw_block, figures, open_scene, point_to, use_tool }
+import ../hands {
+  begin_drag, center_of, draw_block, figures, figures_are_about, open_scene, point_to, use_tool,
+}
 
 with test_tabs
 
@@ -51,7 +53,7 @@ test "the figures follow the heaviest piece, until another is touched" {
   tab = open_scene("Open water")
   draw_block(tab, 8.0, 2.0)
   use_tool(tab, "Slice", [(2.0, -1.0), (2.0, 3.0)])
-  expect figures(tab)[0] == "22,008 kg"
+  expect figures_are_about(tab) == "22,008 kg"
   use_tool(tab, "Push", [(3.2, 1.0)])
-  expect figures(tab)[0] == "7,336 kg"
+  expect figures_are_about(tab) == "7,336 kg"
 }
