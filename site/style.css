@@ -1,5 +1,9 @@
 @import "stet/look";
 
+/* A window gets the rules for each part, and then just one of the three layouts at the end of this
+   file. The row of scenes, the hint for the keys and the cards fit themselves to the window in the
+   same way in any layout, so their sizes are with their other rules. */
+
 @palette { color: #14668c }
 
 :root {
@@ -9,58 +13,41 @@
   --glass: rgb(5 24 45 / 0.8);
   --weight: #ff9d8a;
   --lift: #8ff5d4;
+  --divider: 1px solid rgb(255 255 255 / 0.18);
 }
 
 /* Everything that lies over the sea has its own cell, so none of it can cover the rest. If there
-   isn't room for it all, the end of the news gives way. */
-main {
-  position: fixed;
-  inset: 0;
-  display: grid;
-  grid-template:
-    "title  actions actions" auto
-    "scenes scenes  clock" auto
-    "news   news    ." minmax(0, auto)
-    "panels panels  panels" minmax(min-content, 1fr)
-    "hints  hints   hints" auto
-    "bar    bar     bar" auto
-    / minmax(0, 1fr) auto clamp(16rem, 100vw - 38rem, 30rem);
-  gap: 8px;
-  padding: 20px 24px 16px;
-  overflow: hidden;
-  color: var(--ink);
-}
+   isn't room for it all, the end of the news gives way. The layouts give the cells their places. */
+main { position: fixed; inset: 0; display: grid; overflow: hidden; color: var(--ink) }
 
 .masthead, .dock { display: contents }
 
 /* These let the pointer through to the sea, apart from their controls. */
 .masthead > *, .actions, .panels, .dock > * { position: relative; pointer-events: none }
 
-.stage {
-  position: absolute;
-  inset: 0;
-  width: 100%;
-  height: 100%;
-  max-width: none;
-  touch-action: none;
-  user-select: none;
-}
-
 .masthead {
-  h1 { grid-area: title; place-self: center start; margin: 0; font-size: 2.1rem; line-height: 1.1; letter-spacing: -0.01em }
-  nav { grid-area: scenes; place-self: start; display: flex; gap: 6px; max-width: 100% }
+  h1 { grid-area: title; place-self: center start; margin: 0; letter-spacing: -0.01em }
   .news { grid-area: news; display: grid; align-content: start; gap: 8px; padding-top: 2px; overflow: hidden }
-  p { margin: 0; max-width: 27rem; font-size: 1rem; line-height: 1.35 }
+  p { margin: 0; line-height: 1.35 }
   .unkept { font-weight: 600 }
+
+  nav {
+    grid-area: scenes;
+    place-self: start;
+    display: flex;
+    max-width: 100%;
+
+    @media (width > 1000px) { gap: 6px }
+    @media (width <= 1000px) { gap: 4px; overflow-x: auto; scrollbar-width: none; pointer-events: auto }
+  }
 }
 
 .actions {
   grid-area: actions;
-  place-self: center end;
+  align-self: center;
   display: flex;
-  gap: 20px;
 
-  > div { display: flex; gap: 6px }
+  > div { display: flex }
 }
 
 :is(.masthead, .actions) button {
@@ -75,10 +62,27 @@ main {
   &[aria-pressed="true"] { background: var(--ink); color: white }
 }
 
-.stage { cursor: crosshair }
-.stage[data-tool="push"] :is(.floe, .walrus) { cursor: grab }
-.stage[data-tool="push"] { cursor: default }
-.stage[data-tool="push"]:active { cursor: grabbing }
+/* The crosshair stands in for the sea's focus ring. It and its hint only show for the keys. */
+.stage {
+  position: absolute;
+  inset: 0;
+  width: 100%;
+  height: 100%;
+  max-width: none;
+  cursor: crosshair;
+  touch-action: none;
+  user-select: none;
+
+  &[data-tool="push"] { cursor: default }
+  &[data-tool="push"]:active { cursor: grabbing }
+  &[data-tool="push"] :is(.floe, .walrus) { cursor: grab }
+  &.paused .walrus :is(.tail, .flipper) { animation-play-state: paused }
+  &:focus { outline: none }
+  &:not(:focus-visible) .crosshair { visibility: hidden }
+  &:not(:focus-visible) ~ .dock .for-keys { display: none }
+}
+
+.crosshair { fill: none; stroke: var(--ink); stroke-width: 2; filter: drop-shadow(0 0 1px white) drop-shadow(0 0 1px white) }
 
 /* Lengths inside the stage are in meters. */
 .sketch, .blade, .hold, .past-hold { stroke-width: 0.06; stroke-linecap: round; stroke-linejoin: round }
@@ -87,32 +91,27 @@ main {
 .hold, .past-hold { fill: white; stroke: var(--ink); stroke-width: 0.05 }
 .past-hold { opacity: 0.5 }
 
-/* The crosshair stands in for the sea's focus ring. */
-.stage:focus { outline: none }
-.crosshair { fill: none; stroke: var(--ink); stroke-width: 2; filter: drop-shadow(0 0 1px white) drop-shadow(0 0 1px white) }
-.stage:not(:focus-visible) .crosshair { visibility: hidden }
-.stage:not(:focus-visible) ~ .dock .for-keys { display: none }
-
 .dock {
   color: #e4f4fb;
 
   .hints { grid-area: hints; display: grid; place-content: end center; justify-items: center; gap: 8px }
-  .bar { grid-area: bar; justify-self: center }
+  .bar { grid-area: bar; justify-self: center; border-radius: 16px }
   .hint { margin: 0; padding: 2px 12px; border-radius: 99px; background: rgb(5 24 45 / 0.55); text-align: center }
+
+  /* Here the hint for the keys fits between the cards, so they needn't move up for it. */
+  @media (width >= 1101px) {
+    .for-keys { position: absolute; bottom: calc(100% + 8px); justify-self: center }
+  }
 
   .bar, .clock {
     display: flex;
-    align-items: center;
-    gap: 10px;
-    padding: 6px;
     border: 1px solid rgb(255 255 255 / 0.14);
-    border-radius: 16px;
     background: var(--glass);
     pointer-events: auto;
   }
 
-  .tools, .herd, .kinds { display: flex; gap: 2px }
-  .herd { gap: 6px; padding-left: 10px; border-left: 1px solid rgb(255 255 255 / 0.18) }
+  .tools, .kinds { display: flex; gap: 2px }
+  .herd { display: flex; gap: 6px }
 
   button {
     height: 44px;
@@ -133,7 +132,7 @@ main {
     flex-direction: column;
     justify-content: end;
     gap: 1px;
-    padding: 2px 7px;
+    padding-block: 2px;
 
     small { color: inherit; font-size: 11px; line-height: 1.2 }
   }
@@ -141,22 +140,21 @@ main {
   .kinds [aria-pressed="true"] { background: rgb(255 255 255 / 0.2); box-shadow: inset 0 0 0 1px #ffc46b }
 }
 
-/* The clock is part of the dock on a phone. Elsewhere there's more room for it in the sky. */
 .dock .clock {
-  grid-area: clock / clock / panels;
+  grid-area: clock;
   align-self: start;
-  flex-wrap: wrap;
+  align-items: center;
   justify-content: space-around;
   gap: 0 2px;
-  padding: 3px;
+  padding-inline: 3px;
   border-radius: 14px;
 
-  button { flex: none; height: 36px; min-height: 0 }
-  .pause, .speed { width: 5.2rem; padding: 0 }
+  button { flex: none; min-height: 0 }
+  .pause, .speed { padding: 0 }
   .pause svg { fill: currentColor }
   button:disabled { opacity: 0.4 }
   .time { display: flex; flex: 1 1 11rem; align-items: center; gap: 6px; padding-inline: 6px }
-  input { flex: 1; width: 0; height: 36px; margin: 0 }
+  input { flex: 1; width: 0; margin: 0 }
   input + span { width: 4.4rem; font-size: 13px; font-variant-numeric: tabular-nums; text-align: end; white-space: nowrap }
 }
 
@@ -170,16 +168,8 @@ main {
 
   &.past { --edge: #ffc46b; background: rgb(255 170 60 / 0.1) }
 
-  /* It hangs just under the waterline. */
-  strong {
-    position: absolute;
-    top: 44%;
-    left: 0;
-    padding: 3px 10px 3px 5px;
-    border-radius: 0 99px 99px 0;
-    background: var(--edge);
-    font-size: clamp(13px, 1.6vw, 18px);
-  }
+  /* Each layout hangs this label from the left or the right of the frame. */
+  strong { position: absolute; padding-block: 3px; background: var(--edge); font-size: 13px }
 }
 
 .complaint {
@@ -194,8 +184,6 @@ main {
   .walrus.swimming .tail { animation-duration: 0.5s }
   .walrus.swimming .flipper { transform-origin: 16px -18px; animation: flap 0.7s ease-in-out infinite alternate }
 }
-
-.stage.paused .walrus :is(.tail, .flipper) { animation-play-state: paused }
 
 @keyframes flap { to { rotate: 22deg } }
 
@@ -224,25 +212,52 @@ main {
   grid-area: panels;
   align-self: end;
   display: flex;
-  align-items: end;
   justify-content: space-between;
+
+  @media (width > 720px) { align-items: end }
+
+  /* In a narrow window, they share a strip that scrolls sideways. */
+  @media (width <= 720px) { align-items: stretch; gap: 8px; margin-inline: -8px; padding-inline: 8px; overflow-x: auto }
 }
 
 .panel {
-  width: 280px;
-  padding: 14px 16px;
   border: 1px solid rgb(255 255 255 / 0.12);
   border-radius: 16px;
-  background: rgb(5 24 45 / 0.55);
   color: #e4f4fb;
 
-  h2 { margin: 0 0 8px; font-size: 1.05rem }
   p { margin: 8px 0 0; color: #b4d2e2; font-size: 12.5px; line-height: 1.4 }
   strong { color: white }
+
+  @media (width > 720px) { background: rgb(5 24 45 / 0.55) }
+  @media (width <= 720px) { flex: none; background: var(--glass) }
+
+  @media (height > 560px) {
+    h2 { margin: 0 0 8px; font-size: 1.05rem }
+    dl { gap: 3px }
+
+    @media (width > 720px) { width: 280px; padding: 14px 16px }
+    @media (width <= 720px) { width: 250px; padding: 10px 14px }
+  }
+
+  @media (height <= 560px) {
+    width: 200px;
+    padding: 6px 12px;
+    font-size: 13px;
+    line-height: 1.3;
+
+    h2 { margin: 0 0 2px; font-size: 14px }
+    dl { gap: 1px }
+    &.figures p { display: none }
+  }
+
+  /* Only a large window has room for the cards to explain themselves. */
+  @media (width <= 720px), (height <= 640px) {
+    &.chart p, &.figures p span { display: none }
+  }
 }
 
 .figures {
-  dl { display: grid; grid-template-columns: 1fr; gap: 3px; margin: 0 }
+  dl { display: grid; grid-template-columns: 1fr; margin: 0 }
   dl > div { display: flex; justify-content: space-between }
   dt, dd { margin: 0; color: inherit; font: inherit; font-variant-numeric: tabular-nums }
   .weight { padding-top: 4px; border-top: 1px solid rgb(255 255 255 / 0.2); color: var(--weight); font-weight: 600 }
@@ -284,32 +299,66 @@ main {
 
 @keyframes appear { from { opacity: 0 } }
 
-/* Here the hint for the keys fits between the cards, so they needn't move up for it. */
-@media (min-width: 1101px) {
-  .dock .hints .for-keys { position: absolute; bottom: calc(100% + 8px); justify-self: center }
+/* The three layouts. No window matches two of them, so a change to one leaves the rest alone. */
+
+/* 1. A desktop or a tablet. The clock is in the sky, where there's room for its words. */
+@media (width > 720px) and (height > 560px) {
+  main {
+    grid-template:
+      "title  actions actions" auto
+      "scenes scenes  clock" auto
+      "news   news    ." minmax(0, auto)
+      "panels panels  panels" minmax(min-content, 1fr)
+      "hints  hints   hints" auto
+      "bar    bar     bar" auto
+      / minmax(0, 1fr) auto clamp(16rem, 100vw - 38rem, 30rem);
+    gap: 8px;
+  }
+
+  .masthead p { max-width: 27rem }
+  .actions { justify-self: end }
+
+  /* The label hangs just under the waterline, or above it where the figures reach that high. */
+  .time-frame strong {
+    left: 0;
+    padding-inline: 5px 10px;
+    border-radius: 0 99px 99px 0;
+    font-size: clamp(13px, 1.6vw, 18px);
+
+    @media (height > 760px) { top: 44% }
+    @media (height <= 760px) { top: 32% }
+  }
+
+  .dock {
+    .bar { align-items: center; gap: 10px; padding: 6px }
+    .herd { padding-left: 10px; border-left: var(--divider) }
+    .kinds button { padding-inline: 7px }
+
+    /* It hangs down past its cell, so that wrapping onto two lines doesn't push the news down. */
+    .clock { grid-row-end: panels; flex-wrap: wrap; padding-block: 3px }
+    .clock :is(button, input) { height: 36px }
+    .clock :is(.pause, .speed) { width: 5.2rem }
+  }
+
+  @media (width > 1000px) {
+    main { padding: 20px 24px 16px }
+    .masthead h1 { font-size: 2.1rem; line-height: 1.1 }
+    .masthead p { font-size: 1rem }
+    .actions { gap: 20px; > div { gap: 6px } }
+  }
+
+  @media (width <= 1000px) {
+    main { padding: 12px 12px 16px }
+    .masthead h1 { font-size: 1.6rem; line-height: 32px }
+    .masthead p { font-size: 0.95rem }
+    .actions { gap: 10px; > div { gap: 4px } }
+    .dock :is(.tools, .herd) > button { padding-inline: 10px }
+  }
 }
 
-@media (max-width: 1000px) {
-  main { padding: 12px 12px 16px }
-  .masthead h1 { font-size: 1.6rem; line-height: 32px }
-  .masthead nav { gap: 4px; overflow-x: auto; scrollbar-width: none; pointer-events: auto }
-  .masthead p { font-size: 0.95rem }
-  .actions { gap: 10px }
-  .actions > div { gap: 4px }
-  .dock :is(.tools, .herd) > button { padding-inline: 10px }
-}
-
-/* The figures reach the waterline here. */
-@media (max-height: 760px) {
-  .time-frame strong { top: 32% }
-}
-
-@media (max-height: 640px) {
-  .chart p, .figures p span { display: none }
-}
-
-/* On a phone, the dock has two rows, and the cards share a strip that scrolls sideways. */
-@media (max-width: 720px) {
+/* 2. A phone that's held upright. It's all one column, and the clock and two rows of buttons are
+   at the bottom. */
+@media (width <= 720px) and (height > 560px), (width < 568px) {
   main {
     grid-template:
       "title" auto
@@ -321,120 +370,173 @@ main {
       "clock" auto
       "bar" auto
       / minmax(0, 1fr);
-    gap: 6px;
-    padding: 12px 8px 8px;
   }
 
-  .masthead :is(h1, .news) { margin-left: 4px }
-  .masthead button { padding-inline: 8px; font-size: 13px }
-  .actions { justify-self: stretch; flex-wrap: wrap; justify-content: space-between; gap: 2px }
-  .actions > div { gap: 2px }
-  .actions button:not(.icon) { padding-inline: 7px }
+  .masthead {
+    h1 { margin-left: 4px; line-height: 32px }
+    button { padding-inline: 8px; font-size: 13px }
+    .news { margin-left: 4px }
+  }
 
-  /* That row is full, so Units hangs below its end, beside the news. */
-  .actions .units { position: absolute; top: calc(100% + 6px); right: 0 }
-  .masthead .news { margin-right: 42px }
+  .actions {
+    justify-self: stretch;
+    flex-wrap: wrap;
+    justify-content: space-between;
+    gap: 2px;
+
+    > div { gap: 2px }
+    button:not(.icon) { padding-inline: 7px }
+
+    /* This row is full, so Units hangs below its end, beside the news. */
+    .units { position: absolute; top: calc(100% + 6px) }
+  }
+
+  .time-frame strong { top: 12px; right: 0; padding-inline: 10px 5px; border-radius: 99px 0 0 99px }
+  .panels { pointer-events: auto }
 
   .dock {
-    .hint { font-size: 13px }
-    .clock { grid-row: clock; flex-wrap: nowrap }
+    .bar { flex-direction: column; align-items: stretch; width: 100% }
+    .tools > button, .call { flex: 1; padding-inline: 4px }
+    .herd > button:not(.call) { padding-inline: 8px }
+    .kinds button { padding-inline: 5px }
     .clock :is(.pause, .speed) { width: 36px }
     .clock .word { display: none }
-    .bar { flex-direction: column; align-items: stretch; gap: 6px; width: 100% }
-    .tools > button, .herd > button.call { flex: 1; padding-inline: 4px }
-    .herd { padding: 0; border: 0 }
-    .herd > button { padding-inline: 8px }
-    .kinds button { padding-inline: 5px }
   }
 
-  .panels {
-    align-items: stretch;
-    gap: 8px;
-    margin-inline: -8px;
-    padding-inline: 8px;
-    overflow-x: auto;
-    pointer-events: auto;
+  @media (width > 389px) {
+    .masthead .news { margin-right: 42px }
+    .actions .units { right: 0 }
   }
 
-  .panel { flex: none; width: 250px; padding: 10px 14px; background: var(--glass) }
-  .chart p, .figures p span { display: none }
-  .time-frame strong { top: 12px; right: 0; left: auto; padding-inline: 10px 5px; border-radius: 99px 0 0 99px }
+  /* On the narrowest, "?" hangs beside Units. */
+  @media (width <= 389px) {
+    .masthead .news { margin-right: 80px }
+    .actions .units { right: 40px }
+    .actions .how { position: absolute; top: calc(100% + 6px); right: 0 }
+    .actions button, .dock button { font-size: 13px }
+  }
+
+  @media (height > 760px) {
+    main { gap: 6px; padding: 12px 8px 8px }
+
+    .dock {
+      .hint { font-size: 13px }
+      .bar { gap: 6px; padding: 6px }
+      .clock { padding-block: 3px }
+      .clock :is(button, input) { height: 36px }
+    }
+  }
+
+  /* A short phone's dock is packed tighter, to stay clear of the first scene's berg. */
+  @media (height <= 760px) {
+    main { gap: 3px; padding: 12px 8px 4px }
+
+    .dock {
+      .hints { gap: 2px }
+      .hint { padding-block: 0; font-size: 12px }
+      .bar { gap: 2px; padding: 3px }
+      .tools button, .clock :is(button, input) { height: 32px; min-height: 0 }
+    }
+  }
+
+  /* The title and the news shrink if the window is either very narrow or very short. */
+  @media (height > 560px) and (width > 389px) {
+    .masthead h1 { font-size: 1.6rem }
+    .masthead p { max-width: 27rem; font-size: 0.95rem }
+  }
+
+  @media (height > 560px) and (width <= 389px) {
+    .masthead h1 { font-size: 1.4rem }
+    .masthead p { max-width: 27rem; font-size: 0.85rem }
+  }
+
+  @media (height <= 560px) {
+    .masthead h1 { font-size: 1.3rem }
+    .masthead p { font-size: 0.85rem }
+  }
 }
 
-/* On the narrowest phones, "?" hangs there too. */
-@media (max-width: 389px) {
-  .actions .how { position: absolute; top: calc(100% + 6px); right: 0 }
-  .actions .units { right: 40px }
-  .masthead .news { margin-right: 80px }
-  .masthead h1 { font-size: 1.4rem }
+/* 3. A phone that's held sideways. The clock and the dock are each one row, with one hint. */
+@media (width >= 568px) and (height <= 560px) {
+  main { gap: 3px 8px; padding: 6px 8px 4px }
+  .masthead nav, .actions { align-items: center; min-height: 36px }
   .masthead p { font-size: 0.85rem }
-  .actions button, .dock button { font-size: 13px }
-}
-
-/* A short phone's dock is packed tighter, to stay clear of the first scene's berg. */
-@media (max-width: 720px) and (max-height: 760px) {
-  main { gap: 3px; padding-bottom: 4px }
-
-  .dock {
-    .hints { gap: 2px }
-    .hint { padding-block: 0; font-size: 12px }
-    .bar { gap: 2px; padding: 3px }
-    .clock { padding-block: 0 }
-    .tools button, .clock :is(button, input) { height: 32px; min-height: 0 }
-  }
-}
-
-@media (max-height: 560px) {
-  .masthead h1 { font-size: 1.3rem }
-  .masthead p { max-width: none; font-size: 0.85rem }
-  .panel { width: 200px; padding: 6px 12px; font-size: 13px; line-height: 1.3 }
-  .panel h2 { margin-bottom: 2px; font-size: 14px }
-  .panel p { display: none }
-  .figures dl { gap: 1px }
-}
-
-/* On a phone that's held sideways, the clock and the dock are each one row, with one hint. */
-@media (max-height: 560px) and (min-width: 568px) {
-  main { gap: 3px 8px; padding: 6px 8px 4px; grid-template-columns: minmax(0, 1fr) auto clamp(18rem, 100vw - 30rem, 30rem) }
-  .masthead nav, .actions { min-height: 36px; align-items: center }
-  .masthead .news { grid-column: 1 / -1; margin-right: 110px }
-  .time-frame strong { top: 84px; right: 0; left: auto; padding-inline: 10px 5px; border-radius: 99px 0 0 99px; font-size: 13px }
-  .stage:focus-visible ~ .dock .hint:not(.for-keys) { display: none }
+  .time-frame strong { right: 0; padding-inline: 10px 5px; border-radius: 99px 0 0 99px }
 
   .dock {
     .hint { padding-block: 0; font-size: 12px }
+    .stage:focus-visible ~ & .hint:not(.for-keys) { display: none }
     .bar { padding: 3px }
-    .clock { grid-row: clock; flex-wrap: nowrap; padding-block: 0 }
     .clock :is(button, input) { height: 32px }
-    .clock :is(button, .pause, .speed) { width: 36px; min-width: 0 }
+    .clock button { width: 36px; min-width: 0 }
     .clock .word { display: none }
   }
-}
 
-/* If it's a small one, the clock is beside the hint, and each tool's name is under its icon. */
-@media (max-height: 560px) and (568px <= width <= 720px) {
-  main {
-    grid-template:
-      "title  actions actions" auto
-      "scenes scenes  scenes" auto
-      "news   news    news" minmax(0, auto)
-      "panels panels  panels" minmax(min-content, 1fr)
-      "hints  hints   clock" auto
-      "bar    bar     bar" auto
-      / minmax(0, 1fr) auto 55%;
+  /* On a large one, the clock is beside the scenes. */
+  @media (width > 720px) {
+    main {
+      grid-template:
+        "title  actions actions" auto
+        "scenes scenes  clock" auto
+        "news   news    news" minmax(0, auto)
+        "panels panels  panels" minmax(min-content, 1fr)
+        "hints  hints   hints" auto
+        "bar    bar     bar" auto
+        / minmax(0, 1fr) auto clamp(18rem, 100vw - 30rem, 30rem);
+    }
+
+    .masthead h1 { font-size: 1.3rem }
+    .masthead .news { margin-right: 110px }
+    .actions { justify-self: end }
+    .time-frame strong { top: 84px }
+
+    .dock {
+      .bar { align-items: center; gap: 10px }
+      .herd { padding-left: 10px; border-left: var(--divider) }
+      .kinds button { padding-inline: 7px }
+    }
+
+    @media (width > 1000px) {
+      .masthead h1 { line-height: 1.1 }
+      .actions { gap: 20px; > div { gap: 6px } }
+    }
+
+    @media (width <= 1000px) {
+      .masthead h1 { line-height: 32px }
+      .actions { gap: 10px; > div { gap: 4px } }
+      .dock :is(.tools, .herd) > button { padding-inline: 10px }
+    }
   }
 
-  .masthead h1 { font-size: 1rem; line-height: 1.1 }
-  .masthead .news { margin-right: 0 }
-  .actions { flex-wrap: nowrap; gap: 6px }
-  .actions .units { position: static }
-  .time-frame strong { top: 46px }
-  .panels { pointer-events: none }
+  /* On a small one, the clock is beside the hint, and each tool's name is under its icon. */
+  @media (width <= 720px) {
+    main {
+      grid-template:
+        "title  actions actions" auto
+        "scenes scenes  scenes" auto
+        "news   news    news" minmax(0, auto)
+        "panels panels  panels" minmax(min-content, 1fr)
+        "hints  hints   clock" auto
+        "bar    bar     bar" auto
+        / minmax(0, 1fr) auto 55%;
+    }
 
-  .dock {
-    .clock { align-self: end }
-    .bar { flex-direction: row; gap: 6px }
-    .tools, .herd { flex: auto }
-    .tools button { flex-direction: column; gap: 1px; height: 44px; font-size: 12px; line-height: 1.2 }
+    .masthead h1 { margin-left: 4px; font-size: 1rem; line-height: 1.1 }
+    .masthead button { padding-inline: 8px; font-size: 13px }
+    .masthead .news { margin-left: 4px }
+    .actions { justify-self: stretch; justify-content: space-between; gap: 6px; > div { gap: 2px } }
+    .actions button:not(.icon) { padding-inline: 7px }
+    .time-frame strong { top: 46px }
+
+    .dock {
+      .bar { align-items: stretch; gap: 6px; width: 100% }
+      .tools, .herd { flex: auto }
+      .tools > button, .call { flex: 1; padding-inline: 4px }
+      .tools > button { flex-direction: column; gap: 1px; min-height: 0; font-size: 12px; line-height: 1.2 }
+      .herd > button:not(.call) { padding-inline: 8px }
+      .kinds button { padding-inline: 5px }
+      .clock { align-self: end }
+      .clock input { min-height: 0 }
+    }
   }
 }
