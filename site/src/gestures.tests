@@ -1,7 +1,7 @@
-import test_tabs { css, wait }
+import test_tabs { BrowserTab, css, wait }
 import ./hands {
   begin_drag, center_of, draw_block, figures, figures_are_about, news, open_page, open_paused,
-  open_scene, point_to, use_tool,
+  open_scene, point_to, use_tool, weight_aboard,
 }
 
 with test_tabs
@@ -140,4 +140,49 @@ test "only the larger loop of a figure of eight becomes ice" {
   tab = open_scene("Open water")
   use_tool(tab, "Draw", [(-4.0, -6.0), (2.0, -3.0), (2.0, -5.0), (-4.0, -2.0)])
   expect news(tab) == "You drew 14,672 kg of ice." and tab.count(css(".floe")) == 1
+}
+
+// A bull lies at the middle of a block whose top is 0.28 m above the water.
+fn open_with_a_bull_aboard() -> BrowserTab {
+  tab = open_scene("Open water")
+  draw_block(tab, 8.0, 3.0)
+  use_tool(tab, "Drop", [(0.0, -2.0)])
+  wait(15s)
+  tab
+}
+
+test "a click on a bull, or on the ice just under him, leaves him aboard" {
+  set_time_limit(120s)
+  tab = open_with_a_bull_aboard()
+  use_tool(tab, "Push", [(0.0, each(-0.1, -0.6))])
+  for _ in 0..10 {
+    expect tab.is_visible("1 walrus aboard") and weight_aboard(tab) == "1,500 kg"
+    wait(500ms)
+  }
+
+  expect center_of(tab, ".walrus").0.is_near(0.0, 0.1)
+}
+
+test "a drag from the ice just under a bull takes the ice" {
+  set_time_limit(120s)
+  tab = open_with_a_bull_aboard()
+  tab.click("Push")
+  begin_drag(tab, [(0.0, -0.1), (0.0, 3.0)])
+  wait(5s)
+  expect figures(tab)[3..] == ["49,200 kg", "100.0%"]
+}
+
+test "a bull stays aboard until the press on him has moved 8 cm, and can then be carried" {
+  set_time_limit(120s)
+  tab = open_with_a_bull_aboard()
+  tab.click("Push")
+  begin_drag(tab, [(0.0, -0.6), (0.06, -0.6)])
+  wait(3s)
+  expect weight_aboard(tab) == "1,500 kg"
+  point_to(tab, 0.1, -0.6)
+  expect weight_aboard(tab) == "0 kg"
+  point_to(tab, 0.0, -3.0)
+  tab.pointer_up()
+  wait(15s)
+  expect weight_aboard(tab) == "1,500 kg"
 }

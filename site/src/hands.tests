@@ -57,10 +57,14 @@ pub fn use_tool(tab: BrowserTab, tool: Str, spots: [(F64, F64)]) {
   tab.pointer_up()
 }
 
-// Draws a block in the middle of the sea, about as deep as it will float.
-pub fn draw_block(tab: BrowserTab, width: F64, height: F64) {
+// A block in the middle of the sea, about as deep as it will float.
+pub fn block_corners(width: F64, height: F64) -> List<(F64, F64)> {
   (half, top) = (width / 2.0, -height / 10.0)
-  use_tool(tab, "Draw", [(-half, top), (half, top), (half, top + height), (-half, top + height)])
+  [(-half, top), (half, top), (half, top + height), (-half, top + height)]
+}
+
+pub fn draw_block(tab: BrowserTab, width: F64, height: F64) {
+  use_tool(tab, "Draw", block_corners(width, height))
 }
 
 // A piece of 11,004 kg on the left, and one of 33,012 kg.

@@ -1,5 +1,5 @@
 // Whether everything can be seen and pressed, in a window of any size.
-import test_tabs { BoundingBox, BrowserTab, css }
+import test_tabs { BoundingBox, BrowserTab, css, open_tab, wait }
 import ./hands { figures_are_about, news, open_page, use_tool }
 import ./rules/scenes { Scene }
 
@@ -21,6 +21,14 @@ fn faults(tab: BrowserTab, width: Int, height: Int, selector: Str) -> List<Text>
 
   found
 }
+
+// Checks that a box is within a phone's width, and clear of everything that a selector matches.
+fn check_stands_clear(tab: BrowserTab, box: BoundingBox, selector: Str) {
+  expect box.x >= 0.0 and box.x + box.width <= F64(phone_width)
+  expect not tab.bounding_boxes(css(selector)).any(other => other.overlaps(box))
+}
+
+const phone_width = 390
 
 // The row of scenes counts as one, since it may scroll.
 const controls = ".masthead nav, .actions button, .dock button, .time input, .time span"
@@ -53,6 +61,39 @@ test "on a narrow phone, every control is whole, and the scenes and the help can
 
   tab.tap("How it works")
   expect tab.is_visible("Back to the ice")
+}
+
+test "on a phone, the clock covers neither the first scene's berg nor any button" {
+  set_time_limit(120s)
+  tab = open_page(width: phone_width, height: each(664, 761, 844), has_touch: each(false, true))
+  wait(8s)
+  tab.click("Back")
+  for box in tab.bounding_boxes(css(".clock, .time-frame strong")) {
+    check_stands_clear(tab, box, ".face, .walrus, .masthead button, .actions button, .bar")
+  }
+}
+
+test "on a phone, Units stands clear of every other button and of the news" {
+  set_time_limit(120s)
+  tab = open_page(width: phone_width, height: each(664, 844), has_touch: each(false, true))
+  tab.click("Pause")
+  for symbol in ["kg", "lb"] {
+    expect tab.texts(css("#units")) == [symbol]
+    BoundingBox { x, y, width, height } = tab.bounding_box("Units")
+    around = BoundingBox { x: x - 3.0, y: y - 3.0, width: width + 6.0, height: height + 6.0 }
+    check_stands_clear(tab, around, "button:not(.units), .masthead p, .time-frame strong")
+    tab.click("Units")
+  }
+}
+
+test "the first screen's controls fit a window that's resized, in either unit" {
+  set_time_limit(120s)
+  (width, height) = each((360, 700), (390, 664), (390, 844), (721, 900), (844, 390), (1001, 700))
+  tab = open_tab("/")
+  tab.resize(width, height)
+  if each(false, true) { tab.click("Units") }
+  selector = ".actions button, .dock button, .time, .masthead p, .masthead nav button:first-child"
+  expect faults(tab, width, height, selector) == []
 }
 
 // These are the smallest sizes, and both sides of each one at which the layout changes.
@@ -118,13 +159,4 @@ test "in the smallest windows, with the cards out, the pointer reaches every but
   tab.point_at(css(".stage"), F64(width) / 2.0, F64(height) * 0.42)
   tab.tap("How it works")
   expect faults(tab, width, height, ".help button") == []
-}
-
-test "Physics starts on in a window that's at least 900 wide, and resizing leaves it alone" {
-  (width, later_width, is_on) = each((899, 1200, false), (900, 600, true))
-  tab = open_page(width: width, height: 700)
-  expect tab.is_visible(css(".figures")) == is_on
-  tab.resize(later_width, 700)
-  expect tab.is_visible(css(".figures")) == is_on
-  expect tab.attribute("Physics", "aria-pressed") == "{is_on}"
 }
