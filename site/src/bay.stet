@@ -8,7 +8,7 @@ import ./rules/haul_out { Kind }
 import ./rules/polygon { Point, Segment }
 import ./rules/scenes { Scene }
 import ./rules/sea { Cut, Refusal, Sea }
-import ./rules/timeline { Timeline, hold_as_much_ice }
+import ./rules/timeline { Timeline }
 
 pub const first_scene = Scene.late_arrival
 
@@ -79,13 +79,13 @@ pub fn add_ice(outline: [Point]) {
 pub fn melt(id: Int) { take_step((edit changed) => changed.melt(id)) }
 
 pub fn slice(stroke: Segment) -> List<Cut> {
-  claim hold_as_much_ice(@timeline, old @timeline)
+  claim @timeline.has_as_much_ice_as(old @timeline)
 
   take_step((edit changed) => changed.slice(stroke))
 }
 
 pub fn split(id: Int) -> Cut {
-  claim hold_as_much_ice(@timeline, old @timeline)
+  claim @timeline.has_as_much_ice_as(old @timeline)
 
   take_step((edit changed) => changed.split(id))
 }
@@ -116,7 +116,7 @@ pub fn dunk(id: Int) { nudge((edit changed) => changed.dunk(id)) }
 pub fn roll(id: Int) { nudge((edit changed) => changed.roll(id)) }
 
 pub fn grab(spot: Point) {
-  claim hold_as_much_ice(@timeline, old @timeline)
+  claim @timeline.has_as_much_ice_as(old @timeline)
 
   nudge((edit changed) => changed.grab(spot))
 }

@@ -1,11 +1,11 @@
-// Everything that a key can do. The buttons along the top run these too.
+// The commands that the keys run. The buttons at the top, from Dunk to "?", run them too, as do the
+// clock's. The buttons for the scenes, the tools and the walruses don't come through here.
 import extra/undo
 import widgets/shortcuts { Command }
 import ./bay
 import ./gestures { Tool }
 import ./pace
 import ./play
-import ./rules/timeline { hold_as_much_ice }
 
 pub type Action =
   | use(Tool)
@@ -49,7 +49,7 @@ pub live all: List<Command<Action>> = [
 ]
 
 pub fn run(action: Action) {
-  claim action is :melt | :undo | :redo or hold_as_much_ice(bay.timeline, old bay.timeline)
+  claim action is :melt | :undo | :redo or bay.timeline.has_as_much_ice_as(old bay.timeline)
 
   // Switching the units changes nothing in the sea, its past, or what Undo and Redo bring back.
   claim if action is :units {

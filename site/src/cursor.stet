@@ -3,7 +3,6 @@ import ./bay
 import ./gestures
 import ./play
 import ./rules/polygon { Point, point }
-import ./rules/timeline { hold_as_much_ice }
 
 // An arrow key moves it this many meters, or the second with Shift.
 const step = 0.1
@@ -30,7 +29,7 @@ pub fn steer(event: KeyEvent) {
 }
 
 fn move_by(meters: Point) {
-  claim hold_as_much_ice(bay.timeline, old bay.timeline)
+  claim bay.timeline.has_as_much_ice_as(old bay.timeline)
 
   @steered_to = @spot + meters
   gestures.move(:keys, @spot)
@@ -45,7 +44,7 @@ pub fn click(event: KeyEvent) {
 }
 
 fn press_or_release() {
-  claim old gestures.gesture is :drawing(_) or hold_as_much_ice(bay.timeline, old bay.timeline)
+  claim old gestures.gesture is :drawing(_) or bay.timeline.has_as_much_ice_as(old bay.timeline)
 
   if gestures.gesture is :idle {
     gestures.press(:keys, @spot)

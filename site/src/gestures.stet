@@ -3,7 +3,6 @@ import ./bay
 import ./pace
 import ./play
 import ./rules/polygon { Point, Segment }
-import ./rules/timeline { hold_as_much_ice }
 
 pub table Tool | label: Str | hint: Str {
   draw         | "Draw"     | "Drag a loop anywhere, and let go to drop it in."
@@ -41,7 +40,7 @@ pub fn choose(next: Tool) {
 }
 
 pub fn press(hand: Hand, spot: Point) {
-  claim hold_as_much_ice(bay.timeline, old bay.timeline)
+  claim bay.timeline.has_as_much_ice_as(old bay.timeline)
 
   // Only a pointer that's already down can keep a press from acting, and then it's not disturbed.
   spec is_second = old @gesture is not :idle and old @owner is :pointer(_) and hand != old @owner
@@ -78,7 +77,7 @@ pub fn press(hand: Hand, spot: Point) {
 
 pub fn move(hand: Hand, spot: Point) {
   claim (@gesture is :drawing(_)) == (old @gesture is :drawing(_))
-  claim hold_as_much_ice(bay.timeline, old bay.timeline)
+  claim bay.timeline.has_as_much_ice_as(old bay.timeline)
 
   // A pointer that's merely passing disturbs nothing.
   claim if hand != old @owner {
@@ -97,7 +96,7 @@ pub fn move(hand: Hand, spot: Point) {
 }
 
 pub fn release(hand: Hand, spot: Point) {
-  claim old @gesture is :drawing(_) or hold_as_much_ice(bay.timeline, old bay.timeline)
+  claim old @gesture is :drawing(_) or bay.timeline.has_as_much_ice_as(old bay.timeline)
 
   if hand != @owner { return }
   move(hand, spot)
@@ -111,14 +110,14 @@ pub fn release(hand: Hand, spot: Point) {
 }
 
 pub fn lose(hand: Hand) {
-  claim hold_as_much_ice(bay.timeline, old bay.timeline)
+  claim bay.timeline.has_as_much_ice_as(old bay.timeline)
 
   if hand == @owner { cancel() }
 }
 
 // Ends the gesture without drawing or slicing anything.
 pub fn cancel() {
-  claim hold_as_much_ice(bay.timeline, old bay.timeline)
+  claim bay.timeline.has_as_much_ice_as(old bay.timeline)
 
   bay.let_go()
   @gesture = :idle

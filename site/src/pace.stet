@@ -4,7 +4,7 @@ import ./bay
 import ./gestures
 import ./play
 import ./rules/sea { are_same_but_for_choice }
-import ./rules/timeline { hold_as_much_ice, ticks_in_a_tenth }
+import ./rules/timeline { ticks_in_a_tenth }
 
 pub table Speed | label: Str | rate: F64 {
   normal        | "1×"       | 1.0
@@ -23,7 +23,7 @@ pub fn toggle_pause() { @is_paused = not @is_paused }
 pub fn change_speed() { @speed = Speed.all[(Int(@speed) + 1) % Speed.all.size] }
 
 pub fn forward() {
-  claim hold_as_much_ice(bay.timeline, old bay.timeline)
+  claim bay.timeline.has_as_much_ice_as(old bay.timeline)
   claim never uses undo.History.record
 
   @is_paused = true
@@ -39,7 +39,7 @@ pub fn slide_to(tenths_ago: Int) {
 
 fn wind_to(ticks_ago: Int) {
   // Looking changes neither the record, nor the steps to undo, nor a present that has nothing held.
-  claim hold_as_much_ice(bay.timeline, old bay.timeline)
+  claim bay.timeline.has_as_much_ice_as(old bay.timeline)
   claim identical(bay.timeline.past, old bay.timeline.past)
   claim never uses undo.History.record
   claim if old bay.timeline.present.sea.has_nothing_held() {

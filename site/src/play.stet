@@ -11,7 +11,6 @@ import ./rules/reading
 import ./rules/scenes { Scene }
 import ./rules/sea { Refusal, Sea, tick }
 import ./rules/sketch
-import ./rules/timeline { hold_as_much_ice }
 import ./words { News }
 
 pub var camera = fit_window()
@@ -36,7 +35,13 @@ fn first_news() -> Text {
   "Here's your sea, as you left it."
 }
 
-// The sea that's kept is that of the tab last used, even if that use was no step to undo.
+// The sea that's kept is that of the tab last used, so each control has to keep it in one of three
+// ways:
+// - One that goes through `commands.run` needs nothing more, since that calls this.
+// - Nor does one that makes a step to undo, since bay.stet keeps the sea at each step that isn't
+//   refused. That covers the scenes, Call a walrus and Shoo.
+// - Any other calls this itself. Those are the buttons for the tools and the kinds of walrus, the
+//   slider, the arrow keys and a press on the sea.
 pub fn note_use() {
   claim identical(bay.timeline, old bay.timeline) and @units == old @units
 
@@ -61,7 +66,7 @@ task follow_window {
 }
 
 fn resize() {
-  claim hold_as_much_ice(bay.timeline, old bay.timeline)
+  claim bay.timeline.has_as_much_ice_as(old bay.timeline)
 
   @camera = fit_window()
   bay.resize(@camera.half_width())
@@ -86,7 +91,7 @@ task run_sea {
 }
 
 fn step() {
-  claim hold_as_much_ice(bay.timeline, old bay.timeline)
+  claim bay.timeline.has_as_much_ice_as(old bay.timeline)
   claim never uses undo.History.record
 
   bay.step()
@@ -147,7 +152,7 @@ pub fn freeze(stroke: [Point]) {
 }
 
 pub fn slice(stroke: Segment) {
-  claim hold_as_much_ice(bay.timeline, old bay.timeline)
+  claim bay.timeline.has_as_much_ice_as(old bay.timeline)
 
   attempt(() => :sliced(bay.slice(stroke)))
 }
@@ -155,7 +160,7 @@ pub fn slice(stroke: Segment) {
 pub fn split() {
   // It's the piece that the figures are about.
   claim before Sea.split(_, id) { (old @chosen)?.id == id }
-  claim hold_as_much_ice(bay.timeline, old bay.timeline)
+  claim bay.timeline.has_as_much_ice_as(old bay.timeline)
 
   ice = @chosen else return
   attempt(() => :sliced([bay.split(ice.id)]))
@@ -172,28 +177,28 @@ pub fn melt() {
 }
 
 pub fn dunk() {
-  claim hold_as_much_ice(bay.timeline, old bay.timeline)
+  claim bay.timeline.has_as_much_ice_as(old bay.timeline)
 
   ice = @chosen else return
   bay.dunk(ice.id)
 }
 
 pub fn roll() {
-  claim hold_as_much_ice(bay.timeline, old bay.timeline)
+  claim bay.timeline.has_as_much_ice_as(old bay.timeline)
 
   ice = @chosen else return
   bay.roll(ice.id)
 }
 
 pub fn choose_kind(next: Kind) {
-  claim hold_as_much_ice(bay.timeline, old bay.timeline)
+  claim bay.timeline.has_as_much_ice_as(old bay.timeline)
 
   @kind = next
   note_use()
 }
 
 pub fn call_walrus() {
-  claim hold_as_much_ice(bay.timeline, old bay.timeline)
+  claim bay.timeline.has_as_much_ice_as(old bay.timeline)
 
   attempt(() => {
     bay.call_walrus(@kind)
@@ -202,7 +207,7 @@ pub fn call_walrus() {
 }
 
 pub fn dangle_walrus(spot: Point) {
-  claim hold_as_much_ice(bay.timeline, old bay.timeline)
+  claim bay.timeline.has_as_much_ice_as(old bay.timeline)
 
   attempt(() => {
     bay.dangle_walrus(@kind, spot)
@@ -211,7 +216,7 @@ pub fn dangle_walrus(spot: Point) {
 }
 
 pub fn shoo_walruses() {
-  claim hold_as_much_ice(bay.timeline, old bay.timeline)
+  claim bay.timeline.has_as_much_ice_as(old bay.timeline)
 
   attempt(() => {
     bay.shoo_walruses()

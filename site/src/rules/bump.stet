@@ -5,7 +5,8 @@ import ./polygon { Point, Segment }
 // Outlines are checked for overlap at points this many meters apart.
 const spacing = 0.25
 
-// Ice is slippery, but has enough friction for one piece to rest on another.
+// Friction slows a piece that's sliding on another, but doesn't hold it still. A small block creeps
+// along even a nearly level slab.
 const friction = 0.15
 
 // A spot on the edge of one floe that's `depth` inside another, and the way out.

@@ -3,7 +3,9 @@ import ./floe { Floe }
 import ./sea { Sea }
 
 const turned_over_degrees = 50.0
-const calm_spin = 0.01
+
+// Ice counts as still while it's turning slower than this many radians a second.
+const spin_at_rest = 0.01
 
 // It looks ten times in each of the sea's seconds, and a cry lasts for three of them.
 const ticks_between_looks = 6
@@ -37,7 +39,7 @@ pub fn Lookout.cry(self, sea: Sea) -> F64? {
 
 // Returns true once for each roll.
 fn Lookout.sees_roll(edit self, ice: Floe) -> Bool {
-  if ice.motion.spin.abs() < calm_spin { @upright = ice.motion.angle }
+  if ice.motion.spin.abs() < spin_at_rest { @upright = ice.motion.angle }
 
   upright = @upright else return false
   if (ice.motion.angle - upright).to_degrees().abs() < turned_over_degrees { return false }

@@ -51,8 +51,8 @@ spec fn have_own_ids(floes: [Floe]) -> Bool {
   }
 }
 
-pub spec fn have_as_much_ice(now: Sea, before: Sea) -> Bool {
-  total_weight(now.floes) == total_weight(before.floes)
+pub spec fn Sea.has_as_much_ice_as(self, other: Sea) -> Bool {
+  total_weight(@floes) == total_weight(other.floes)
 }
 
 // Whether these are the same sea, whichever piece is chosen.

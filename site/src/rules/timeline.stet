@@ -1,7 +1,7 @@
 // The sea's present, the record of its last minute, and which of those moments is being shown.
 import ./floe { Floe, total_weight }
 import ./polygon { Point }
-import ./sea { Sea, are_same_but_for_choice, have_as_much_ice }
+import ./sea { Sea, are_same_but_for_choice }
 import ./snapshot { Snapshot }
 
 pub const ticks_in_a_tenth = 6
@@ -20,8 +20,8 @@ pub type Timeline {
   claim 0 <= @ticks_ago <= @past.size <= 3600
   claim if @ticks_ago == 0 { @picked_id is none }
   // Moving through time never changes how much ice there is.
-  claim every moment in @past { have_as_much_ice(moment.sea, @present.sea) }
-  claim every method except [carry_on] { have_as_much_ice(@present.sea, old @present.sea) }
+  claim every moment in @past { moment.sea.has_as_much_ice_as(@present.sea) }
+  claim every method except [carry_on] { @present.sea.has_as_much_ice_as(old @present.sea) }
   // Only an act, or the clock running at the present, changes the record.
   claim every method except [carry_on] {
     if old @ticks_ago > 0 { identical(@past, old @past) }
@@ -35,7 +35,7 @@ pub type Timeline {
 // The kilograms of ice in the present, and so in every moment.
 pub spec fn Timeline.ice(self) -> Int { total_weight(@present.sea.floes) }
 
-pub spec fn hold_as_much_ice(now: Timeline, before: Timeline) -> Bool { now.ice() == before.ice() }
+pub spec fn Timeline.has_as_much_ice_as(self, other: Timeline) -> Bool { @ice() == other.ice() }
 
 pub fn Timeline.new(take sea: Sea) -> Timeline { Timeline { present: Snapshot { sea } } }
 
@@ -50,7 +50,7 @@ pub fn Timeline.tenths_recorded(self) -> Int { @past.size.ceil_div(ticks_in_a_te
 
 pub fn Timeline.shown(self) -> read Snapshot {
   claim identical(result, (@past + [@present])[@past.size - @ticks_ago])
-  claim have_as_much_ice(result.sea, @present.sea)
+  claim result.sea.has_as_much_ice_as(@present.sea)
 
   if @is_in_the_past() { @past[@past.size - @ticks_ago] } else { @present }
 }
@@ -146,7 +146,7 @@ pub fn Timeline.sea_to_act_on(self) -> Sea {
 // been drawn or melted, it drops the earlier ones too.
 pub fn Timeline.carry_on(edit self, take sea: Sea) {
   claim @ticks_ago == 0 and identical(@present.sea, old sea)
-  claim if have_as_much_ice(old sea, old @present.sea) {
+  claim if (old sea).has_as_much_ice_as(old @present.sea) {
     identical(@past[..], (old @past)[..old @past.size - old @ticks_ago])
   } else {
     @past.is_empty()
